@@ -1,0 +1,17 @@
+# Notes
+
+## Open questions about the spec
+
+- **Does a reinspection that finds a lesser defect call for another repair?** The spec only says that clearance takes a passing one. We take it that the repair didn't work, so repair comes next again.
+- **May work be entered after it was done?** "Qualified on that day" suggests so. Each record has the time of the work, and that time decides what came after what. But a reinspection can only clear what was on record when it was entered, so a dangerous finding that's entered late still suspends the flue, and entering a repair never clears one.
+- **What if a qualification is withdrawn with effect from a past day?** We take the safer reading: a flue that the sweep cleared on that day or later is suspended again, until a qualified sweep passes it.
+
+## Rules that must always hold
+
+1. Once a dangerous finding is recorded, every appliance on that flue is suspended, whoever owns or manages it.
+2. What's recorded about one flue never changes the standing of another, even in the same chimney.
+3. A suspended flue is cleared only by a passing reinspection that was made after a recorded repair, by a sweep who was qualified on that day.
+4. Work that was done before the latest dangerous finding never counts toward clearing it, whenever it's entered.
+5. No certificate is issued, or shown as valid, while its flue is suspended.
+6. Only sweeps inspect and certify, only repairers log repairs, and only an administrator says who is qualified. Nobody can change or remove an inspection or a repair.
+7. A manager sees all of their own suspended appliances, with the flue and what comes next, and nobody else's appliances.
