@@ -1,13 +1,15 @@
 // Who is calling, and which rows they may reach. A statement can only take a table from one of
 // these functions, and each asks for the kind of caller that may use it.
 
+import error
 import json { Json }
 import keys
 import sql { Row }
 import server/auth
-import server/http { Staff }
+import server/http { SignedIn, Staff }
 import server/row_ids
 import server/tables
+import server/verbs { NoDatabase }
 
 // ## Callers
 
@@ -17,6 +19,21 @@ pub Role is Json
 pub Role is Row
 
 pub type Admin = Staff<Text>
+
+// A sweep, a repairer or an administrator. They work on any flue, so they may read about all.
+pub check Worker {}
+
+pub Worker is verbs.Caller<Text> {
+  checks = ["not a manager"]
+  fn admit(take by: SignedIn<Text>, _: (), edit _tx: NoDatabase) -> Worker {
+    if role_of(by) is :manager { fail error.forbidden() }
+    Worker {}
+  }
+}
+
+fn role_of(caller: SignedIn<Text>) -> Role {
+  Role.all.get(caller.role) else panic("sign_in gives a role's position")
+}
 
 // The first migration adds this account.
 const first_admin_id: Str = "1"
@@ -54,3 +71,31 @@ pub Accounts is row_ids.Table {
 }
 
 pub fn accounts(_: Admin) -> sql.Writable<Accounts, sql.Everyone> { Accounts.rows() }
+
+// ## Chimneys and flues
+
+pub type Chimneys {}
+Chimneys is tables.Shared { name = "chimney" }
+
+pub Chimneys is row_ids.Table {
+  Key = Int
+  fn column() -> row_ids.Column { Chimneys.whole().ids_in("id") }
+}
+
+pub fn chimneys(_: Worker) -> sql.Rows<Chimneys> { Chimneys.rows().read_only() }
+pub fn chimneys_to_register(_: Admin) -> sql.Writable<Chimneys, sql.Everyone> { Chimneys.rows() }
+
+pub type Flues {}
+
+Flues is tables.Shared {
+  name = "flue"
+  fixed = ["chimney_id"]
+}
+
+pub Flues is row_ids.Table {
+  Key = Int
+  fn column() -> row_ids.Column { Flues.whole().ids_in("id") }
+}
+
+pub fn flues(_: Worker) -> sql.Rows<Flues> { Flues.rows().read_only() }
+pub fn flues_to_register(_: Admin) -> sql.Writable<Flues, sql.Everyone> { Flues.rows() }

@@ -23,5 +23,20 @@ pub Migrations is db.Schema {
         insert into account (name, role) values ('admin', 'admin')
         """,
     ),
+    db.step(
+      "create_chimney_and_flue",
+      """
+        create table chimney (
+          id bigserial primary key,
+          address text not null,
+          label text not null,
+          unique (address, label));
+        create table flue (
+          id bigserial primary key,
+          chimney_id bigint not null references chimney,
+          label text not null,
+          unique (chimney_id, label))
+        """,
+    ),
   ]
 }

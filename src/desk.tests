@@ -30,3 +30,12 @@ pub fn add_person(name: Str, role: Str) -> Person {
   id = admin().post("/accounts", body).int_at("id")
   Person { id, client: with_token(name, admin().post("/accounts/{id}/token", "").text_at("token")) }
 }
+
+pub fn add_chimney(address: Str) -> Int {
+  body = json.object().put("address", address).put("label", "North").finish()
+  admin().post("/chimneys", body).int_at("id")
+}
+
+pub fn add_flue(chimney: Int, label: Str) -> Int {
+  admin().post("/chimneys/{chimney}/flues", json.object().put("label", label).finish()).int_at("id")
+}

@@ -1,0 +1,59 @@
+// The register of chimneys, and of the flues in each.
+import error
+import json { Json }
+import sql { Row }
+import server/db { Page, Tx }
+import server/http { Created }
+import server/row_ids { Id }
+import server/verbs { Verbs }
+import ./access { Admin, Chimneys, Flues, Worker }
+import ./fields { Name, Paging }
+
+pub fn add_routes(edit router: http.Router<Text>) {
+  router.read("GET /chimneys", list_chimneys)
+  router.change("POST /chimneys", add_chimney)
+  router.change("POST /chimneys/:id/flues", add_flue)
+  router.read("GET /flues", list_flues)
+  router.query("GET /flues/:id", show_flue)
+}
+
+data Chimney is Json, Row { id: Id<Chimneys>, address: Text, label: Text }
+
+fn list_chimneys(worker: Worker, paging: Paging) -> Page<Chimney> {
+  db.page<Chimney>(access.chimneys(worker), "id", paging.page())
+}
+
+data NewChimney is Json { address: Name, label: Name }
+
+fn add_chimney(admin: Admin, edit tx: Tx, new: NewChimney) -> Created<Chimney> {
+  added = tx.execute_one<Chimney>("""
+    insert into {access.chimneys_to_register(admin)} (address, label)
+    values ({new.address}, {new.label})
+    on conflict (address, label) do nothing returning *
+    """)
+  Created(added else fail error.conflict("that address has such a chimney", code: "label_taken"))
+}
+
+data Flue is Json, Row { id: Id<Flues>, chimney_id: Int, label: Text }
+data NewFlue is Json { label: Name }
+
+fn add_flue(admin: Admin, edit tx: Tx, id: Int, new: NewFlue) -> Created<Flue> {
+  _ = error.found(tx.find<Chimney>(access.chimneys_to_register(admin), id))
+  added = tx.execute_one<Flue>("""
+    insert into {access.flues_to_register(admin)} (chimney_id, label) values ({id}, {new.label})
+    on conflict (chimney_id, label) do nothing returning *
+    """)
+  Created(added else fail error.conflict("that chimney has such a flue", code: "label_taken"))
+}
+
+data FlueFilter is http.Query { chimney_id: Int? = none }
+
+fn list_flues(worker: Worker, filter: FlueFilter, paging: Paging) -> Page<Flue> {
+  var rows = access.flues(worker)
+  if filter.chimney_id is some(chimney_id) { rows = rows.where("chimney_id = {chimney_id}") }
+  db.page<Flue>(rows, "id", paging.page())
+}
+
+fn show_flue(worker: Worker, edit tx: Tx, id: Int) -> Flue {
+  error.found(tx.find<Flue>(access.flues(worker), id))
+}
