@@ -7,7 +7,7 @@ import keys
 import sql { Row }
 import server/auth
 import server/http { SignedIn, Staff }
-import server/row_ids
+import server/row_ids { Id }
 import server/tables
 import server/verbs { NoDatabase }
 
@@ -29,6 +29,24 @@ pub Worker is verbs.Caller<Text> {
     if role_of(by) is :manager { fail error.forbidden() }
     Worker {}
   }
+}
+
+// Whoever may ask about appliances. A manager sees their own, and sweeps and administrators all.
+pub check Viewer { only_manager_id: Int? }
+
+pub Viewer is verbs.Caller<Text> {
+  checks = ["not a repairer"]
+  fn admit(take by: SignedIn<Text>, _: (), edit _tx: NoDatabase) -> Viewer {
+    match role_of(by) {
+      :manager => Viewer { only_manager_id: account_id_of(by) }
+      :sweep | :admin => Viewer { only_manager_id: none }
+      :repairer => fail error.forbidden()
+    }
+  }
+}
+
+fn account_id_of(caller: SignedIn<Text>) -> Int {
+  caller.id.to_int() else panic("sign_in gives an account's id")
 }
 
 fn role_of(caller: SignedIn<Text>) -> Role {
@@ -99,3 +117,51 @@ pub Flues is row_ids.Table {
 
 pub fn flues(_: Worker) -> sql.Rows<Flues> { Flues.rows().read_only() }
 pub fn flues_to_register(_: Admin) -> sql.Writable<Flues, sql.Everyone> { Flues.rows() }
+
+// ## Appliances
+
+pub type Appliances {}
+
+Appliances is tables.Shared {
+  name = "appliance"
+  fixed = ["flue_id"]
+}
+
+pub Appliances is row_ids.Table {
+  Key = Int
+  fn column() -> row_ids.Column { Appliances.whole().ids_in("id") }
+}
+
+pub fn appliances_to_register(_: Admin) -> sql.Writable<Appliances, sql.Everyone> {
+  Appliances.rows()
+}
+
+fn appliances(viewer: Viewer) -> sql.Rows<Appliances> {
+  all = Appliances.rows().read_only()
+  manager_id = viewer.only_manager_id else return all
+  all.where("manager_id = {manager_id}")
+}
+
+// An appliance and its flue, which is all that a manager learns about flues.
+pub data ConnectedAppliance is Row {
+  id: Id<Appliances>,
+  label: Text,
+  owner: Text,
+  manager_id: Int,
+  flue_id: Int,
+  flue_label: Text,
+  chimney_id: Int,
+  chimney_label: Text,
+  address: Text,
+}
+
+pub fn connected_appliances(viewer: Viewer) -> sql.Rows<ConnectedAppliance> {
+  """
+    select appliance.id, appliance.label, appliance.owner, appliance.manager_id,
+      appliance.flue_id, flue.label as flue_label,
+      flue.chimney_id, chimney.label as chimney_label, chimney.address
+    from {appliances(viewer)}
+    join {Flues.rows()} on flue.id = appliance.flue_id
+    join {Chimneys.rows()} on chimney.id = flue.chimney_id
+    """
+}

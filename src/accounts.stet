@@ -1,4 +1,5 @@
 // Administrators add accounts, and hand out their tokens.
+import error
 import json { Json }
 import sql { Row }
 import server/auth
@@ -22,6 +23,12 @@ data Account is Json, Row { id: Id<Accounts>, name: Text, role: Role }
 
 fn list_accounts(admin: Admin, paging: Paging) -> Page<Account> {
   db.page<Account>(access.accounts(admin), "id", paging.page())
+}
+
+// Fails with 400 unless the request's `field` names an account that has this role.
+pub fn check_role(admin: Admin, edit tx: Tx, field: Str, id: Int, role: Role) {
+  found = tx.one<Int>("select id from {access.accounts(admin)} where id = {id} and role = {role}")
+  _ = error.check_field(field, found, "must be the id of an account in that role")
 }
 
 data NewAccount is Json { name: Name, role: Role }

@@ -34,7 +34,7 @@ fn add_chimney(admin: Admin, edit tx: Tx, new: NewChimney) -> Created<Chimney> {
   Created(added else fail error.conflict("that address has such a chimney", code: "label_taken"))
 }
 
-data Flue is Json, Row { id: Id<Flues>, chimney_id: Int, label: Text }
+pub data Flue is Json, Row { id: Id<Flues>, chimney_id: Int, label: Text }
 data NewFlue is Json { label: Name }
 
 fn add_flue(admin: Admin, edit tx: Tx, id: Int, new: NewFlue) -> Created<Flue> {

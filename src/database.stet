@@ -38,5 +38,18 @@ pub Migrations is db.Schema {
           unique (chimney_id, label))
         """,
     ),
+    db.step(
+      "create_appliance",
+      """
+        create table appliance (
+          id bigserial primary key,
+          flue_id bigint not null references flue,
+          manager_id bigint not null references account,
+          label text not null,
+          owner text not null);
+        create index appliance_by_flue on appliance (flue_id, id);
+        create index appliance_by_manager on appliance (manager_id, id)
+        """,
+    ),
   ]
 }

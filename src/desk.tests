@@ -39,3 +39,8 @@ pub fn add_chimney(address: Str) -> Int {
 pub fn add_flue(chimney: Int, label: Str) -> Int {
   admin().post("/chimneys/{chimney}/flues", json.object().put("label", label).finish()).int_at("id")
 }
+
+pub fn connect_appliance(flue: Int, manager: Person, owner: Str = "Flat 1") -> Int {
+  body = json.object().put("label", "Boiler").put("owner", owner).put("manager_id", manager.id)
+  admin().post("/flues/{flue}/appliances", body.finish()).int_at("id")
+}

@@ -10,12 +10,14 @@ import server/db { Db }
 import server/http
 import ./access { Role }
 import ./accounts
+import ./appliances
 import ./chimneys
 import ./database
 
 fn add_routes(edit router: http.Router<Text>) {
   accounts.add_routes(edit router)
   chimneys.add_routes(edit router)
+  appliances.add_routes(edit router)
   router.health("/healthz", () => true)
 }
 

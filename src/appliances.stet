@@ -1,0 +1,75 @@
+// The stoves and boilers that are connected to each flue.
+import error
+import json { Json }
+import sql { Row }
+import server/db { Page, Tx }
+import server/http { Created }
+import server/row
+import server/row_ids { Id }
+import server/verbs { Verbs }
+import ./access { Admin, Appliances, ConnectedAppliance, Viewer }
+import ./accounts
+import ./chimneys { Flue }
+import ./fields { Name, Paging }
+
+pub fn add_routes(edit router: http.Router<Text>) {
+  router.change("POST /flues/:id/appliances", add_appliance)
+  router.read("GET /appliances", list_appliances)
+  router.query("GET /appliances/:id", show_appliance)
+}
+
+data NewAppliance is Json { label: Name, owner: Name, manager_id: Int }
+
+data Appliance is Json, Row {
+  id: Id<Appliances>,
+  label: Text,
+  owner: Text,
+  manager_id: Int,
+  flue_id: Int,
+}
+
+fn add_appliance(admin: Admin, edit tx: Tx, id: Int, new: NewAppliance) -> Created<Appliance> {
+  _ = error.found(tx.find<Flue>(access.flues_to_register(admin), id))
+  accounts.check_role(admin, edit tx, "manager_id", new.manager_id, :manager)
+  Created(row.required(tx.execute_one<Appliance>("""
+    insert into {access.appliances_to_register(admin)} (flue_id, manager_id, label, owner)
+    values ({id}, {new.manager_id}, {new.label}, {new.owner})
+    returning *
+    """)))
+}
+
+data ChimneyView is Json { id: Int, label: Text, address: Text }
+data FlueView is Json { id: Int, label: Text, chimney: ChimneyView }
+
+data ApplianceView is Json {
+  id: Id<Appliances>,
+  label: Text,
+  owner: Text,
+  manager_id: Int,
+  flue: FlueView,
+}
+
+fn view(found: ConnectedAppliance) -> ApplianceView {
+  chimney = ChimneyView { id: found.chimney_id, label: found.chimney_label, address: found.address }
+  ApplianceView {
+    id: found.id,
+    label: found.label,
+    owner: found.owner,
+    manager_id: found.manager_id,
+    flue: FlueView { id: found.flue_id, label: found.flue_label, chimney },
+  }
+}
+
+data Filter is http.Query { flue_id: Int? = none }
+
+fn list_appliances(viewer: Viewer, filter: Filter, paging: Paging) -> Page<ApplianceView> {
+  var rows = access.connected_appliances(viewer)
+  if filter.flue_id is some(flue_id) { rows = rows.where("flue_id = {flue_id}") }
+  page = db.page<ConnectedAppliance>(rows, "id", paging.page())
+  Page { items: page.items.map(view), next: page.next }
+}
+
+// Another manager's appliance gets 404, as if it didn't exist.
+fn show_appliance(viewer: Viewer, edit tx: Tx, id: Int) -> ApplianceView {
+  view(error.found(tx.find<ConnectedAppliance>(access.connected_appliances(viewer), id)))
+}
