@@ -165,3 +165,18 @@ pub fn connected_appliances(viewer: Viewer) -> sql.Rows<ConnectedAppliance> {
     join {Chimneys.rows()} on chimney.id = flue.chimney_id
     """
 }
+
+// ## Qualifications
+
+pub type Qualifications {}
+
+Qualifications is tables.Shared {
+  name = "qualification"
+  fixed = ["sweep_id", "first_day", "last_day"]
+}
+
+pub fn qualifications(_: Worker) -> sql.Rows<Qualifications> { Qualifications.rows().read_only() }
+
+pub fn qualifications_to_record(_: Admin) -> sql.Writable<Qualifications, sql.Everyone> {
+  Qualifications.rows()
+}

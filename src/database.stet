@@ -51,5 +51,17 @@ pub Migrations is db.Schema {
         create index appliance_by_manager on appliance (manager_id, id)
         """,
     ),
+    db.step(
+      "create_qualification",
+      """
+        create table qualification (
+          id bigserial primary key,
+          sweep_id bigint not null references account,
+          first_day date not null,
+          last_day date not null check (last_day >= first_day),
+          withdrawn_from date);
+        create index qualification_by_sweep on qualification (sweep_id, id)
+        """,
+    ),
   ]
 }

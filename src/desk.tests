@@ -2,7 +2,7 @@
 import json
 import keys { FakeKeys }
 import server/db { Schema }
-import server/scenarios { TestClient, as_user }
+import server/scenarios { Reply, TestClient, as_user }
 import server/test_db
 import ./database
 import ./main
@@ -43,4 +43,18 @@ pub fn add_flue(chimney: Int, label: Str) -> Int {
 pub fn connect_appliance(flue: Int, manager: Person, owner: Str = "Flat 1") -> Int {
   body = json.object().put("label", "Boiler").put("owner", owner).put("manager_id", manager.id)
   admin().post("/flues/{flue}/appliances", body.finish()).int_at("id")
+}
+
+pub fn qualify(
+  sweep: Person,
+  first_day: Str = "2027-01-01",
+  last_day: Str = "2029-12-31",
+) -> Reply {
+  body = json.object().put("first_day", first_day).put("last_day", last_day)
+  admin().post("/qualifications", body.put("sweep_id", sweep.id).finish())
+}
+
+pub fn withdraw(qualification: Int, from: Str) -> Reply {
+  body = json.object().put("from", from).finish()
+  admin().post("/qualifications/{qualification}/withdrawal", body)
 }

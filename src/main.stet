@@ -13,11 +13,13 @@ import ./accounts
 import ./appliances
 import ./chimneys
 import ./database
+import ./qualifications
 
 fn add_routes(edit router: http.Router<Text>) {
   accounts.add_routes(edit router)
   chimneys.add_routes(edit router)
   appliances.add_routes(edit router)
+  qualifications.add_routes(edit router)
   router.health("/healthz", () => true)
 }
 

@@ -1,0 +1,62 @@
+// Administrators record which sweeps are qualified to reinspect, and on which days.
+import error
+import json { Json }
+import sql { Row }
+import time { Date }
+import server/db { Page, Tx }
+import server/http { Created }
+import server/row
+import server/verbs { Verbs }
+import ./access { Admin, Worker }
+import ./accounts
+import ./fields { Paging }
+
+pub fn add_routes(edit router: http.Router<Text>) {
+  router.read("GET /qualifications", list_qualifications)
+  router.change("POST /qualifications", add_qualification)
+  router.change("POST /qualifications/:id/withdrawal", withdraw)
+}
+
+data Qualification is Row {
+  id: Int,
+  sweep_id: Int,
+  first_day: Date,
+  last_day: Date,
+  withdrawn_from: Date?,
+}
+
+Qualification is Json { writes_null = true }
+
+data Filter is http.Query { sweep_id: Int? = none }
+
+fn list_qualifications(worker: Worker, filter: Filter, paging: Paging) -> Page<Qualification> {
+  var rows = access.qualifications(worker)
+  if filter.sweep_id is some(sweep_id) { rows = rows.where("sweep_id = {sweep_id}") }
+  db.page<Qualification>(rows, "id", paging.page())
+}
+
+data NewQualification is Json { sweep_id: Int, first_day: Date, last_day: Date }
+
+fn add_qualification(admin: Admin, edit tx: Tx, new: NewQualification) -> Created<Qualification> {
+  if new.last_day < new.first_day { fail error.bad_request("last_day is before first_day") }
+  accounts.check_role(admin, edit tx, "sweep_id", new.sweep_id, :sweep)
+  added = row.required(tx.execute_one<Qualification>("""
+    insert into {access.qualifications_to_record(admin)} (sweep_id, first_day, last_day)
+    values ({new.sweep_id}, {new.first_day}, {new.last_day})
+    returning *
+    """))
+  Created(added)
+}
+
+data Withdrawal is Json { from: Date }
+
+// Of several withdrawals the earliest day stands, so that withdrawing never qualifies anyone.
+fn withdraw(admin: Admin, edit tx: Tx, id: Int, withdrawal: Withdrawal) -> Qualification {
+  withdrawn = error.found(tx.execute_one<Qualification>("""
+    update {access.qualifications_to_record(admin)}
+    set withdrawn_from = least(withdrawn_from, {withdrawal.from})
+    where id = {id}
+    returning *
+    """))
+  withdrawn
+}

@@ -1,0 +1,30 @@
+import keys
+import server/scenarios
+import ./desk { add_person, qualify, with_server }
+
+with scenarios
+with Keys, keys.KeyChecks = desk.fake_keys()
+
+test "only an administrator qualifies anyone, and only a sweep" {
+  with_server(() => {
+    (sam, rob) = (add_person("sam", "sweep"), add_person("rob", "repairer"))
+    own = `{"first_day":"2027-01-01","last_day":"2027-12-31","sweep_id":` + "{sam.id}}"
+    expect sam.client.post("/qualifications", own).status() == 403
+    expect qualify(rob).status() == 400
+    expect qualify(sam, "2027-03-02", "2027-03-01").status() == 400
+    expect qualify(sam, "0000-01-01", "2027-03-01").status() == 400
+    expect qualify(sam, "2027-03-01", "2027-03-01").status() == 201
+    expect sam.client.get("/qualifications?sweep_id={sam.id}").int_at("items.size") == 1
+    expect sam.client.get("/qualifications?sweep_id={rob.id}").int_at("items.size") == 0
+  })
+}
+
+test "a second withdrawal can't give days back" {
+  with_server(() => {
+    id = qualify(add_person("sam", "sweep")).int_at("id")
+    expect desk.withdraw(id, "2027-06-01").text_at("withdrawn_from") == "2027-06-01"
+    expect desk.withdraw(id, "2027-07-01").text_at("withdrawn_from") == "2027-06-01"
+    expect desk.withdraw(id, "2027-05-01").text_at("withdrawn_from") == "2027-05-01"
+    expect desk.withdraw(99, "2027-05-01").status() == 404
+  })
+}
