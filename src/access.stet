@@ -10,6 +10,7 @@ import server/http { SignedIn, Staff }
 import server/row_ids { Id }
 import server/tables
 import server/verbs { NoDatabase }
+import ./clearance { Standing }
 
 // ## Callers
 
@@ -19,6 +20,16 @@ pub Role is Json
 pub Role is Row
 
 pub type Admin = Staff<Text>
+
+pub check Sweep { pub readonly id: Int }
+
+pub Sweep is verbs.Caller<Text> {
+  checks = ["sweep"]
+  fn admit(take by: SignedIn<Text>, _: (), edit _tx: NoDatabase) -> Sweep {
+    if role_of(by) is not :sweep { fail error.forbidden() }
+    Sweep { id: account_id_of(by) }
+  }
+}
 
 // A sweep, a repairer or an administrator. They work on any flue, so they may read about all.
 pub check Worker {}
@@ -150,6 +161,7 @@ pub data ConnectedAppliance is Row {
   manager_id: Int,
   flue_id: Int,
   flue_label: Text,
+  standing: Standing,
   chimney_id: Int,
   chimney_label: Text,
   address: Text,
@@ -158,7 +170,7 @@ pub data ConnectedAppliance is Row {
 pub fn connected_appliances(viewer: Viewer) -> sql.Rows<ConnectedAppliance> {
   """
     select appliance.id, appliance.label, appliance.owner, appliance.manager_id,
-      appliance.flue_id, flue.label as flue_label,
+      appliance.flue_id, flue.label as flue_label, flue.standing,
       flue.chimney_id, chimney.label as chimney_label, chimney.address
     from {appliances(viewer)}
     join {Flues.rows()} on flue.id = appliance.flue_id
@@ -180,3 +192,26 @@ pub fn qualifications(_: Worker) -> sql.Rows<Qualifications> { Qualifications.ro
 pub fn qualifications_to_record(_: Admin) -> sql.Writable<Qualifications, sql.Everyone> {
   Qualifications.rows()
 }
+
+// ## Inspections
+
+pub type Inspections {}
+Inspections is tables.Shared { name = "inspection" }
+
+pub Inspections is row_ids.Table {
+  Key = Int
+  fn column() -> row_ids.Column { Inspections.whole().ids_in("id") }
+}
+
+pub fn inspections(_: Worker) -> sql.Rows<Inspections> { Inspections.rows().read_only() }
+
+pub fn inspections_to_record(_: Sweep) -> sql.Writable<Inspections, sql.Everyone> {
+  Inspections.rows()
+}
+
+// ## For working out a flue's standing
+// These take no caller, so package.stet lets only history.stet use them.
+
+pub fn all_flues() -> sql.Writable<Flues, sql.Everyone> { Flues.rows() }
+pub fn all_inspections() -> sql.Rows<Inspections> { Inspections.rows().read_only() }
+pub fn all_qualifications() -> sql.Rows<Qualifications> { Qualifications.rows().read_only() }

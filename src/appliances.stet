@@ -10,6 +10,7 @@ import server/verbs { Verbs }
 import ./access { Admin, Appliances, ConnectedAppliance, Viewer }
 import ./accounts
 import ./chimneys { Flue }
+import ./clearance { Standing }
 import ./fields { Name, Paging }
 
 pub fn add_routes(edit router: http.Router<Text>) {
@@ -39,7 +40,7 @@ fn add_appliance(admin: Admin, edit tx: Tx, id: Int, new: NewAppliance) -> Creat
 }
 
 data ChimneyView is Json { id: Int, label: Text, address: Text }
-data FlueView is Json { id: Int, label: Text, chimney: ChimneyView }
+data FlueView is Json { id: Int, label: Text, standing: Standing, chimney: ChimneyView }
 
 data ApplianceView is Json {
   id: Id<Appliances>,
@@ -56,15 +57,24 @@ fn view(found: ConnectedAppliance) -> ApplianceView {
     label: found.label,
     owner: found.owner,
     manager_id: found.manager_id,
-    flue: FlueView { id: found.flue_id, label: found.flue_label, chimney },
+    flue: FlueView {
+      id: found.flue_id,
+      label: found.flue_label,
+      standing: found.standing,
+      chimney,
+    },
   }
 }
 
-data Filter is http.Query { flue_id: Int? = none }
+data Filter is http.Query { flue_id: Int? = none, suspended: Bool? = none }
 
 fn list_appliances(viewer: Viewer, filter: Filter, paging: Paging) -> Page<ApplianceView> {
   var rows = access.connected_appliances(viewer)
   if filter.flue_id is some(flue_id) { rows = rows.where("flue_id = {flue_id}") }
+  if filter.suspended is some(is_suspended) {
+    rows = rows.where(if is_suspended { "standing <> 'clear'" } else { "standing = 'clear'" })
+  }
+
   page = db.page<ConnectedAppliance>(rows, "id", paging.page())
   Page { items: page.items.map(view), next: page.next }
 }

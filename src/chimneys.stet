@@ -7,6 +7,7 @@ import server/http { Created }
 import server/row_ids { Id }
 import server/verbs { Verbs }
 import ./access { Admin, Chimneys, Flues, Worker }
+import ./clearance { Standing }
 import ./fields { Name, Paging }
 
 pub fn add_routes(edit router: http.Router<Text>) {
@@ -34,7 +35,7 @@ fn add_chimney(admin: Admin, edit tx: Tx, new: NewChimney) -> Created<Chimney> {
   Created(added else fail error.conflict("that address has such a chimney", code: "label_taken"))
 }
 
-pub data Flue is Json, Row { id: Id<Flues>, chimney_id: Int, label: Text }
+pub data Flue is Json, Row { id: Id<Flues>, chimney_id: Int, label: Text, standing: Standing }
 data NewFlue is Json { label: Name }
 
 fn add_flue(admin: Admin, edit tx: Tx, id: Int, new: NewFlue) -> Created<Flue> {
@@ -46,11 +47,12 @@ fn add_flue(admin: Admin, edit tx: Tx, id: Int, new: NewFlue) -> Created<Flue> {
   Created(added else fail error.conflict("that chimney has such a flue", code: "label_taken"))
 }
 
-data FlueFilter is http.Query { chimney_id: Int? = none }
+data FlueFilter is http.Query { chimney_id: Int? = none, standing: Standing? = none }
 
 fn list_flues(worker: Worker, filter: FlueFilter, paging: Paging) -> Page<Flue> {
   var rows = access.flues(worker)
   if filter.chimney_id is some(chimney_id) { rows = rows.where("chimney_id = {chimney_id}") }
+  if filter.standing is some(standing) { rows = rows.where("standing = {standing}") }
   db.page<Flue>(rows, "id", paging.page())
 }
 

@@ -1,6 +1,7 @@
 // The tables and their rules. Every statement in the program is checked against them when it's
 // tested.
 import server/db
+import server/db_rules
 import server/idempotency_sql
 
 pub type Migrations {}
@@ -63,5 +64,28 @@ pub Migrations is db.Schema {
         create index qualification_by_sweep on qualification (sweep_id, id)
         """,
     ),
+    // Repairs take their ids from work_id too, so the ids give the order of a flue's entries.
+    // `standing` is what history.stet last worked out for the flue.
+    db.step(
+      "create_inspection",
+      """
+        create sequence work_id;
+        create table inspection (
+          id bigint primary key default nextval('work_id'),
+          flue_id bigint not null references flue,
+          sweep_id bigint not null references account,
+          finding text not null check (finding in ('passed', 'defective', 'dangerous')),
+          notes text not null,
+          inspected_at timestamptz not null,
+          day date not null,
+          recorded_at timestamptz not null default now());
+        create index inspection_by_flue on inspection (flue_id, id);
+        alter table flue add column standing text not null default 'clear'
+          check (standing in ('clear', 'awaiting_repair', 'awaiting_reinspection'));
+        create index flue_by_standing on flue (standing, id)
+        """,
+    ),
+    db_rules.on_update("inspection_is_final", "inspection", "false"),
+    db_rules.on_delete("inspection_is_kept", "inspection", "false"),
   ]
 }

@@ -2,7 +2,7 @@
 import json
 import keys { FakeKeys }
 import server/db { Schema }
-import server/scenarios { Reply, TestClient, as_user }
+import server/scenarios { Reply, TestClient, as_user, move_clock }
 import server/test_db
 import ./database
 import ./main
@@ -15,7 +15,11 @@ pub fn fake_keys() -> FakeKeys {
 }
 
 // The clock starts on 2027-03-01, just after 09:00 UTC.
-pub fn with_server(scene: fn()) { test_db.run(main.main, database.Migrations.steps, scene) }
+pub fn with_server(scene: fn()) { with_server_in("UTC", scene) }
+
+pub fn with_server_in(time_zone: Str, scene: fn()) {
+  test_db.run(main.main, database.Migrations.steps, settings: ["TZ={time_zone}"], scene)
+}
 
 fn with_token(name: Str, token: Str) -> TestClient {
   as_user(name).with_header("authorization", "Bearer {token}")
@@ -57,4 +61,32 @@ pub fn qualify(
 pub fn withdraw(qualification: Int, from: Str) -> Reply {
   body = json.object().put("from", from).finish()
   admin().post("/qualifications/{qualification}/withdrawal", body)
+}
+
+// With no `at`, it's made now, a minute after the last piece of work.
+pub fn inspect(sweep: Person, flue: Int, finding: Str, at: Str? = none) -> Reply {
+  move_clock(1m)
+  var body = json.object().put("finding", finding)
+  if at is some(moment) { body = body.put("inspected_at", moment) }
+  sweep.client.post("/flues/{flue}/inspections", body.finish())
+}
+
+pub fn standing(flue: Int) -> Text { admin().get("/flues/{flue}").text_at("standing") }
+
+// A flue with a boiler on it, and a person in each role. The sweep isn't qualified yet.
+pub data Site {
+  chimney: Int,
+  flue: Int,
+  boiler: Int,
+  manager: Person,
+  sweep: Person,
+  repairer: Person,
+}
+
+pub fn add_site() -> Site {
+  manager = add_person("meg", "manager")
+  (sweep, repairer) = (add_person("sam", "sweep"), add_person("rob", "repairer"))
+  chimney = add_chimney("1 Mill Lane")
+  flue = add_flue(chimney, "A")
+  Site { chimney, flue, boiler: connect_appliance(flue, manager), manager, sweep, repairer }
 }

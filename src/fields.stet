@@ -5,5 +5,7 @@ pub type Name = Text
   where not it.is_blank() and it.char_count() <= 200,
     "must have 1 to 200 characters, and not be blank"
 
+pub type Notes = Text where it.char_count() <= 10_000
+
 // Reads a list's `after` and `limit` from the query string.
 pub type Paging = owned.Wanted<100>

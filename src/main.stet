@@ -5,6 +5,7 @@ import cores
 import keys
 import settings
 import system
+import zone
 import server/config
 import server/db { Db }
 import server/http
@@ -13,6 +14,7 @@ import ./accounts
 import ./appliances
 import ./chimneys
 import ./database
+import ./inspections
 import ./qualifications
 
 fn add_routes(edit router: http.Router<Text>) {
@@ -20,6 +22,7 @@ fn add_routes(edit router: http.Router<Text>) {
   chimneys.add_routes(edit router)
   appliances.add_routes(edit router)
   qualifications.add_routes(edit router)
+  inspections.add_routes(edit router)
   router.health("/healthz", () => true)
 }
 
@@ -33,6 +36,8 @@ fn main() {
     fail config.invalid("ADMIN_TOKEN", "it's under 16 bytes, so it could be guessed")
   }
 
+  // TZ decides which day a piece of work was done on.
+  local_zone = zone.local(system.time_zone())
   http_config = http.Config { max_body: 65_536, staff_role: Int(Role.admin) }
 
   // Check the settings first, since a migration can't be undone.
@@ -47,7 +52,7 @@ fn main() {
   // connections. Each has its own copy of anything that's created inside this call
   // (`stet doc SERVICE.cores`).
   cores.each(config.core_count(port), _ => {
-    with Db = opened {
+    with Db = opened, settings.Given = settings.give(local_zone) {
       http.serve(
         host,
         port,

@@ -1,0 +1,15 @@
+// The server's local days, and the times that callers give for their work.
+import error
+import settings
+import time { Date }
+import zone { Zone }
+
+pub fn day_of(moment: Moment) -> Date { settings.Given<Zone>.get().to_local(moment).date }
+
+// Work with no time was done just now. A time in the future is refused, since that work would seem
+// to follow a danger that has yet to be found.
+pub fn time_of_work(field: Str, given: Moment?) -> Moment {
+  now = Clock.now()
+  moment = given else now
+  error.check_field(field, if moment <= now { moment } else { none }, "can't be in the future")
+}

@@ -1,0 +1,30 @@
+// Keeps each flue's stored standing in step with its history. Whatever adds to a history has to
+// call `update_standing` in the same transaction.
+import error
+import server/db { Tx }
+import ./access
+import ./clearance { Qualification, Standing, Work }
+
+// Call this before adding to a flue's history, so that its entries get their ids in the order in
+// which they're committed. It fails with 404 if there's no such flue.
+pub fn lock_flue(edit tx: Tx, flue_id: Int) {
+  _ = error.found(
+    tx.one<Int>("select id from {access.all_flues()} where id = {flue_id} for update")
+  )
+}
+
+pub fn update_standing(edit tx: Tx, flue_id: Int) -> Standing {
+  history = tx.all<Work>("""
+    select finding as kind, sweep_id as worker_id, inspected_at as done_at, day
+    from {access.all_inspections()} where flue_id = {flue_id}
+    order by id
+    """)
+  qualifications = tx.all<Qualification>("""
+    select * from {access.all_qualifications()}
+    where sweep_id in (select sweep_id from {access.all_inspections()} where flue_id = {flue_id})
+    """)
+
+  standing = clearance.standing(history, qualifications)
+  tx.must_change("update {access.all_flues()} set standing = {standing} where id = {flue_id}")
+  standing
+}
