@@ -8,5 +8,6 @@ limits src/main.stet
 
   // One file says which rows a statement can reach. Plain SQL can reach any (stet doc POSTGRES).
   only src/access may use server/tables
-  only src/history may use src/access.all_flues, src/access.all_inspections, src/access.all_qualifications
+  only src/history may use src/access.all_flues, src/access.all_inspections
+  only src/history may use src/access.all_repairs, src/access.all_qualifications
   nobody may use db.unchecked

@@ -31,6 +31,16 @@ pub Sweep is verbs.Caller<Text> {
   }
 }
 
+pub check Repairer { pub readonly id: Int }
+
+pub Repairer is verbs.Caller<Text> {
+  checks = ["repairer"]
+  fn admit(take by: SignedIn<Text>, _: (), edit _tx: NoDatabase) -> Repairer {
+    if role_of(by) is not :repairer { fail error.forbidden() }
+    Repairer { id: account_id_of(by) }
+  }
+}
+
 // A sweep, a repairer or an administrator. They work on any flue, so they may read about all.
 pub check Worker {}
 
@@ -209,9 +219,23 @@ pub fn inspections_to_record(_: Sweep) -> sql.Writable<Inspections, sql.Everyone
   Inspections.rows()
 }
 
+// ## Repairs
+
+pub type Repairs {}
+Repairs is tables.Shared { name = "repair" }
+
+pub Repairs is row_ids.Table {
+  Key = Int
+  fn column() -> row_ids.Column { Repairs.whole().ids_in("id") }
+}
+
+pub fn repairs(_: Worker) -> sql.Rows<Repairs> { Repairs.rows().read_only() }
+pub fn repairs_to_log(_: Repairer) -> sql.Writable<Repairs, sql.Everyone> { Repairs.rows() }
+
 // ## For working out a flue's standing
 // These take no caller, so package.stet lets only history.stet use them.
 
 pub fn all_flues() -> sql.Writable<Flues, sql.Everyone> { Flues.rows() }
 pub fn all_inspections() -> sql.Rows<Inspections> { Inspections.rows().read_only() }
+pub fn all_repairs() -> sql.Rows<Repairs> { Repairs.rows().read_only() }
 pub fn all_qualifications() -> sql.Rows<Qualifications> { Qualifications.rows().read_only() }

@@ -87,5 +87,21 @@ pub Migrations is db.Schema {
     ),
     db_rules.on_update("inspection_is_final", "inspection", "false"),
     db_rules.on_delete("inspection_is_kept", "inspection", "false"),
+    db.step(
+      "create_repair",
+      """
+        create table repair (
+          id bigint primary key default nextval('work_id'),
+          flue_id bigint not null references flue,
+          repairer_id bigint not null references account,
+          description text not null,
+          repaired_at timestamptz not null,
+          day date not null,
+          recorded_at timestamptz not null default now());
+        create index repair_by_flue on repair (flue_id, id)
+        """,
+    ),
+    db_rules.on_update("repair_is_final", "repair", "false"),
+    db_rules.on_delete("repair_is_kept", "repair", "false"),
   ]
 }

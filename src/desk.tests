@@ -71,6 +71,13 @@ pub fn inspect(sweep: Person, flue: Int, finding: Str, at: Str? = none) -> Reply
   sweep.client.post("/flues/{flue}/inspections", body.finish())
 }
 
+pub fn repair(repairer: Person, flue: Int, at: Str? = none) -> Reply {
+  move_clock(1m)
+  var body = json.object().put("description", "Relined")
+  if at is some(moment) { body = body.put("repaired_at", moment) }
+  repairer.client.post("/flues/{flue}/repairs", body.finish())
+}
+
 pub fn standing(flue: Int) -> Text { admin().get("/flues/{flue}").text_at("standing") }
 
 // A flue with a boiler on it, and a person in each role. The sweep isn't qualified yet.

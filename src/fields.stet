@@ -7,5 +7,7 @@ pub type Name = Text
 
 pub type Notes = Text where it.char_count() <= 10_000
 
+pub type Description = Notes where not it.is_blank(), "can't be blank"
+
 // Reads a list's `after` and `limit` from the query string.
 pub type Paging = owned.Wanted<100>

@@ -15,8 +15,11 @@ pub fn lock_flue(edit tx: Tx, flue_id: Int) {
 
 pub fn update_standing(edit tx: Tx, flue_id: Int) -> Standing {
   history = tx.all<Work>("""
-    select finding as kind, sweep_id as worker_id, inspected_at as done_at, day
+    select id, finding as kind, sweep_id as worker_id, inspected_at as done_at, day
     from {access.all_inspections()} where flue_id = {flue_id}
+    union all
+    select id, 'repair', repairer_id, repaired_at, day
+    from {access.all_repairs()} where flue_id = {flue_id}
     order by id
     """)
   qualifications = tx.all<Qualification>("""

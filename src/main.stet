@@ -16,6 +16,7 @@ import ./chimneys
 import ./database
 import ./inspections
 import ./qualifications
+import ./repairs
 
 fn add_routes(edit router: http.Router<Text>) {
   accounts.add_routes(edit router)
@@ -23,6 +24,7 @@ fn add_routes(edit router: http.Router<Text>) {
   appliances.add_routes(edit router)
   qualifications.add_routes(edit router)
   inspections.add_routes(edit router)
+  repairs.add_routes(edit router)
   router.health("/healthz", () => true)
 }
 
