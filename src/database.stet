@@ -103,5 +103,9 @@ pub Migrations is db.Schema {
     ),
     db_rules.on_update("repair_is_final", "repair", "false"),
     db_rules.on_delete("repair_is_kept", "repair", "false"),
+    db.step(
+      "index_inspection_by_sweep",
+      "create index inspection_by_sweep on inspection (sweep_id, day)",
+    ),
   ]
 }

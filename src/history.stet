@@ -1,5 +1,5 @@
-// Keeps each flue's stored standing in step with its history. Whatever adds to a history has to
-// call `update_standing` in the same transaction.
+// Keeps each flue's stored standing in step with its history. Whatever adds to a history, or
+// changes a qualification, has to call one of the updates here in the same transaction.
 import error
 import server/db { Tx }
 import ./access
@@ -30,4 +30,17 @@ pub fn update_standing(edit tx: Tx, flue_id: Int) -> Standing {
   standing = clearance.standing(history, qualifications)
   tx.must_change("update {access.all_flues()} set standing = {standing} where id = {flue_id}")
   standing
+}
+
+// Updates each flue whose standing could depend on this qualification.
+pub fn update_standings_under(edit tx: Tx, held: Qualification) {
+  flue_ids = tx.all<Int>("""
+    select distinct flue_id from {access.all_inspections()}
+    where finding = 'dangerous' and flue_id in (
+      select flue_id from {access.all_inspections()}
+      where sweep_id = {held.sweep_id} and finding = 'passed'
+        and day between {held.first_day} and {held.last_day})
+    order by flue_id
+    """)
+  for flue_id in flue_ids { _ = update_standing(edit tx, flue_id) }
 }

@@ -9,7 +9,9 @@ import server/row
 import server/verbs { Verbs }
 import ./access { Admin, Worker }
 import ./accounts
+import ./clearance
 import ./fields { Paging }
+import ./history
 
 pub fn add_routes(edit router: http.Router<Text>) {
   router.read("GET /qualifications", list_qualifications)
@@ -26,6 +28,11 @@ data Qualification is Row {
 }
 
 Qualification is Json { writes_null = true }
+
+fn Qualification.terms(self) -> clearance.Qualification {
+  Qualification { sweep_id, first_day, last_day, withdrawn_from, .. } = self
+  clearance.Qualification { sweep_id, first_day, last_day, withdrawn_from }
+}
 
 data Filter is http.Query { sweep_id: Int? = none }
 
@@ -45,6 +52,7 @@ fn add_qualification(admin: Admin, edit tx: Tx, new: NewQualification) -> Create
     values ({new.sweep_id}, {new.first_day}, {new.last_day})
     returning *
     """))
+  history.update_standings_under(edit tx, added.terms())
   Created(added)
 }
 
@@ -58,5 +66,6 @@ fn withdraw(admin: Admin, edit tx: Tx, id: Int, withdrawal: Withdrawal) -> Quali
     where id = {id}
     returning *
     """))
+  history.update_standings_under(edit tx, withdrawn.terms())
   withdrawn
 }

@@ -1,6 +1,6 @@
 import keys
 import server/scenarios
-import ./desk { add_person, qualify, with_server }
+import ./desk { Site, add_person, add_site, inspect, qualify, repair, with_server }
 
 with scenarios
 with Keys, keys.KeyChecks = desk.fake_keys()
@@ -26,5 +26,35 @@ test "a second withdrawal can't give days back" {
     expect desk.withdraw(id, "2027-07-01").text_at("withdrawn_from") == "2027-06-01"
     expect desk.withdraw(id, "2027-05-01").text_at("withdrawn_from") == "2027-05-01"
     expect desk.withdraw(99, "2027-05-01").status() == 404
+  })
+}
+
+// The sweep passes the repaired flue on February 3.
+fn reinspected_site() -> Site {
+  site = add_site()
+  _ = inspect(site.sweep, site.flue, "dangerous", "2027-02-01T10:00:00Z")
+  _ = repair(site.repairer, site.flue, "2027-02-02T10:00:00Z")
+  _ = inspect(site.sweep, site.flue, "passed", "2027-02-03T10:00:00Z")
+  site
+}
+
+test "a qualification that's recorded late counts for the days that it covers" {
+  with_server(() => {
+    Site { flue, sweep, .. } = reinspected_site()
+    _ = qualify(sweep, "2027-02-04", "2027-12-31")
+    expect desk.standing(flue) == "awaiting_reinspection"
+    _ = qualify(sweep, "2027-02-03", "2027-02-03")
+    expect desk.standing(flue) == "clear"
+  })
+}
+
+test "a withdrawal undoes a clearance only if it reaches back to that day" {
+  with_server(() => {
+    Site { flue, sweep, .. } = reinspected_site()
+    id = qualify(sweep).int_at("id")
+    _ = desk.withdraw(id, "2027-02-04")
+    expect desk.standing(flue) == "clear"
+    _ = desk.withdraw(id, "2027-02-03")
+    expect desk.standing(flue) == "awaiting_reinspection"
   })
 }
