@@ -107,5 +107,26 @@ pub Migrations is db.Schema {
       "index_inspection_by_sweep",
       "create index inspection_by_sweep on inspection (sweep_id, day)",
     ),
+    // The proof in clearance.stet can't see whether a route stores its answer. This can.
+    db_rules.always(
+      "clear_only_after_reinspection",
+      "flue",
+      """
+        standing <> 'clear'
+        or not exists (select 1 from inspection where flue_id = flue.id and finding = 'dangerous')
+        or exists (
+          select 1 from inspection pass join qualification held on held.sweep_id = pass.sweep_id
+          where pass.flue_id = flue.id and pass.finding = 'passed'
+            and pass.day between held.first_day and held.last_day
+            and (held.withdrawn_from is null or pass.day < held.withdrawn_from)
+            and pass.id > (
+              select max(id) from inspection where flue_id = flue.id and finding = 'dangerous')
+            and pass.inspected_at > (
+              select min(repaired_at) from repair
+              where flue_id = flue.id and repaired_at > (
+                select max(inspected_at) from inspection
+                where flue_id = flue.id and finding = 'dangerous')))
+        """,
+    ),
   ]
 }
