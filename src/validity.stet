@@ -1,0 +1,42 @@
+// When a certificate may be issued, how long it lasts, and what it's worth today.
+import json { Json }
+import time { Date }
+import ./clearance { Standing }
+
+const days_valid = 365
+
+// The day of the inspection is the first.
+pub fn last_valid_day(inspected_on: Date) -> Date {
+  claim result.day_number() == inspected_on.day_number() + 364
+
+  inspected_on.plus_days(days_valid - 1) else panic("no inspection is dated in the future")
+}
+
+pub type Status = valid | suspended | expired | uncertified
+pub Status is Json
+
+// A certificate has no status of its own to store, so none can be missed when its flue is
+// suspended. `valid_until` is none for an appliance that has never had one.
+pub fn status(standing: Standing, valid_until: Date?, today: Date) -> Status {
+  claim (result == :suspended) == (standing != :clear)
+  claim (result == :valid) == (standing == :clear and valid_until is some(last) and today <= last)
+
+  if standing != :clear { return :suspended }
+  last_day = valid_until else return :uncertified
+  if today <= last_day { :valid } else { :expired }
+}
+
+// The inspection that a new certificate would rest on, and how its flue stands now.
+pub data Basis { has_passed: Bool, is_latest: Bool, valid_until: Date, standing: Standing }
+
+pub type Refusal = not_passed | flue_suspended | superseded | too_old
+
+pub fn Basis.refusal(self, today: Date) -> Refusal? {
+  claim (result is none)
+    == (@has_passed and @is_latest and status(@standing, @valid_until, today) == :valid)
+
+  if not @has_passed { return :not_passed }
+  if @standing != :clear { return :flue_suspended }
+  if not @is_latest { return :superseded }
+  if @valid_until < today { :too_old } else { none }
+}
