@@ -5,6 +5,7 @@ import error
 import json { Json }
 import keys
 import sql { Row }
+import time { Date }
 import server/auth
 import server/http { SignedIn, Staff }
 import server/row_ids { Id }
@@ -175,13 +176,16 @@ pub data ConnectedAppliance is Row {
   chimney_id: Int,
   chimney_label: Text,
   address: Text,
+  valid_until: Date?,  // The last day of its latest certificate.
 }
 
 pub fn connected_appliances(viewer: Viewer) -> sql.Rows<ConnectedAppliance> {
   """
     select appliance.id, appliance.label, appliance.owner, appliance.manager_id,
       appliance.flue_id, flue.label as flue_label, flue.standing,
-      flue.chimney_id, chimney.label as chimney_label, chimney.address
+      flue.chimney_id, chimney.label as chimney_label, chimney.address,
+      (select max(valid_until) from {Certificates.rows()} where appliance_id = appliance.id)
+        as valid_until
     from {appliances(viewer)}
     join {Flues.rows()} on flue.id = appliance.flue_id
     join {Chimneys.rows()} on chimney.id = flue.chimney_id
@@ -231,6 +235,42 @@ pub Repairs is row_ids.Table {
 
 pub fn repairs(_: Worker) -> sql.Rows<Repairs> { Repairs.rows().read_only() }
 pub fn repairs_to_log(_: Repairer) -> sql.Writable<Repairs, sql.Everyone> { Repairs.rows() }
+
+// ## Certificates
+
+pub type Certificates {}
+Certificates is tables.Shared { name = "certificate" }
+
+pub fn certificates_to_issue(_: Sweep) -> sql.Writable<Certificates, sql.Everyone> {
+  Certificates.rows()
+}
+
+pub fn flues_to_certify(_: Sweep) -> sql.Rows<Flues> { Flues.rows().read_only() }
+pub fn appliances_to_certify(_: Sweep) -> sql.Rows<Appliances> { Appliances.rows().read_only() }
+
+pub data Certificate is Row {
+  id: Int,
+  inspection_id: Int,
+  flue_id: Int,
+  appliance_id: Int?,
+  valid_until: Date,
+  issued_at: Moment,
+}
+
+pub data CertificateOnFlue is Row { certificate: Certificate, standing: Standing }
+
+// A manager sees their appliances' certificates, and those of the flues that they're on.
+pub fn certificates(viewer: Viewer) -> sql.Rows<CertificateOnFlue> {
+  var visible = Certificates.rows().read_only()
+  if viewer.only_manager_id is not none {
+    visible = visible.where("""
+      flue_id in (select appliance.flue_id from {appliances(viewer)})
+      and (appliance_id is null or appliance_id in (select appliance.id from {appliances(viewer)}))
+      """)
+  }
+
+  "select certificate.*, flue.standing from {visible} join {Flues.rows()} on flue.id = certificate.flue_id"
+}
 
 // ## For working out a flue's standing
 // These take no caller, so package.stet lets only history.stet use them.

@@ -2,6 +2,7 @@
 import error
 import json { Json }
 import sql { Row }
+import time { Date }
 import server/db { Page, Tx }
 import server/http { Created }
 import server/row
@@ -9,9 +10,11 @@ import server/row_ids { Id }
 import server/verbs { Verbs }
 import ./access { Admin, Appliances, ConnectedAppliance, Viewer }
 import ./accounts
+import ./calendar
 import ./chimneys { Flue }
 import ./clearance { Standing }
 import ./fields { Name, Paging }
+import ./validity { Status }
 
 pub fn add_routes(edit router: http.Router<Text>) {
   router.change("POST /flues/:id/appliances", add_appliance)
@@ -42,21 +45,29 @@ fn add_appliance(admin: Admin, edit tx: Tx, id: Int, new: NewAppliance) -> Creat
 data ChimneyView is Json { id: Int, label: Text, address: Text }
 data FlueView is Json { id: Int, label: Text, standing: Standing, chimney: ChimneyView }
 
-data ApplianceView is Json {
+data ApplianceView {
   id: Id<Appliances>,
   label: Text,
   owner: Text,
   manager_id: Int,
+  status: Status,
+  valid_until: Date?,
   flue: FlueView,
 }
 
-fn view(found: ConnectedAppliance) -> ApplianceView {
+ApplianceView is Json { writes_null = true }
+
+fn view(found: ConnectedAppliance, today: Date) -> ApplianceView {
+  claim (result.status == :suspended) == (found.standing != :clear)
+
   chimney = ChimneyView { id: found.chimney_id, label: found.chimney_label, address: found.address }
   ApplianceView {
     id: found.id,
     label: found.label,
     owner: found.owner,
     manager_id: found.manager_id,
+    status: validity.status(found.standing, found.valid_until, today),
+    valid_until: found.valid_until,
     flue: FlueView {
       id: found.flue_id,
       label: found.flue_label,
@@ -76,10 +87,12 @@ fn list_appliances(viewer: Viewer, filter: Filter, paging: Paging) -> Page<Appli
   }
 
   page = db.page<ConnectedAppliance>(rows, "id", paging.page())
-  Page { items: page.items.map(view), next: page.next }
+  today = calendar.today()
+  Page { items: page.items.map(found => view(found, today)), next: page.next }
 }
 
 // Another manager's appliance gets 404, as if it didn't exist.
 fn show_appliance(viewer: Viewer, edit tx: Tx, id: Int) -> ApplianceView {
-  view(error.found(tx.find<ConnectedAppliance>(access.connected_appliances(viewer), id)))
+  found = tx.find<ConnectedAppliance>(access.connected_appliances(viewer), id)
+  view(error.found(found), calendar.today())
 }

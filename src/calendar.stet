@@ -6,6 +6,8 @@ import zone { Zone }
 
 pub fn day_of(moment: Moment) -> Date { settings.Given<Zone>.get().to_local(moment).date }
 
+pub fn today() -> Date { day_of(Clock.now()) }
+
 // Work with no time was done just now. A time in the future is refused, since that work would seem
 // to follow a danger that has yet to be found.
 pub fn time_of_work(field: Str, given: Moment?) -> Moment {

@@ -128,5 +128,33 @@ pub Migrations is db.Schema {
                 where flue_id = flue.id and finding = 'dangerous')))
         """,
     ),
+    // A certificate with no appliance is the flue's own.
+    db.step(
+      "create_certificate",
+      """
+        alter table inspection add unique (id, flue_id);
+        alter table appliance add unique (id, flue_id);
+        create table certificate (
+          id bigserial primary key,
+          inspection_id bigint not null,
+          flue_id bigint not null,
+          appliance_id bigint,
+          valid_until date not null,
+          issued_at timestamptz not null default now(),
+          foreign key (inspection_id, flue_id) references inspection (id, flue_id),
+          foreign key (appliance_id, flue_id) references appliance (id, flue_id));
+        create unique index certified_once on certificate (inspection_id, coalesce(appliance_id, 0));
+        create index certificate_by_flue on certificate (flue_id, id);
+        create index certificate_by_appliance on certificate (appliance_id, valid_until)
+        """,
+    ),
+    db_rules.on_insert(
+      "certified_only_when_clear",
+      "certificate",
+      """
+        exists (select 1 from flue where id = new.flue_id and standing = 'clear')
+        and exists (select 1 from inspection where id = new.inspection_id and finding = 'passed')
+        """,
+    ),
   ]
 }

@@ -55,6 +55,21 @@ test "the database refuses a danger or a withdrawal that leaves the flue clear" 
   })
 }
 
+test "the database refuses a certificate for a suspended flue" {
+  with_server(() => {
+    Site { flue, sweep, .. } = add_site()
+    passed = desk.pass(sweep, flue)
+    _ = inspect(sweep, flue, "dangerous")
+    expect breaks_rule(
+      "certified_only_when_clear",
+      """
+        insert into certificate (inspection_id, flue_id, valid_until)
+        values ({passed}, {flue}, '2028-01-01')
+        """,
+    )
+  })
+}
+
 test "the database refuses to change or remove an inspection or a repair" {
   with_server(() => {
     Site { flue, sweep, repairer, .. } = add_site()

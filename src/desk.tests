@@ -78,6 +78,18 @@ pub fn repair(repairer: Person, flue: Int, at: Str? = none) -> Reply {
   repairer.client.post("/flues/{flue}/repairs", body.finish())
 }
 
+// Returns the id of an inspection that passed.
+pub fn pass(sweep: Person, flue: Int, at: Str? = none) -> Int {
+  inspect(sweep, flue, "passed", at).int_at("inspection.id")
+}
+
+// With no appliance, it certifies the flue.
+pub fn certify(sweep: Person, inspection: Int, appliance: Int? = none) -> Reply {
+  var body = json.object()
+  if appliance is some(id) { body = body.put("appliance_id", id) }
+  sweep.client.post("/inspections/{inspection}/certificates", body.finish())
+}
+
 pub fn standing(flue: Int) -> Text { admin().get("/flues/{flue}").text_at("standing") }
 
 // A flue with a boiler on it, and a person in each role. The sweep isn't qualified yet.

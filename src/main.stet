@@ -12,6 +12,7 @@ import server/http
 import ./access { Role }
 import ./accounts
 import ./appliances
+import ./certificates
 import ./chimneys
 import ./database
 import ./inspections
@@ -25,6 +26,7 @@ fn add_routes(edit router: http.Router<Text>) {
   qualifications.add_routes(edit router)
   inspections.add_routes(edit router)
   repairs.add_routes(edit router)
+  certificates.add_routes(edit router)
   router.health("/healthz", () => true)
 }
 

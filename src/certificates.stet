@@ -1,0 +1,121 @@
+// A sweep who has passed a flue certifies it, and the appliances on it.
+import error
+import json { Json }
+import sql { Row }
+import time { Date }
+import server/db { Page, Tx }
+import server/http { Created }
+import server/verbs { Verbs }
+import ./access { Certificate, CertificateOnFlue, Sweep, Viewer }
+import ./calendar
+import ./clearance { Standing }
+import ./fields { Paging }
+import ./validity { Basis, Refusal, Status }
+
+pub fn add_routes(edit router: http.Router<Text>) {
+  router.change("POST /inspections/:id/certificates", issue)
+  router.read("GET /certificates", list_certificates)
+  router.query("GET /certificates/:id", show_certificate)
+}
+
+data CertificateView {
+  id: Int,
+  inspection_id: Int,
+  flue_id: Int,
+  appliance_id: Int?,
+  status: Status,
+  valid_until: Date,
+  issued_at: Moment,
+}
+
+CertificateView is Json { writes_null = true }
+
+fn view(found: CertificateOnFlue, today: Date) -> CertificateView {
+  claim (result.status == :suspended) == (found.standing != :clear)
+
+  Certificate { id, inspection_id, flue_id, appliance_id, valid_until, issued_at } =
+    found.certificate
+  status = validity.status(found.standing, valid_until, today)
+  CertificateView { id, inspection_id, flue_id, appliance_id, status, valid_until, issued_at }
+}
+
+data Filter is http.Query { flue_id: Int? = none, appliance_id: Int? = none }
+
+fn list_certificates(viewer: Viewer, filter: Filter, paging: Paging) -> Page<CertificateView> {
+  var rows = access.certificates(viewer)
+  if filter.flue_id is some(id) { rows = rows.where("flue_id = {id}") }
+  if filter.appliance_id is some(id) { rows = rows.where("appliance_id = {id}") }
+  page = db.page<CertificateOnFlue>(rows, "id", paging.page())
+  today = calendar.today()
+  Page { items: page.items.map(found => view(found, today)), next: page.next }
+}
+
+fn show_certificate(viewer: Viewer, edit tx: Tx, id: Int) -> CertificateView {
+  view(error.found(tx.find<CertificateOnFlue>(access.certificates(viewer), id)), calendar.today())
+}
+
+data Inspected is Row {
+  flue_id: Int,
+  sweep_id: Int,
+  day: Date,
+  has_passed: Bool,
+  is_latest: Bool,
+  standing: Standing,
+}
+
+// A fault that was found at the very same moment counts as later.
+fn find_inspection(sweep: Sweep, edit tx: Tx, id: Int) -> Inspected? {
+  inspections = access.inspections_to_record(sweep)
+  tx.one<Inspected>("""
+    select basis.flue_id, basis.sweep_id, basis.day, basis.finding = 'passed' as has_passed,
+      not exists (
+        select 1 from {inspections} other
+        where other.flue_id = basis.flue_id and (other.inspected_at > basis.inspected_at
+          or (other.inspected_at = basis.inspected_at and other.finding <> 'passed'))
+      ) as is_latest,
+      flue.standing
+    from {inspections} basis join {access.flues_to_certify(sweep)} on flue.id = basis.flue_id
+    where basis.id = {id}
+    """)
+}
+
+fn check_connected(sweep: Sweep, edit tx: Tx, appliance_id: Int, flue_id: Int) {
+  appliances = access.appliances_to_certify(sweep)
+  found =
+    tx.one<Int>("select id from {appliances} where id = {appliance_id} and flue_id = {flue_id}")
+  _ = error.check_field("appliance_id", found, "must be an appliance on the inspected flue")
+}
+
+fn conflict(refusal: Refusal) -> error.Error {
+  match refusal {
+    :not_passed => error.conflict("that inspection didn't pass", code: "not_passed")
+    :flue_suspended => error.conflict("the flue is suspended", code: "flue_suspended")
+    :superseded => error.conflict("the flue has been inspected since", code: "superseded")
+    :too_old => error.conflict("the certificate would already have expired", code: "too_old")
+  }
+}
+
+// With no appliance, the certificate is for the flue itself.
+data NewCertificate is Json { appliance_id: Int? = none }
+
+fn issue(sweep: Sweep, edit tx: Tx, id: Int, new: NewCertificate) -> Created<CertificateView> {
+  Inspected { flue_id, sweep_id, day, has_passed, is_latest, standing } =
+    error.found(find_inspection(sweep, edit tx, id))
+  if sweep_id != sweep.id { fail error.forbidden("another sweep made that inspection") }
+  if new.appliance_id is some(appliance_id) {
+    check_connected(sweep, edit tx, appliance_id, flue_id)
+  }
+
+  (today, valid_until) = (calendar.today(), validity.last_valid_day(day))
+  basis = Basis { has_passed, is_latest, valid_until, standing }
+  if basis.refusal(today) is some(refusal) { fail conflict(refusal) }
+
+  certificate = tx.execute_one<Certificate>("""
+    insert into {access.certificates_to_issue(sweep)}
+      (inspection_id, flue_id, appliance_id, valid_until)
+    values ({id}, {flue_id}, {new.appliance_id}, {valid_until})
+    on conflict do nothing returning *
+    """)
+    else fail error.conflict("it's already certified", code: "already_certified")
+  Created(view(CertificateOnFlue { certificate, standing }, today))
+}
