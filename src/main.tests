@@ -1,0 +1,122 @@
+// Tests of the whole desk: callers who race, failures, and what each role can reach.
+import keys
+import tasks
+import server/access_test { Customer }
+import server/scenarios
+import server/test_db
+import ./desk { Person, Site, add_person, add_site, admin, inspect, qualify, repair, with_server }
+
+with scenarios
+with Keys, keys.KeyChecks = desk.fake_keys()
+
+// The sweep is qualified, by the first qualification, and the flue is waiting for their pass.
+fn repaired_site() -> Site {
+  site = add_site()
+  _ = qualify(site.sweep)
+  _ = inspect(site.sweep, site.flue, "dangerous", "2027-02-01T10:00:00Z")
+  _ = repair(site.repairer, site.flue, "2027-02-02T10:00:00Z")
+  site
+}
+
+test "a danger that races a pass leaves the flue suspended" {
+  with_server(() => {
+    Site { flue, sweep, .. } = repaired_site()
+    sweeps = [sweep, add_person("sue", "sweep")]
+    findings = ["passed", "dangerous"]
+    first = each(0..2)
+    statuses = tasks.map_index(2, i => {
+      who = (first + i) % 2
+      inspect(sweeps[who], flue, findings[who], "2027-02-03T10:00:00Z").status()
+    })
+
+    expect statuses == [201, 201] and desk.standing(flue) == "awaiting_repair"
+  })
+}
+
+test "a withdrawal that races a pass leaves the flue suspended" {
+  with_server(() => {
+    Site { flue, sweep, .. } = repaired_site()
+    passer = each(0..2)
+    statuses = tasks.map_index(2, i => {
+      reply = if i == passer {
+        inspect(sweep, flue, "passed")
+      } else {
+        desk.withdraw(1, "2027-01-01")
+      }
+
+      reply.status()
+    })
+
+    expect statuses.sorted() == [200, 201] and desk.standing(flue) == "awaiting_reinspection"
+  })
+}
+
+test "a certificate that races a danger isn't left valid" {
+  with_server(() => {
+    Site { flue, boiler, manager, sweep, .. } = add_site()
+    passed = desk.pass(sweep, flue)
+    certifier = each(0..2)
+    _ = tasks.map_index(2, i => {
+      if i == certifier {
+        desk.certify(sweep, passed, boiler)
+      } else {
+        inspect(sweep, flue, "dangerous")
+      }
+    })
+
+    expect manager.client.get("/appliances/{boiler}").text_at("status") == "suspended"
+    expect not manager.client.get("/certificates").contains(`"valid"`)
+  })
+}
+
+test "whatever fails, a danger and its suspension are saved together, and once" {
+  set_time_limit(5m)
+  with_server(() => {
+    Site { flue, sweep, .. } = add_site()
+    client = sweep.client.with_header("idempotency-key", "k")
+    (path, body) = ("/flues/{flue}/inspections", `{"finding":"dangerous"}`)
+    reply = simulate(() => client.post(path, body))
+
+    saved = sweep.client.get(path).int_at("items.size")
+    if reply.end is :status(201) { expect saved == 1 }
+    expect desk.standing(flue) == if saved == 1 { "awaiting_repair" } else { "clear" }
+
+    expect client.post(path, body).status() == 201
+    expect sweep.client.get(path).int_at("items.size") == 1
+    expect desk.standing(flue) == "awaiting_repair"
+  })
+}
+
+// A manager's building, whose flue has been certified, found dangerous and repaired.
+fn set_up_building(name: Str) -> Customer {
+  manager = add_person(name, "manager")
+  (sweep, repairer) = (add_person("sam", "sweep"), add_person("rob", "repairer"))
+  flue = desk.add_flue(desk.add_chimney("{name} House"), "{name}'s flue")
+  boiler = desk.connect_appliance(flue, manager, owner: name)
+  _ = desk.withdraw(qualify(sweep).int_at("id"), "2029-01-01")
+  passed = desk.pass(sweep, flue)
+  _ = (desk.certify(sweep, passed), desk.certify(sweep, passed, boiler))
+  _ = (inspect(sweep, flue, "dangerous"), repair(repairer, flue))
+  _ = desk.connect_appliance(flue, manager, owner: name)
+  for path in ["/appliances", "/certificates"] {
+    _ = manager.client.get("{path}?after={manager.client.get("{path}?limit=1").text_at("next")}")
+  }
+
+  Customer {
+    people: [manager.client],
+    staff: [admin(), sweep.client, repairer.client],
+    staff_only: ["/accounts/*", "/chimneys/*", "/flues/*", "/inspections/*", "/qualifications/*"],
+    never_changes: [
+      ([admin(), sweep.client], "select * from repair"),
+      ([admin(), repairer.client], "select * from inspection"),
+      ([admin(), repairer.client], "select * from certificate"),
+      ([sweep.client, repairer.client], "select * from qualification"),
+    ],
+  }
+}
+
+// This finds each route by itself, including any that's added later.
+test "each route keeps managers apart, and each role to its own records" {
+  set_time_limit(10m)
+  access_test.run(with_server, set_up_building, read_rows: test_db.rows)
+}
