@@ -2,6 +2,7 @@
 import keys
 import tasks
 import server/access_test { Customer }
+import server/request_search
 import server/scenarios
 import server/test_db
 import ./desk { Person, Site, add_person, add_site, admin, inspect, qualify, repair, with_server }
@@ -87,7 +88,7 @@ test "whatever fails, a danger and its suspension are saved together, and once" 
   })
 }
 
-// A manager's building, whose flue has been certified, found dangerous and repaired.
+// A manager's building, whose flue has been certified, found dangerous, repaired and cleared.
 fn set_up_building(name: Str) -> Customer {
   manager = add_person(name, "manager")
   (sweep, repairer) = (add_person("sam", "sweep"), add_person("rob", "repairer"))
@@ -96,7 +97,7 @@ fn set_up_building(name: Str) -> Customer {
   _ = desk.withdraw(qualify(sweep).int_at("id"), "2029-01-01")
   passed = desk.pass(sweep, flue)
   _ = (desk.certify(sweep, passed), desk.certify(sweep, passed, boiler))
-  _ = (inspect(sweep, flue, "dangerous"), repair(repairer, flue))
+  _ = (inspect(sweep, flue, "dangerous"), repair(repairer, flue), desk.pass(sweep, flue))
   _ = desk.connect_appliance(flue, manager, owner: name)
   for path in ["/appliances", "/certificates"] {
     _ = manager.client.get("{path}?after={manager.client.get("{path}?limit=1").text_at("next")}")
@@ -119,4 +120,15 @@ fn set_up_building(name: Str) -> Customer {
 test "each route keeps managers apart, and each role to its own records" {
   set_time_limit(10m)
   access_test.run(with_server, set_up_building, read_rows: test_db.rows)
+}
+
+// The search sends its requests as a customer's people, so here those are everyone.
+fn set_up_everyone(name: Str) -> Customer {
+  building = set_up_building(name)
+  Customer { people: building.staff + building.people }
+}
+
+test "no request gets a 500 or breaks one of the database's rules" (seed: request_search.Seed) {
+  set_time_limit(5m)
+  request_search.run(with_server, seed, set_up_everyone, requests: 300)
 }
