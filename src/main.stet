@@ -42,7 +42,9 @@ fn main() {
 
   // TZ decides which day a piece of work was done on.
   local_zone = zone.local(system.time_zone())
-  http_config = http.Config { max_body: 65_536, staff_role: Int(Role.admin) }
+
+  // A body has room for the longest notes, even if every character is escaped.
+  http_config = http.Config { max_body: 131_072, staff_role: Int(Role.admin) }
 
   // Check the settings first, since a migration can't be undone.
   http_config.validate(host)

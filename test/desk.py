@@ -1,0 +1,61 @@
+"""What the scripts share: starting the built program, and calling it."""
+import contextlib
+import json
+import os
+import subprocess
+import time
+import urllib.error
+import urllib.request
+
+ADMIN = "the-admin-token-for-scripts"
+PORT = int(os.environ["PORT"])
+
+
+def call(token, path, body=None, status=None, port=PORT):
+    """Sends a GET, or a POST if there's a body, and insists on the status."""
+    request = urllib.request.Request(
+        f"http://127.0.0.1:{port}{path}",
+        data=None if body is None else json.dumps(body).encode(),
+        headers={"authorization": f"Bearer {token}", "content-type": "application/json"},
+    )
+    try:
+        reply = urllib.request.urlopen(request, timeout=60)
+    except urllib.error.HTTPError as refusal:
+        reply = refusal
+    text = reply.read()
+    assert reply.status == (status or (200 if body is None else 201)), (path, reply.status, text)
+    return json.loads(text)
+
+
+def every_item(token, path):
+    """Reads all of a list's pages. The path has to have a query."""
+    items, after = [], ""
+    while after is not None:
+        page = call(token, f"{path}&after={after}")
+        items += page["items"]
+        after = page.get("next")
+    return items
+
+
+def add_person(role):
+    account = call(ADMIN, "/accounts", {"name": role, "role": role})["id"]
+    return account, call(ADMIN, f"/accounts/{account}/token", {})["token"]
+
+
+@contextlib.contextmanager
+def server(port=PORT):
+    settings = dict(os.environ, PORT=str(port), ADMIN_TOKEN=ADMIN, TZ="UTC")
+    process = subprocess.Popen([os.environ["PROGRAM"]], env=settings)
+    try:
+        deadline = time.monotonic() + 60
+        while True:
+            try:
+                call(ADMIN, "/accounts", port=port)
+                break
+            except urllib.error.URLError:
+                assert process.poll() is None and time.monotonic() < deadline, "it didn't start"
+                time.sleep(0.1)
+        yield
+    finally:
+        process.terminate()
+        process.wait()
