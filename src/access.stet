@@ -67,6 +67,8 @@ pub Viewer is verbs.Caller<Text> {
   }
 }
 
+pub fn Sweep.as_viewer(self) -> Viewer { Viewer { only_manager_id: none } }
+
 fn account_id_of(caller: SignedIn<Text>) -> Int {
   caller.id.to_int() else panic("sign_in gives an account's id")
 }

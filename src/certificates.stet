@@ -3,8 +3,8 @@ import error
 import json { Json }
 import sql { Row }
 import time { Date }
-import server/db { Page, Tx }
-import server/http { Created }
+import server/db { NoNote, Page, Tx }
+import server/http { Created, Noted }
 import server/verbs { Verbs }
 import ./access { Certificate, CertificateOnFlue, Sweep, Viewer }
 import ./calendar
@@ -13,7 +13,8 @@ import ./fields { Paging }
 import ./validity { Basis, Refusal, Status }
 
 pub fn add_routes(edit router: http.Router<Text>) {
-  router.change("POST /inspections/:id/certificates", issue)
+  // A retry gets the certificate as it is now, since it may have been suspended in between.
+  router.change_then("POST /inspections/:id/certificates", issue, show_issued)
   router.read("GET /certificates", list_certificates)
   router.query("GET /certificates/:id", show_certificate)
 }
@@ -98,7 +99,8 @@ fn conflict(refusal: Refusal) -> error.Error {
 // With no appliance, the certificate is for the flue itself.
 data NewCertificate is Json { appliance_id: Int? = none }
 
-fn issue(sweep: Sweep, edit tx: Tx, id: Int, new: NewCertificate) -> Created<CertificateView> {
+// Returns the new certificate's id.
+fn issue(sweep: Sweep, edit tx: Tx, id: Int, new: NewCertificate) -> Noted<NoNote, Int> {
   Inspected { flue_id, sweep_id, day, has_passed, is_latest, standing } =
     error.found(find_inspection(sweep, edit tx, id))
   if sweep_id != sweep.id { fail error.forbidden("another sweep made that inspection") }
@@ -106,16 +108,20 @@ fn issue(sweep: Sweep, edit tx: Tx, id: Int, new: NewCertificate) -> Created<Cer
     check_connected(sweep, edit tx, appliance_id, flue_id)
   }
 
-  (today, valid_until) = (calendar.today(), validity.last_valid_day(day))
+  valid_until = validity.last_valid_day(day)
   basis = Basis { has_passed, is_latest, valid_until, standing }
-  if basis.refusal(today) is some(refusal) { fail conflict(refusal) }
+  if basis.refusal(calendar.today()) is some(refusal) { fail conflict(refusal) }
 
-  certificate = tx.execute_one<Certificate>("""
+  issued = tx.execute_one<Int>("""
     insert into {access.certificates_to_issue(sweep)}
       (inspection_id, flue_id, appliance_id, valid_until)
     values ({id}, {flue_id}, {new.appliance_id}, {valid_until})
-    on conflict do nothing returning *
+    on conflict do nothing returning id
     """)
     else fail error.conflict("it's already certified", code: "already_certified")
-  Created(view(CertificateOnFlue { certificate, standing }, today))
+  Noted { note: (), reply: issued }
+}
+
+fn show_issued(sweep: Sweep, edit tx: Tx, id: Int) -> Created<CertificateView>? {
+  Created(show_certificate(sweep.as_viewer(), edit tx, id))
 }

@@ -100,3 +100,15 @@ test "a manager sees the certificates of their own appliances and flues alone" {
     )
   })
 }
+
+test "a retry isn't told that a certificate is valid once it's been suspended" {
+  with_server(() => {
+    Site { flue, sweep, .. } = add_site()
+    passed = pass(sweep, flue)
+    retrier = Person { id: sweep.id, client: sweep.client.with_header("idempotency-key", "k") }
+    first = certify(retrier, passed)
+    _ = inspect(sweep, flue, "dangerous")
+    again = certify(retrier, passed)
+    expect again.int_at("id") == first.int_at("id") and again.text_at("status") == "suspended"
+  })
+}
