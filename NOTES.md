@@ -15,3 +15,18 @@
 5. No certificate is issued, or shown as valid, while its flue is suspended.
 6. Only sweeps inspect and certify, only repairers log repairs, and only an administrator says who is qualified. Nobody can change or remove an inspection or a repair.
 7. A manager sees all of their own suspended appliances, with the flue and what comes next, and nobody else's appliances.
+
+## Other rules
+
+- Any sweep may inspect, find a danger and certify. Only clearing a flue takes a qualification.
+- A `defective` finding suspends nothing and leaves certificates as they are, but no new one can rest on it or on an earlier inspection.
+- If there were several repairs, the reinspection has to follow all that are on record. Work at the very same moment doesn't count as later.
+- Work can't be dated in the future. Work that doesn't count toward clearance is still recorded.
+- A qualification that's entered late counts for the days that it covers, and so may clear a flue that its sweep had already passed.
+- A withdrawal can be moved earlier but not later. To undo one, record a new qualification.
+- Every appliance on a suspended flue is suspended, even if it has no certificate or was connected afterward.
+- When a flue is cleared, its certificates resume until their original last day. Clearing it issues no new ones.
+- A flue or an appliance is certified at most once on each inspection.
+- Each appliance has one flue and one manager, and a flue may serve several managers. Neither can be changed once it's registered.
+- A chimney's label is unique at its address, and a flue's in its chimney, by exact spelling.
+- Names and labels have up to 200 characters, and notes and descriptions up to 10,000.

@@ -1,3 +1,78 @@
 # Flue inspection certificate desk
 
-An HTTP service on Postgres that certifies chimney flues. SPEC.md says what it's for.
+An HTTP service on Postgres that certifies chimney flues and their appliances. A dangerous finding suspends everything on that flue, until it has been repaired and a qualified sweep has passed it. NOTES.md has the rules, and the open questions about SPEC.md.
+
+## Running it
+
+Postgres 14 or later has to be installed. This builds the server and runs it on a development database, at http://127.0.0.1:8080:
+
+    export ADMIN_TOKEN=$(openssl rand -hex 16)
+    stet run
+
+`stet release` builds one for production, which needs `DATABASE_URL` too. Several copies can share a database. Give them all the same `TZ`, such as Europe/Berlin, since that decides which day work was done on. `HOST`, `PORT` and `HOSTS` say where it listens, and which names it answers to.
+
+In another shell that has the same `ADMIN_TOKEN`, on an empty database:
+
+    ask() { curl -s "127.0.0.1:8080$2" -H "Authorization: Bearer $1" ${3:+--json "$3"}; echo; }
+    token() { ask $ADMIN_TOKEN /accounts/$1/token '{}' | cut -d'"' -f4; }
+
+    ask $ADMIN_TOKEN /accounts '{"name": "Meg", "role": "manager"}'; meg=$(token 2)
+    ask $ADMIN_TOKEN /accounts '{"name": "Sam", "role": "sweep"}'; sam=$(token 3)
+    ask $ADMIN_TOKEN /accounts '{"name": "Rob", "role": "repairer"}'; rob=$(token 4)
+    ask $ADMIN_TOKEN /qualifications '{"sweep_id": 3, "first_day": "2027-01-01", "last_day": "2036-12-31"}'
+    ask $ADMIN_TOKEN /chimneys '{"address": "1 Mill Lane", "label": "North"}'
+    ask $ADMIN_TOKEN /chimneys/1/flues '{"label": "A"}'
+    ask $ADMIN_TOKEN /flues/1/appliances '{"label": "Boiler", "owner": "Flat 1", "manager_id": 2}'
+
+    ask $sam /flues/1/inspections '{"finding": "dangerous", "notes": "Cracked liner"}'
+    ask $meg '/appliances?suspended=true'      # the boiler, whose flue is awaiting_repair
+    ask $rob /flues/1/repairs '{"description": "Relined"}'       # awaiting_reinspection
+    ask $sam /flues/1/inspections '{"finding": "passed"}'        # clear
+    ask $sam /inspections/3/certificates '{}'                    # for the flue
+    ask $sam /inspections/3/certificates '{"appliance_id": 1}'
+    ask $meg /appliances/1                     # valid
+
+## Routes
+
+Each takes a bearer token. *Workers* are sweeps, repairers and administrators. *Viewers* are sweeps and administrators, who see everything, and managers, who see their own appliances and the certificates of those and their flues. A `?` marks an optional field.
+
+| Route | Who | Body or filters |
+|-|-|-|
+| `POST /accounts` | admin | `name`, `role` (`manager`, `sweep`, `repairer` or `admin`) |
+| `POST /accounts/:id/token` | admin | Returns a new token, and ends the last one |
+| `GET /accounts` | admin | |
+| `POST /qualifications` | admin | `sweep_id`, `first_day`, `last_day` (both included) |
+| `POST /qualifications/:id/withdrawal` | admin | `from`, the first day on which it doesn't count |
+| `GET /qualifications` | workers | `sweep_id?` |
+| `POST /chimneys` | admin | `address`, `label` |
+| `POST /chimneys/:id/flues` | admin | `label` |
+| `POST /flues/:id/appliances` | admin | `label`, `owner`, `manager_id` |
+| `GET /chimneys`, `/flues/:id` | workers | |
+| `GET /flues` | workers | `chimney_id?`, `standing?` |
+| `POST /flues/:id/inspections` | sweep | `finding` (`passed`, `defective` or `dangerous`), `notes?`, `inspected_at?` |
+| `POST /flues/:id/repairs` | repairer | `description`, `repaired_at?` |
+| `GET /flues/:id/inspections`, `/flues/:id/repairs` | workers | |
+| `POST /inspections/:id/certificates` | the sweep who made it | `appliance_id?`. Without one, it certifies the flue |
+| `GET /appliances`, `/appliances/:id` | viewers | `suspended?` (`true` or `false`), `flue_id?` |
+| `GET /certificates`, `/certificates/:id` | viewers | `flue_id?`, `appliance_id?` |
+
+- A flue's `standing` is `clear`, or it's suspended and `awaiting_repair` or `awaiting_reinspection`. The reply to an inspection or a repair has the standing that it left.
+- An appliance's or a certificate's `status` is `valid`, `suspended`, `expired` or, for an appliance, `uncertified`. A certificate lasts 365 days, counting the day of its inspection.
+- Times are RFC 3339. Work that's sent with no time counts as done just now, so give the time when you enter it late.
+- A list has up to 100 `items`. If it has a `next`, pass that as `after` to get more.
+- A write that's sent again with the same `idempotency-key` header is only done once. Giving out a token is the exception.
+
+## What's proved, and what's only tested
+
+**Proved,** for any history of a flue and any qualifications:
+- The flue is clear just when each dangerous finding is followed, in the order of entry, by a pass that a sweep made on a day when they were qualified, after a repair. That repair has to be later than every fault that was on record at the pass, and the pass later than every repair.
+- Otherwise, reinspection comes next if a repair was done after the latest fault, and repair comes next if not.
+- A dangerous finding that has just been entered always suspends the flue, whatever its date.
+
+**Proved,** for any standing of a flue:
+- An appliance or a certificate is given the status `suspended` just when its flue isn't clear.
+- The rule for issuing allows a certificate just when the inspection passed and is the latest, the flue is clear, and the 365 days haven't run out. Finding those facts, and asking the rule, are only tested.
+
+**Checked by the database at every commit:** a flue that was found dangerous isn't stored as clear without a later repair and a qualified pass after it. No certificate is added for a suspended flue, on an inspection that didn't pass, or for an appliance on another flue. No inspection or repair is changed or removed.
+
+**Only tested:** loading the right history and storing the standing, which also keeps other flues out of it; local days; the lists and their filters; who may do and see what; and races, retries and crashes. The tests compare the server with a plain model, and the scripts in test/ run two copies at once, and a register of 20,000 flues.

@@ -1,5 +1,6 @@
 // The flue inspection certificate desk: an HTTP API on Postgres. Any number of copies can share the
-// database. database.stet has the tables, and access.stet says who may do what.
+// database. database.stet has the tables, and access.stet says who may do what. clearance.stet
+// and validity.stet have the rules, and history.stet stores what the first of those decides.
 
 import cores
 import keys
@@ -55,8 +56,7 @@ fn main() {
   opened.migrate<database.Migrations>()
 
   // Up to four cores serve requests. They share what's created above, and the database's
-  // connections. Each has its own copy of anything that's created inside this call
-  // (`stet doc SERVICE.cores`).
+  // connections. Each has its own copy of anything that's created inside this call.
   cores.each(config.core_count(port), _ => {
     with Db = opened, settings.Given = settings.give(local_zone) {
       http.serve(
