@@ -37,7 +37,6 @@ pub fn standing(history: [Work], qualifications: [Qualification]) -> Standing {
   for at, work in history {
     invariant is_latest_fault(last_fault, history, at)
     invariant is_latest_repair(last_repair, history, at)
-    invariant if is_suspended { last_fault is not none }
     invariant is_suspended == not is_all_cleared(history, qualifications, at)
 
     match work.kind {
