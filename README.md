@@ -73,6 +73,6 @@ Each takes a bearer token. *Workers* are sweeps, repairers and administrators. *
 - An appliance or a certificate is given the status `suspended` just when its flue isn't clear.
 - The rule for issuing allows a certificate just when the inspection passed and is the latest, the flue is clear, and the 365 days haven't run out. Finding those facts, and asking the rule, are only tested.
 
-**Checked by the database at every commit:** a flue that was found dangerous isn't stored as clear without a later repair and a qualified pass after it. No certificate is added for a suspended flue, on an inspection that didn't pass, or for an appliance on another flue. No inspection or repair is changed or removed.
+**Checked by the database at every commit:** each flue's stored standing is the one that its own history and the qualifications give it. That's the proved rule again, in SQL, and a test compares the two. No certificate is added for a suspended flue, on an inspection that didn't pass, or for an appliance on another flue. No inspection or repair is changed or removed.
 
-**Only tested:** loading the right history and storing the standing, which also keeps other flues out of it; local days; the lists and their filters; who may do and see what; and races, retries and crashes. The tests compare the server with a plain model, and the scripts in test/ run two copies at once, and a register of 20,000 flues.
+**Only tested:** local days; the lists and their filters; who may do and see what; and races, retries and crashes. The tests compare the server with a plain model, and the scripts in test/ run two copies at once, and a register of 20,000 flues.

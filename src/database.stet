@@ -107,7 +107,7 @@ pub Migrations is db.Schema {
       "index_inspection_by_sweep",
       "create index inspection_by_sweep on inspection (sweep_id, day)",
     ),
-    // The proof in clearance.stet can't see whether a route stores its answer. This can.
+    // standing_follows_history has since taken this rule's place.
     db_rules.always(
       "clear_only_after_reinspection",
       "flue",
@@ -156,5 +156,46 @@ pub Migrations is db.Schema {
         and exists (select 1 from inspection where id = new.inspection_id and finding = 'passed')
         """,
     ),
+    // This says in SQL what clearance.stet proves, so no route can store any other standing. It
+    // keeps running maximums, since a subquery for each pass is quadratic on a long history. The
+    // qualifications are joined, so that a change to one only checks that sweep's flues.
+    db_rules.always(
+      "standing_follows_history",
+      "flue",
+      """
+        standing = case
+          when not exists (
+            select 1 from inspection where flue_id = flue.id and finding = 'dangerous')
+          then 'clear'
+          else (
+            select case
+              when max(entry.id) filter (
+                  where entry.is_qualified_pass
+                    and entry.last_fault < entry.last_repair and entry.last_repair < entry.done_at)
+                > max(entry.id) filter (where entry.kind = 'dangerous')
+              then 'clear'
+              when max(entry.last_fault) < max(entry.last_repair) then 'awaiting_reinspection'
+              else 'awaiting_repair' end
+            from (
+              select work.id, work.kind, work.done_at, work.is_qualified_pass,
+                max(work.done_at) filter (where work.kind in ('defective', 'dangerous'))
+                  over (order by work.id) as last_fault,
+                max(work.done_at) filter (where work.kind = 'repair')
+                  over (order by work.id) as last_repair
+              from (
+                select made.id, made.finding as kind, made.inspected_at as done_at,
+                  made.finding = 'passed' and held.id is not null as is_qualified_pass
+                from inspection made left join qualification held on held.sweep_id = made.sweep_id
+                  and made.day between held.first_day and held.last_day
+                  and (held.withdrawn_from is null or made.day < held.withdrawn_from)
+                where made.flue_id = flue.id
+                union all
+                select id, 'repair', repaired_at, false from repair where flue_id = flue.id
+              ) work
+            ) entry)
+          end
+        """,
+    ),
+    db_rules.drop("clear_only_after_reinspection"),
   ]
 }

@@ -1,8 +1,11 @@
 // These write to the database directly, as a faulty route or another program might.
 import keys
 import sql
+import time { Date }
 import server/scenarios
 import server/test_db
+import ./clearance { Kind, Qualification, Standing, Work }
+import ./main
 import ./desk { Site, add_site, inspect, qualify, repair, with_server }
 
 with scenarios
@@ -16,8 +19,17 @@ fn breaks_rule(rule: Str, statement: sql.Statement) -> Bool {
   false
 }
 
+const standing_rule: Str = "standing_follows_history"
+
 fn refuses_clearance() -> Bool {
-  breaks_rule("clear_only_after_reinspection", "update flue set standing = 'clear'")
+  breaks_rule(standing_rule, "update flue set standing = 'clear'")
+}
+
+// Tries each standing on the flue, and returns those that the database takes.
+fn storable_standings(flue: Int) -> List<Standing> {
+  Standing.all.filter(standing => {
+    not breaks_rule(standing_rule, "update flue set standing = {standing} where id = {flue}")
+  })
 }
 
 test "the database refuses to call a flue clear until it's been repaired and passed" {
@@ -46,12 +58,153 @@ test "the database refuses a danger or a withdrawal that leaves the flue clear" 
     _ = (qualify(sweep), inspect(sweep, flue, "dangerous"), repair(repairer, flue))
     expect inspect(sweep, flue, "passed").text_at("standing") == "clear"
 
-    rule = "clear_only_after_reinspection"
-    expect breaks_rule(rule, "update qualification set withdrawn_from = first_day")
-    expect breaks_rule(rule, """
+    expect breaks_rule(standing_rule, "update qualification set withdrawn_from = first_day")
+    expect breaks_rule(standing_rule, """
       insert into inspection (flue_id, sweep_id, finding, notes, inspected_at, day)
       values ({flue}, {sweep.id}, 'dangerous', '', '2027-01-01T10:00:00Z', '2027-01-01')
       """)
+  })
+}
+
+test "the database takes just one standing at each stage, and none from the next flue" {
+  with_server(() => {
+    Site { chimney, flue, sweep, repairer, .. } = add_site()
+    next_flue = desk.add_flue(chimney, "B")
+    _ = qualify(sweep)
+    _ = inspect(sweep, flue, "dangerous", "2027-02-01T10:00:00Z")
+    _ = repair(repairer, next_flue, "2027-02-02T10:00:00Z")
+    expect storable_standings(flue) == [:awaiting_repair]
+    expect storable_standings(next_flue) == [:clear]
+
+    _ = repair(repairer, flue, "2027-02-02T10:00:00Z")
+    _ = inspect(sweep, next_flue, "passed", "2027-02-03T10:00:00Z")
+    expect storable_standings(flue) == [:awaiting_reinspection]
+
+    // A lesser defect uses up the repair.
+    _ = inspect(sweep, flue, "defective", "2027-02-03T10:00:00Z")
+    _ = inspect(sweep, flue, "passed", "2027-02-04T10:00:00Z")
+    expect storable_standings(flue) == [:awaiting_repair]
+
+    // This pass was made between two repairs.
+    _ = repair(repairer, flue, "2027-02-05T10:00:00Z")
+    _ = repair(repairer, flue, "2027-02-07T10:00:00Z")
+    _ = inspect(sweep, flue, "passed", "2027-02-06T10:00:00Z")
+    _ = inspect(sweep, next_flue, "dangerous", "2027-02-20T10:00:00Z")
+    expect storable_standings(flue) == [:awaiting_reinspection]
+
+    _ = inspect(sweep, flue, "passed", "2027-02-08T10:00:00Z")
+    expect storable_standings(flue) == [:clear]
+  })
+}
+
+test "the database refuses a repair, a pass or a qualification that leaves the standing behind" {
+  with_server(() => {
+    Site { flue, sweep, repairer, .. } = add_site()
+    _ = inspect(sweep, flue, "dangerous", "2027-02-01T10:00:00Z")
+    expect breaks_rule(standing_rule, """
+      insert into repair (flue_id, repairer_id, description, repaired_at, day)
+      values ({flue}, {repairer.id}, 'Relined', '2027-02-02T10:00:00Z', '2027-02-02')
+      """)
+
+    _ = repair(repairer, flue, "2027-02-02T10:00:00Z")
+    _ = qualify(sweep, "2027-02-04", "2027-02-04")
+    expect breaks_rule(standing_rule, """
+      insert into inspection (flue_id, sweep_id, finding, notes, inspected_at, day)
+      values ({flue}, {sweep.id}, 'passed', '', '2027-02-04T10:00:00Z', '2027-02-04')
+      """)
+
+    _ = inspect(sweep, flue, "passed", "2027-02-03T10:00:00Z")
+    expect breaks_rule(standing_rule, """
+      insert into qualification (sweep_id, first_day, last_day)
+      values ({sweep.id}, '2027-02-03', '2027-02-03')
+      """)
+  })
+}
+
+fn february(day: Int) -> Date { Date.of(2027, 2, day) else panic("February has that day") }
+
+// Every history of up to four entries, of any kinds, on three days in any order.
+fn short_histories(worker_id: Int) -> List<List<Work>> {
+  days = [february(1), february(2), february(3)]
+  entries = Kind.all.flat_map(kind => {
+    days.map(day => Work { kind, worker_id, done_at: day.start_of_day(), day })
+  })
+
+  var all: List<List<Work>> = [[]], longest: List<List<Work>> = [[]]
+  for _ in 0..4 {
+    longest = longest.flat_map(history => entries.map(work => history + [work]))
+    all += longest
+  }
+
+  all
+}
+
+// Stores each history on a new flue, with the standing that the proved rule gives it. The commit
+// fails if the database's rule gives any of them another.
+fn store_with_proved_standings(site: Site, histories: [List<Work>], held: Qualification) {
+  standings = histories.map(history => clearance.standing(history, [held]))
+  expect Standing.all.all(standing => standings.has(standing))
+
+  var flues = List<Int>(), kinds = List<Kind>(), days = List<Date>()
+  for at, history in histories {
+    for work in history {
+      flues.push(site.flue + 1 + at)
+      kinds.push(work.kind)
+      days.push(work.day)
+    }
+  }
+
+  with db.Pool = db.new_pool(), db.Db = test_db.of_scene() {
+    db.transaction(tx => {
+      tx.execute("""
+        insert into flue (id, chimney_id, label, standing)
+        select {site.flue} + n, {site.chimney}, n, standing
+        from unnest({standings}::text[]) with ordinality given (standing, n)
+        """)
+      tx.execute("""
+        with work as (
+          select *, day::timestamp at time zone 'UTC' as done_at
+          from unnest({flues}::bigint[], {kinds}::text[], {days}::date[])
+            with ordinality given (flue_id, kind, day, id)),
+        repaired as (
+          insert into repair (id, flue_id, repairer_id, description, repaired_at, day)
+          select id, flue_id, {site.repairer.id}, '', done_at, day from work where kind = 'repair')
+        insert into inspection (id, flue_id, sweep_id, finding, notes, inspected_at, day)
+        select id, flue_id, {site.sweep.id}, kind, '', done_at, day from work where kind <> 'repair'
+        """)
+      tx.execute("analyze flue, inspection, repair")
+    })
+  }
+}
+
+test "the database's rule agrees with the proved one on every short history" {
+  set_time_limit(5m)
+  with_server(() => {
+    site = add_site()
+    expect qualify(site.sweep, "2027-02-01", "2027-02-03").status() == 201
+    held = Qualification {
+      sweep_id: site.sweep.id,
+      first_day: february(1),
+      last_day: february(3),
+      withdrawn_from: none,
+    }
+
+    store_with_proved_standings(site, short_histories(site.sweep.id), held)
+    expect test_db.rows("select count(*) from flue") == [[some("22622")]]
+  })
+}
+
+test "a database from before the exact rule gets it, and keeps its flues" {
+  rows: Sql = """
+    insert into account (name, role) values ('sam', 'sweep');
+    insert into chimney (address, label) values ('1 Mill Lane', 'North');
+    insert into flue (chimney_id, label, standing) values (1, 'A', 'awaiting_repair');
+    insert into inspection (flue_id, sweep_id, finding, notes, inspected_at, day)
+    values (1, 2, 'dangerous', '', '2027-02-01T10:00:00Z', '2027-02-01')
+    """
+  test_db.run(main.main, Migrations.steps[..16], settings: ["TZ=UTC"], inserts: [rows], () => {
+    expect desk.standing(1) == "awaiting_repair"
+    expect storable_standings(1) == [:awaiting_repair]
   })
 }
 

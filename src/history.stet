@@ -1,5 +1,6 @@
 // Keeps each flue's stored standing in step with its history. Whatever adds to a history, or
-// changes a qualification, has to call one of the updates here in the same transaction.
+// changes a qualification, has to call one of the updates here in the same transaction, or the
+// database refuses to commit it.
 import error
 import server/db { Tx }
 import ./access

@@ -86,3 +86,28 @@ with server():
     path = f"/qualifications/{held}/withdrawal"
     timed("withdrawing", lambda: call(ADMIN, path, {"from": "2020-01-03"}, status=200))
     assert suspended() == 6001
+
+    # A flue that has stayed suspended through 10,000 entries, since a defect came between each
+    # repair and the pass after it. The database's rule has to consider every one of those passes.
+    stubborn = call(ADMIN, f"/chimneys/{chimney}/flues", {"label": "Stubborn"})["id"]
+    other_id, other_sweep = add_person("sweep")
+    call(ADMIN, "/qualifications", dict(term, sweep_id=other_id))
+    danger = {"finding": "dangerous", "inspected_at": "2020-01-01T00:00:00Z"}
+    call(other_sweep, f"/flues/{stubborn}/inspections", danger)
+    timed("loading", lambda: load(f"""
+        create temporary table work as
+          select nextval('work_id') as id, (array['passed', 'repair', 'defective'])[n % 3 + 1] as kind,
+            timestamptz '2020-01-02T00:00:00Z' + n * interval '1 second' as at
+          from generate_series(1, 9999) n;
+        insert into repair (id, flue_id, repairer_id, description, repaired_at, day)
+          select id, {stubborn}, {repairer_id}, 'Relined', at, '2020-01-02' from work where kind = 'repair';
+        insert into inspection (id, flue_id, sweep_id, finding, notes, inspected_at, day)
+          select id, {stubborn}, {other_id}, kind, '', at, '2020-01-02' from work where kind <> 'repair';
+        analyze;
+        """))
+    for who, kind, body, standing in [
+        (repairer, "repairs", {"description": "Relined"}, "awaiting_reinspection"),
+        (other_sweep, "inspections", {"finding": "passed"}, "clear"),
+    ]:
+        reply = timed("adding to a long suspension", lambda: call(who, f"/flues/{stubborn}/{kind}", body))
+        assert reply["standing"] == standing
