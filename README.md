@@ -73,6 +73,10 @@ Each takes a bearer token. *Workers* are sweeps, repairers and administrators. *
 - An appliance or a certificate is given the status `suspended` just when its flue isn't clear.
 - The rule for issuing allows a certificate just when the inspection passed and is the latest, the flue is clear, and the 365 days haven't run out. Finding those facts, and asking the rule, are only tested.
 
-**Checked by the database at every commit:** each flue's stored standing is the one that its own history and the qualifications give it. That's the proved rule again, in SQL, and a test compares the two. No certificate is added for a suspended flue, on an inspection that didn't pass, or for an appliance on another flue. No inspection or repair is changed or removed.
+**Checked by the database at every commit:**
+- Each flue's stored standing is the one that its own history and the qualifications give it. That's the proved rule again, in SQL, and a test compares the two.
+- A new certificate rests on the latest inspection of a clear flue, which passed. It lasts 365 days, and any appliance that it names is on that flue. It's never changed afterward.
+- An inspection is in a sweep's name, and a repair in a repairer's. Neither is changed or removed.
+- An appliance keeps its flue and its manager.
 
 **Only tested:** local days; the lists and their filters; who may do and see what; and races, retries and crashes. The tests compare the server with a plain model, and the scripts in test/ run two copies at once, and a register of 20,000 flues.

@@ -197,5 +197,39 @@ pub Migrations is db.Schema {
         """,
     ),
     db_rules.drop("clear_only_after_reinspection"),
+    // A fault that was found at the very same moment counts as later.
+    db_rules.on_insert(
+      "certified_on_latest_inspection",
+      "certificate",
+      """
+        not exists (
+          select 1 from inspection basis join inspection other on other.flue_id = basis.flue_id
+          where basis.id = new.inspection_id and (other.inspected_at > basis.inspected_at
+            or (other.inspected_at = basis.inspected_at and other.finding <> 'passed')))
+        """,
+    ),
+    db_rules.on_insert(
+      "certified_for_365_days",
+      "certificate",
+      "new.valid_until = (select day + 364 from inspection where id = new.inspection_id)",
+    ),
+    // Otherwise an update could get around the rules for a new one.
+    db_rules.on_update("certificate_is_final", "certificate", "false"),
+    db_rules.on_insert(
+      "inspected_by_a_sweep",
+      "inspection",
+      "exists (select 1 from account where id = new.sweep_id and role = 'sweep')",
+    ),
+    db_rules.on_insert(
+      "repaired_by_a_repairer",
+      "repair",
+      "exists (select 1 from account where id = new.repairer_id and role = 'repairer')",
+    ),
+    // Moving an appliance would end its suspension, or hide that from its manager.
+    db_rules.on_update(
+      "appliance_keeps_flue_and_manager",
+      "appliance",
+      "new.flue_id = old.flue_id and new.manager_id = old.manager_id",
+    ),
   ]
 }

@@ -208,18 +208,70 @@ test "a database from before the exact rule gets it, and keeps its flues" {
   })
 }
 
-test "the database refuses a certificate for a suspended flue" {
+fn certificate_breaks_rule(rule: Str, inspection: Int, days: Int = 365) -> Bool {
+  breaks_rule(rule, """
+    insert into certificate (inspection_id, flue_id, valid_until)
+    select id, flue_id, day + {days}::int - 1 from inspection where id = {inspection}
+    """)
+}
+
+test "the database refuses a certificate for a suspended flue, or on a failed inspection" {
   with_server(() => {
     Site { flue, sweep, .. } = add_site()
-    passed = desk.pass(sweep, flue)
+    failed = inspect(sweep, flue, "defective").int_at("inspection.id")
+    expect certificate_breaks_rule("certified_only_when_clear", failed)
+
     _ = inspect(sweep, flue, "dangerous")
+    expect certificate_breaks_rule("certified_only_when_clear", desk.pass(sweep, flue))
+  })
+}
+
+test "the database refuses a certificate on an earlier inspection, or for another term" {
+  with_server(() => {
+    Site { flue, sweep, .. } = add_site()
+    latest = desk.pass(sweep, flue, "2027-02-02T10:00:00Z")
+    earlier = desk.pass(sweep, flue, "2027-02-01T10:00:00Z")
+    expect certificate_breaks_rule("certified_on_latest_inspection", earlier)
+    for days in [364, 366] {
+      expect certificate_breaks_rule("certified_for_365_days", latest, days)
+    }
+
+    expect desk.certify(sweep, latest).status() == 201
+    expect breaks_rule("certificate_is_final", "update certificate set inspection_id = {earlier}")
+
+    tied = desk.pass(sweep, flue, "2027-02-03T10:00:00Z")
+    _ = inspect(sweep, flue, "defective", "2027-02-03T10:00:00Z")
+    expect certificate_breaks_rule("certified_on_latest_inspection", tied)
+  })
+}
+
+test "the database refuses work in the name of someone in another role" {
+  with_server(() => {
+    Site { flue, sweep, repairer, .. } = add_site()
     expect breaks_rule(
-      "certified_only_when_clear",
+      "inspected_by_a_sweep",
       """
-        insert into certificate (inspection_id, flue_id, valid_until)
-        values ({passed}, {flue}, '2028-01-01')
+        insert into inspection (flue_id, sweep_id, finding, notes, inspected_at, day)
+        values ({flue}, {repairer.id}, 'passed', '', '2027-02-01T10:00:00Z', '2027-02-01')
         """,
     )
+    expect breaks_rule(
+      "repaired_by_a_repairer",
+      """
+        insert into repair (flue_id, repairer_id, description, repaired_at, day)
+        values ({flue}, {sweep.id}, 'Relined', '2027-02-01T10:00:00Z', '2027-02-01')
+        """,
+    )
+  })
+}
+
+test "the database refuses to give an appliance another flue or manager" {
+  with_server(() => {
+    next_flue = desk.add_flue(add_site().chimney, "B")
+    neighbor = desk.add_person("max", "manager")
+    rule = "appliance_keeps_flue_and_manager"
+    expect breaks_rule(rule, "update appliance set flue_id = {next_flue}")
+    expect breaks_rule(rule, "update appliance set manager_id = {neighbor.id}")
   })
 }
 
