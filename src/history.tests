@@ -1,116 +1,205 @@
-// Sends the server generated work, in any order, and compares what a manager is told with a plain
-// model that shares no code with it.
+// Sends the server generated work, in any order, and compares what each manager is told with a
+// plain model that shares no code with it.
+import json { Json }
 import keys
 import server/scenarios
-import ./desk { Person, Site, add_person, with_server }
+import ./desk { Person, add_person }
 
 with scenarios
 with Keys, keys.KeyChecks = desk.fake_keys()
 
-// Few enough that steps often meet, or tie. A day is one of February's.
+// ## Steps
+
+// Few enough that steps often meet, or tie. A day is one of February's, in the server's zone.
 type Day = Int where 1 <= it <= 6
 type Which = Int where 0 <= it <= 1
 type Finding = passed | defective | dangerous
 
+table Hour | clock: Str {
+  first    | "00:00:00"
+  noon     | "12:00:00"
+  last     | "23:59:59.999999"
+}
+
+table Place | time_zone: Str | offset: Str {
+  london    | "UTC"          | "Z"
+  tokyo     | "JST-9"        | "+09:00"
+  seattle   | "PST8"         | "-08:00"
+}
+
 type Step =
-  | inspect(flue: Which, sweep: Which, finding: Finding, day: Day)
-  | repair(flue: Which, day: Day)
+  | inspect(flue: Which, sweep: Which, finding: Finding, day: Day, hour: Hour)
+  | repair(flue: Which, day: Day, hour: Hour)
   | qualify(sweep: Which, first: Day, last: Day)
   | withdraw_latest(from: Day)
 
 type Steps = List<Step> where it.size <= 14
 
+// ## The model
+
+// Each appliance's flue and manager, in the order of their ids. The managers share the first flue.
+const appliances: List<(Int, Int)> = [(0, 0), (0, 1), (1, 0)]
+
+// A repair has no finding, and no sweep. `time` puts the work in order.
+data Entry { id: Int, flue: Int, finding: Finding?, sweep: Int?, day: Int, time: Int }
 data Term { id: Int, sweep: Int, days: List<Int> }
+data Model { entries: List<Entry> = [], terms: List<Term> = [] }
 
-fn repair_days(steps: [Step], flue: Int) -> List<Int> {
-  steps.filter_map(step => if step is :repair(on, day) and on == flue { day } else { none })
-}
+fn time_of(day: Int, hour: Hour) -> Int { day * 3 + Int(hour) }
 
-fn has_repair_since_faults(steps: [Step], flue: Int) -> Bool {
-  repair_days(steps, flue).any(repaired => {
-    not steps.any(step => {
-      step is :inspect(on, _, finding, day)
-        and on == flue
-        and finding != :passed
-        and day >= repaired
-    })
+fn Entry.is_fault(self) -> Bool { @finding is some(:defective | :dangerous) }
+
+fn has_repair_since_faults(entries: [Entry]) -> Bool {
+  entries.any(repair => {
+    repair.finding is none
+      and not entries.any(other => other.is_fault() and other.time >= repair.time)
   })
 }
 
-// Reads back from the newest step, to the first that settles it.
-fn expected_standing(steps: [Step], terms: [Term], flue: Int) -> Str {
-  for at, step in reverse steps {
-    :inspect(on, sweep, finding, day) = step else continue
-    if on != flue { continue }
-    if finding == :dangerous {
-      is_repaired = has_repair_since_faults(steps, flue)
-      return if is_repaired { "awaiting_reinspection" } else { "awaiting_repair" }
+// Reads back from the newest entry, to the first that settles it.
+fn Model.standing(self, flue: Int) -> Str {
+  entries = @entries.filter(entry => entry.flue == flue)
+  for at, entry in reverse entries {
+    if entry.finding is some(:dangerous) {
+      return if has_repair_since_faults(entries) {
+        "awaiting_reinspection"
+      } else {
+        "awaiting_repair"
+      }
     }
 
-    is_qualified = terms.any(term => term.sweep == sweep and term.days.has(day))
-    follows_repairs = has_repair_since_faults(steps[..at], flue)
-      and repair_days(steps[..at], flue).all(repaired => repaired < day)
-    if finding == :passed and is_qualified and follows_repairs { break }
+    is_qualified = @terms.any(term => entry.sweep == some(term.sweep) and term.days.has(entry.day))
+    follows_repairs = has_repair_since_faults(entries[..at])
+      and not entries[..at].any(repair => repair.finding is none and repair.time >= entry.time)
+    if entry.finding is some(:passed) and is_qualified and follows_repairs { break }
   }
 
   "clear"
 }
 
+// These are the parts of a reply that the model predicts.
+data ShownFlue is Json { id: Int, standing: Text }
+data ShownAppliance is Json { id: Int, status: Text, flue: ShownFlue }
+
+fn Model.appliances_of(self, manager: Int) -> List<ShownAppliance> {
+  var shown = List<ShownAppliance>()
+  for at, (flue, its_manager) in appliances {
+    if its_manager != manager { continue }
+    standing = @standing(flue)
+    status = if standing == "clear" { "uncertified" } else { "suspended" }
+    shown.push(ShownAppliance { id: at + 1, status, flue: ShownFlue { id: flue + 1, standing } })
+  }
+
+  shown
+}
+
+// ## The server
+// Its database is new, so the model's flue or appliance n has the id n + 1.
+
+data Scene { place: Place, managers: [Person; 2], sweeps: [Person; 2], repairer: Person }
+
+fn set_up(place: Place) -> Scene {
+  managers = [add_person("meg", "manager"), add_person("max", "manager")]
+  chimney = desk.add_chimney("1 Mill Lane")
+  flues = [desk.add_flue(chimney, "A"), desk.add_flue(chimney, "B")]
+  for (flue, manager) in appliances { _ = desk.connect_appliance(flues[flue], managers[manager]) }
+  sweeps = [add_person("sam", "sweep"), add_person("sue", "sweep")]
+  Scene { place, managers, sweeps, repairer: add_person("rob", "repairer") }
+}
+
 fn date(day: Int) -> Text { "2027-02-0{day}" }
-fn noon(day: Int) -> Text { "{date(day)}T12:00:00Z" }
+fn Scene.moment(self, day: Int, hour: Hour) -> Text { "{date(day)}T{hour.clock}{@place.offset}" }
 
-data Scene { site: Site, flues: [Int; 2], sweeps: [Person; 2] }
-
-fn Scene.send(self, step: Step, edit terms: List<Term>) {
+// Takes the step on the server and in the model, and compares their answers to it.
+fn Scene.send(self, step: Step, edit model: Model) {
   match step {
-    :inspect(flue, sweep, finding, day) => {
-      expect desk.inspect(@sweeps[sweep], @flues[flue], finding.name, noon(day)).status() == 201
+    :inspect(flue, sweep, finding, day, hour) => {
+      reply = desk.inspect(@sweeps[sweep], flue + 1, finding.name, @moment(day, hour))
+      id = reply.int_at("inspection.id")
+      model.entries.push(Entry { id, flue, finding, sweep, day, time: time_of(day, hour) })
+      expect reply.status() == 201 and reply.text_at("standing") == model.standing(flue)
+      expect reply.text_at("inspection.day") == date(day)
     }
-    :repair(flue, day) => {
-      expect desk.repair(@site.repairer, @flues[flue], noon(day)).status() == 201
+    :repair(flue, day, hour) => {
+      reply = desk.repair(@repairer, flue + 1, @moment(day, hour))
+      (id, time) = (reply.int_at("repair.id"), time_of(day, hour))
+      model.entries.push(Entry { id, flue, finding: none, sweep: none, day, time })
+      expect reply.status() == 201 and reply.text_at("standing") == model.standing(flue)
+      expect reply.text_at("repair.day") == date(day)
     }
     :qualify(sweep, first, last) => {
       reply = desk.qualify(@sweeps[sweep], date(first), date(last))
       expect reply.status() == if first <= last { 201 } else { 400 }
       days = [1, 2, 3, 4, 5, 6].filter(day => first <= day <= last)
-      if first <= last { terms.push(Term { id: reply.int_at("id"), sweep, days }) }
+      if first <= last {
+        model.terms.push(Term { id: reply.int_at("id"), sweep, days })
+      }
     }
-    :withdraw_latest(from) => if edit terms.last() is some(term) {
+    :withdraw_latest(from) => if edit model.terms.last() is some(term) {
       expect desk.withdraw(term.id, date(from)).status() == 200
       term.days.retain(day => day < from)
     }
   }
 }
 
-fn agrees_with_model(steps: [Step]) {
-  with_server(() => {
-    site = desk.add_site()
-    flues = [site.flue, desk.add_flue(site.chimney, "B")]
-    _ = desk.connect_appliance(flues[1], site.manager)
-    scene = Scene { site, flues, sweeps: [site.sweep, add_person("sue", "sweep")] }
-    var terms = List<Term>()
-    for at, step in steps {
-      scene.send(step, edit terms)
-      listed = site.manager.client.get("/appliances")
-      for flue in 0..2 {
-        standing = expected_standing(steps[..at + 1], terms, flue)
-        expect listed.text_at("items.{flue}.flue.standing") == standing
-        expect (listed.text_at("items.{flue}.status") == "suspended") == (standing != "clear")
-      }
+// Reads all of a list's pages. The path has to have a query.
+fn every_item<T: Json + Owned>(viewer: Person, path: Str) -> List<T> {
+  var items = List<T>(), after = ""
+  loop {
+    page = json.parse(viewer.client.get("{path}&after={after}").body)
+    items.append(page.at("items").decode<List<T>>())
+    after = page.at("next").opt_text() else return items
+  }
+}
+
+fn Scene.compare_lists(self, model: Model) {
+  for at, manager in @managers {
+    own = model.appliances_of(at)
+    expect every_item<ShownAppliance>(manager, "/appliances?limit=100") == own
+    expect every_item<ShownAppliance>(manager, "/appliances?suspended=true&limit=1")
+      == own.filter(appliance => appliance.status == "suspended")
+  }
+}
+
+fn agrees_with_model(place: Place, steps: [Step]) {
+  desk.with_server_in(place.time_zone, () => {
+    scene = set_up(place)
+    var model = Model {}
+    for step in steps {
+      scene.send(step, edit model)
+      scene.compare_lists(model)
     }
   })
 }
 
+// ## Tests
+
 type HeadStart = Int where 0 <= it <= 4
 
 // Chance seldom gets as far as a clearance, so most runs start from some way along one.
-test "the desk agrees with a plain model" (head_start: HeadStart, steps: Steps) {
+test "the desk agrees with a plain model" (place: Place, head_start: HeadStart, steps: Steps) {
   set_time_limit(5m)
   clearance: List<Step> = [
     :qualify(0, 2, 5),
-    :inspect(0, 1, :dangerous, 1),
-    :repair(0, 2),
-    :inspect(0, 0, :passed, 3),
+    :inspect(0, 1, :dangerous, 1, :noon),
+    :repair(0, 2, :noon),
+    :inspect(0, 0, :passed, 3, :noon),
   ]
-  agrees_with_model(clearance[..head_start] + steps)
+  agrees_with_model(place, clearance[..head_start] + steps)
+}
+
+test "work on one day goes by its time, and a qualification by the local day" {
+  agrees_with_model(each(Place.all), [
+    :qualify(0, 3, 3),
+    :inspect(1, 1, :dangerous, 2, :first),
+    :inspect(0, 1, :dangerous, 2, :first),
+    :repair(0, 2, :noon),
+    :inspect(0, 0, :passed, 2, :last),
+    :inspect(0, 0, :passed, 4, :first),
+    :inspect(0, 0, :passed, 3, :first),
+    :inspect(0, 1, :dangerous, 3, :first),
+    :repair(0, 3, :noon),
+    :inspect(0, 0, :passed, 3, :last),
+    :withdraw_latest(3),
+  ])
 }
