@@ -63,6 +63,25 @@ test "a certificate needs the latest inspection to have passed, on a flue that's
   })
 }
 
+test "a later pass supersedes an earlier one, whichever was entered first" {
+  with_server(() => {
+    Site { chimney, flue, boiler, sweep, repairer, .. } = add_site()
+    sue = add_person("sue", "sweep")
+    first = pass(sweep, flue, "2027-02-01T10:00:00Z")
+    latest = pass(sue, flue, "2027-02-01T11:00:00Z")
+    entered_late = pass(sweep, flue, "2027-02-01T10:30:00Z")
+    for earlier in [first, entered_late] {
+      expect certify(sweep, earlier).text_at("code") == "superseded"
+      expect certify(sweep, earlier, boiler).text_at("code") == "superseded"
+    }
+
+    // None of these supersedes it: a pass at the same moment, a repair, and the next flue's pass.
+    _ = pass(sweep, flue, "2027-02-01T11:00:00Z")
+    _ = (desk.repair(repairer, flue), pass(sweep, desk.add_flue(chimney, "B")))
+    expect certify(sue, latest).status() == 201
+  })
+}
+
 test "a sweep certifies once, on their own inspection, and only what's on that flue" {
   with_server(() => {
     Site { chimney, flue, boiler, manager, sweep, repairer } = add_site()

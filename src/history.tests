@@ -2,7 +2,8 @@
 // plain model that shares no code with it.
 import json { Json }
 import keys
-import server/scenarios
+import time
+import server/scenarios { checkpoint, move_clock }
 import ./desk { Person, add_person }
 
 with scenarios
@@ -13,6 +14,8 @@ with Keys, keys.KeyChecks = desk.fake_keys()
 // Few enough that steps often meet, or tie. A day is one of February's, in the server's zone.
 type Day = Int where 1 <= it <= 6
 type Which = Int where 0 <= it <= 1
+type Appliance = Int where 0 <= it <= 2
+type Back = Int where 0 <= it <= 2  // How many inspections to go back from the last one entered.
 type Finding = passed | defective | dangerous
 
 table Hour | clock: Str {
@@ -32,8 +35,10 @@ type Step =
   | repair(flue: Which, day: Day, hour: Hour)
   | qualify(sweep: Which, first: Day, last: Day)
   | withdraw_latest(from: Day)
+  | certify(back: Back, appliance: Appliance?)
+  | skip_to_next_year(day: Day, is_evening: Bool)
 
-type Steps = List<Step> where it.size <= 14
+type Steps = List<Step> where it.size <= 20
 
 // ## The model
 
@@ -43,7 +48,15 @@ const appliances: List<(Int, Int)> = [(0, 0), (0, 1), (1, 0)]
 // A repair has no finding, and no sweep. `time` puts the work in order.
 data Entry { id: Int, flue: Int, finding: Finding?, sweep: Int?, day: Int, time: Int }
 data Term { id: Int, sweep: Int, days: List<Int> }
-data Model { entries: List<Entry> = [], terms: List<Term> = [] }
+data Certificate { id: Int, basis: Entry, appliance: Int? }
+
+// `today` is a day of February 2028, or 0 until then.
+data Model {
+  entries: List<Entry> = [],
+  terms: List<Term> = [],
+  certificates: List<Certificate> = [],
+  today: Int = 0,
+}
 
 fn time_of(day: Int, hour: Hour) -> Int { day * 3 + Int(hour) }
 
@@ -77,20 +90,83 @@ fn Model.standing(self, flue: Int) -> Str {
   "clear"
 }
 
+// These 365 days have no leap day, so they end on the eve of the inspection's anniversary.
+fn Model.has_run_out(self, basis: Entry) -> Bool { @today >= basis.day }
+
+fn last_valid_day(basis: Entry) -> Text {
+  if basis.day == 1 { "2028-01-31" } else { "2028-02-0{basis.day - 1}" }
+}
+
+fn Model.status(self, flue: Int, basis: Entry?) -> Str {
+  if @standing(flue) != "clear" { return "suspended" }
+  if @has_run_out(basis else return "uncertified") { "expired" } else { "valid" }
+}
+
+// Returns the code or the field that the desk's refusal names.
+fn Model.refusal(self, basis: Entry, appliance: Int?) -> Str? {
+  if appliance is some(at) and appliances[at].0 != basis.flue { return "appliance_id" }
+  if basis.finding is not some(:passed) { return "not_passed" }
+  if @standing(basis.flue) != "clear" { return "flue_suspended" }
+  for other in @entries {
+    if other.flue != basis.flue or other.finding is none { continue }
+    if other.time > basis.time or (other.time == basis.time and other.is_fault()) {
+      return "superseded"
+    }
+  }
+
+  if @has_run_out(basis) { return "too_old" }
+  is_repeat = @certificates.any(held => held.basis.id == basis.id and held.appliance == appliance)
+  if is_repeat { "already_certified" } else { none }
+}
+
 // These are the parts of a reply that the model predicts.
 data ShownFlue is Json { id: Int, standing: Text }
-data ShownAppliance is Json { id: Int, status: Text, flue: ShownFlue }
+data ShownAppliance is Json { id: Int, status: Text, valid_until: Text?, flue: ShownFlue }
+
+data ShownCertificate is Json {
+  id: Int,
+  inspection_id: Int,
+  flue_id: Int,
+  appliance_id: Int?,
+  status: Text,
+  valid_until: Text,
+}
 
 fn Model.appliances_of(self, manager: Int) -> List<ShownAppliance> {
   var shown = List<ShownAppliance>()
   for at, (flue, its_manager) in appliances {
     if its_manager != manager { continue }
-    standing = @standing(flue)
-    status = if standing == "clear" { "uncertified" } else { "suspended" }
-    shown.push(ShownAppliance { id: at + 1, status, flue: ShownFlue { id: flue + 1, standing } })
+    bases = @certificates.filter(held => held.appliance == some(at)).map(held => held.basis)
+    latest = bases.max_by(basis => basis.day)
+    shown.push(ShownAppliance {
+      id: at + 1,
+      status: @status(flue, latest),
+      valid_until: latest.map(basis => last_valid_day(basis)),
+      flue: ShownFlue { id: flue + 1, standing: @standing(flue) },
+    })
   }
 
   shown
+}
+
+fn Model.shown(self, held: Certificate) -> ShownCertificate {
+  ShownCertificate {
+    id: held.id,
+    inspection_id: held.basis.id,
+    flue_id: held.basis.flue + 1,
+    appliance_id: held.appliance.map(at => at + 1),
+    status: @status(held.basis.flue, held.basis),
+    valid_until: last_valid_day(held.basis),
+  }
+}
+
+fn Model.certificates_of(self, manager: Int) -> List<ShownCertificate> {
+  own = @certificates.filter(held => {
+    at = held.appliance else return appliances.has((held.basis.flue, manager))
+    appliances[at].1 == manager
+  })
+
+  own.map(held => @shown(held))
 }
 
 // ## The server
@@ -139,6 +215,33 @@ fn Scene.send(self, step: Step, edit model: Model) {
       expect desk.withdraw(term.id, date(from)).status() == 200
       term.days.retain(day => day < from)
     }
+    :certify(back, appliance) => {
+      inspections = model.entries.filter(entry => entry.finding is not none)
+      if inspections.reversed().get(back) is some(basis) { @certify(basis, appliance, edit model) }
+    }
+    :skip_to_next_year(day, is_evening) => if day > model.today {
+      // Each piece of work moves the clock on by a minute, so this leaves room before midnight.
+      clock = if is_evening { "23:00:00" } else { "00:00:00" }
+      then = time.parse("2028-02-0{day}T{clock}{@place.offset}") else panic("it's a time")
+      move_clock(then - Moment.from_ms(checkpoint().at) + 1s)
+      model.today = day
+    }
+  }
+}
+
+fn Scene.certify(self, basis: Entry, appliance: Int?, edit model: Model) {
+  sweep = @sweeps[basis.sweep else panic("an inspection has a sweep")]
+  reply = desk.certify(sweep, basis.id, appliance.map(at => at + 1))
+  match model.refusal(basis, appliance) {
+    some("appliance_id") =>
+      expect reply.status() == 400 and reply.text_at("field") == "appliance_id"
+    some(code) => expect reply.status() == 409 and reply.text_at("code") == code
+    none => {
+      expect reply.status() == 201
+      issued = Certificate { id: reply.int_at("id"), basis, appliance }
+      expect json.decode<ShownCertificate>(reply.body) == model.shown(issued)
+      model.certificates.push(issued)
+    }
   }
 }
 
@@ -158,6 +261,8 @@ fn Scene.compare_lists(self, model: Model) {
     expect every_item<ShownAppliance>(manager, "/appliances?limit=100") == own
     expect every_item<ShownAppliance>(manager, "/appliances?suspended=true&limit=1")
       == own.filter(appliance => appliance.status == "suspended")
+    expect every_item<ShownCertificate>(manager, "/certificates?limit=2")
+      == model.certificates_of(at)
   }
 }
 
@@ -174,16 +279,19 @@ fn agrees_with_model(place: Place, steps: [Step]) {
 
 // ## Tests
 
-type HeadStart = Int where 0 <= it <= 4
+type HeadStart = Int where 0 <= it <= 7
 
 // Chance seldom gets as far as a clearance, so most runs start from some way along one.
 test "the desk agrees with a plain model" (place: Place, head_start: HeadStart, steps: Steps) {
   set_time_limit(5m)
   clearance: List<Step> = [
     :qualify(0, 2, 5),
+    :inspect(0, 0, :passed, 1, :first),
+    :certify(0, 0),
     :inspect(0, 1, :dangerous, 1, :noon),
     :repair(0, 2, :noon),
     :inspect(0, 0, :passed, 3, :noon),
+    :certify(0, 1),
   ]
   agrees_with_model(place, clearance[..head_start] + steps)
 }
@@ -201,5 +309,29 @@ test "work on one day goes by its time, and a qualification by the local day" {
     :repair(0, 3, :noon),
     :inspect(0, 0, :passed, 3, :last),
     :withdraw_latest(3),
+  ])
+}
+
+test "certificates are refused, suspended and renewed, and run out at local midnight" {
+  is_evening = each(false, true)
+  agrees_with_model(each(Place.all), [
+    :inspect(0, 0, :passed, 2, :last),
+    :certify(0, 0),
+    :certify(0, 0),
+    :certify(0, 2),
+    :inspect(0, 1, :passed, 3, :first),
+    :certify(1, 1),
+    :certify(0, 1),
+    :inspect(1, 1, :passed, 4, :first),
+    :certify(0, none),
+    :certify(1, none),
+    :skip_to_next_year(1, is_evening),
+    :skip_to_next_year(2, is_evening),
+    :certify(1, 0),
+    :inspect(0, 1, :dangerous, 1, :noon),
+    :certify(0, none),
+    :certify(2, none),
+    :skip_to_next_year(4, is_evening),
+    :certify(1, 2),
   ])
 }
