@@ -73,6 +73,9 @@ Each takes a bearer token. *Workers* are sweeps, repairers and administrators. *
 - An appliance or a certificate is given the status `suspended` just when its flue isn't clear.
 - The rule for issuing allows a certificate just when the inspection passed and is the latest, the flue is clear, and the 365 days haven't run out. Finding those facts, and asking the rule, are only tested.
 
+**Proved,** for any caller who has signed in:
+- They're let in as a sweep, a repairer, a worker or a viewer just when they have such a role, and a manager is held to their own account. Finding a token's account, and which of these each route asks for, are only tested.
+
 **Checked by the database at every commit:**
 - Each flue's stored standing is the one that its own history and the qualifications give it. That's the proved rule again, in SQL, and a test compares the two.
 - A new certificate rests on the latest inspection of a clear flue, which passed. It lasts 365 days, and any appliance that it names is on that flue. It's never changed afterward.

@@ -27,6 +27,9 @@ pub check Sweep { pub readonly id: Int }
 pub Sweep is verbs.Caller<Text> {
   checks = ["sweep"]
   fn admit(take by: SignedIn<Text>, _: (), edit _tx: NoDatabase) -> Sweep {
+    claim succeeds == has_role(by, :sweep)
+    claim if succeeds { by.id.to_int() == some(result.id) }
+
     if role_of(by) is not :sweep { fail error.forbidden() }
     Sweep { id: account_id_of(by) }
   }
@@ -37,6 +40,9 @@ pub check Repairer { pub readonly id: Int }
 pub Repairer is verbs.Caller<Text> {
   checks = ["repairer"]
   fn admit(take by: SignedIn<Text>, _: (), edit _tx: NoDatabase) -> Repairer {
+    claim succeeds == has_role(by, :repairer)
+    claim if succeeds { by.id.to_int() == some(result.id) }
+
     if role_of(by) is not :repairer { fail error.forbidden() }
     Repairer { id: account_id_of(by) }
   }
@@ -48,17 +54,28 @@ pub check Worker {}
 pub Worker is verbs.Caller<Text> {
   checks = ["not a manager"]
   fn admit(take by: SignedIn<Text>, _: (), edit _tx: NoDatabase) -> Worker {
+    claim succeeds == (has_role(by, :repairer) or has_role(by, :sweep) or has_role(by, :admin))
+
     if role_of(by) is :manager { fail error.forbidden() }
     Worker {}
   }
 }
 
 // Whoever may ask about appliances. A manager sees their own, and sweeps and administrators all.
-pub check Viewer { only_manager_id: Int? }
+pub check Viewer { pub readonly only_manager_id: Int? }
 
 pub Viewer is verbs.Caller<Text> {
   checks = ["not a repairer"]
   fn admit(take by: SignedIn<Text>, _: (), edit _tx: NoDatabase) -> Viewer {
+    claim succeeds == (has_role(by, :manager) or has_role(by, :sweep) or has_role(by, :admin))
+
+    // A manager is always held to their own account.
+    claim if succeeds and has_role(by, :manager) {
+      result.only_manager_id is some(id) and by.id.to_int() == some(id)
+    }
+
+    claim if succeeds and not has_role(by, :manager) { result.only_manager_id is none }
+
     match role_of(by) {
       :manager => Viewer { only_manager_id: account_id_of(by) }
       :sweep | :admin => Viewer { only_manager_id: none }
@@ -68,6 +85,8 @@ pub Viewer is verbs.Caller<Text> {
 }
 
 pub fn Sweep.as_viewer(self) -> Viewer { Viewer { only_manager_id: none } }
+
+spec fn has_role(caller: SignedIn<Text>, role: Role) -> Bool { caller.role == Int(role) }
 
 fn account_id_of(caller: SignedIn<Text>) -> Int {
   caller.id.to_int() else panic("sign_in gives an account's id")
