@@ -76,6 +76,11 @@ Each takes a bearer token. *Workers* are sweeps, repairers and administrators. *
 **Proved,** for any caller who has signed in:
 - They're let in as a sweep, a repairer, a worker or a viewer just when they have such a role, and a manager is held to their own account. Finding a token's account, and which of these each route asks for, are only tested.
 
+**Proved,** for any rows that the database returns:
+- A reply about appliances has every one that was found, with its flue and what comes next, and a list leads on to its next page. That the statement finds all of a manager's appliances is only tested.
+
+**Checked on every call:** a manager is sent only their own appliances, and no certificate of anyone else's. A row that isn't theirs gets a 500, and it's proved that no route skips this check. Which flues' own certificates they see is only tested.
+
 **Checked by the database at every commit:**
 - Each flue's stored standing is the one that its own history and the qualifications give it. That's the proved rule again, in SQL, and a test compares the two.
 - A new certificate rests on the latest inspection of a clear flue, which passed. It lasts 365 days, and any appliance that it names is on that flue. It's never changed afterward.

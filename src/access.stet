@@ -84,6 +84,16 @@ pub Viewer is verbs.Caller<Text> {
   }
 }
 
+// The statements below pick out a manager's rows, but a proof can't see what SQL returns. So each
+// row is tested again before it's shown, and a slip in a statement gets a 500 instead of a leak.
+pub fn Viewer.confirm_sees(self, manager_id: Int?) {
+  claim succeeds == (@only_manager_id is none or @only_manager_id == manager_id)
+
+  if @only_manager_id is some(own) and manager_id != some(own) {
+    fail error.other("a statement returned another manager's row")
+  }
+}
+
 pub fn Sweep.as_viewer(self) -> Viewer { Viewer { only_manager_id: none } }
 
 spec fn has_role(caller: SignedIn<Text>, role: Role) -> Bool { caller.role == Int(role) }
@@ -278,7 +288,11 @@ pub data Certificate is Row {
   issued_at: Moment,
 }
 
-pub data CertificateOnFlue is Row { certificate: Certificate, standing: Standing }
+pub data CertificateOnFlue is Row {
+  certificate: Certificate,
+  standing: Standing,
+  manager_id: Int?,  // Its appliance's manager, if it has an appliance.
+}
 
 // A manager sees their appliances' certificates, and those of the flues that they're on.
 pub fn certificates(viewer: Viewer) -> sql.Rows<CertificateOnFlue> {
@@ -290,7 +304,11 @@ pub fn certificates(viewer: Viewer) -> sql.Rows<CertificateOnFlue> {
       """)
   }
 
-  "select certificate.*, flue.standing from {visible} join {Flues.rows()} on flue.id = certificate.flue_id"
+  """
+    select certificate.*, flue.standing,
+      (select manager_id from {Appliances.rows()} where id = certificate.appliance_id) as manager_id
+    from {visible} join {Flues.rows()} on flue.id = certificate.flue_id
+    """
 }
 
 // ## For working out a flue's standing

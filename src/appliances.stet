@@ -57,8 +57,22 @@ data ApplianceView {
 
 ApplianceView is Json { writes_null = true }
 
+spec fn is_for(viewer: Viewer, manager_id: Int) -> Bool {
+  if viewer.only_manager_id is some(own) { manager_id == own }
+}
+
+// The reply names that appliance, its flue and what comes next, and is suspended just when the flue
+// is.
+spec fn shows(shown: ApplianceView, found: ConnectedAppliance) -> Bool {
+  shown.id == found.id
+    and shown.manager_id == found.manager_id
+    and shown.flue.id == found.flue_id
+    and shown.flue.standing == found.standing
+    and (shown.status == :suspended) == (found.standing != :clear)
+}
+
 fn view(found: ConnectedAppliance, today: Date) -> ApplianceView {
-  claim (result.status == :suspended) == (found.standing != :clear)
+  claim shows(result, found)
 
   chimney = ChimneyView { id: found.chimney_id, label: found.chimney_label, address: found.address }
   ApplianceView {
@@ -80,6 +94,20 @@ fn view(found: ConnectedAppliance, today: Date) -> ApplianceView {
 data Filter is http.Query { flue_id: Int? = none, suspended: Bool? = none }
 
 fn list_appliances(viewer: Viewer, filter: Filter, paging: Paging) -> Page<ApplianceView> {
+  // A manager is never sent anyone else's appliance.
+  claim if succeeds {
+    every shown in result.items { is_for(viewer, shown.manager_id) }
+  }
+
+  // Nothing that the database found is left out, and nor is the way to the next page.
+  claim if succeeds {
+    any db.page<ConnectedAppliance>(_, _, _) returned found {
+      result.next == found.next
+        and result.items.size == found.items.size
+        and every at in 0..found.items.size { shows(result.items[at], found.items[at]) }
+    }
+  }
+
   var rows = access.connected_appliances(viewer)
   if filter.flue_id is some(flue_id) { rows = rows.where("flue_id = {flue_id}") }
   if filter.suspended is some(is_suspended) {
@@ -87,12 +115,19 @@ fn list_appliances(viewer: Viewer, filter: Filter, paging: Paging) -> Page<Appli
   }
 
   page = db.page<ConnectedAppliance>(rows, "id", paging.page())
+  for found in page.items { viewer.confirm_sees(found.manager_id) }
   today = calendar.today()
   Page { items: page.items.map(found => view(found, today)), next: page.next }
 }
 
 // Another manager's appliance gets 404, as if it didn't exist.
 fn show_appliance(viewer: Viewer, edit tx: Tx, id: Int) -> ApplianceView {
-  found = tx.find<ConnectedAppliance>(access.connected_appliances(viewer), id)
-  view(error.found(found), calendar.today())
+  claim if succeeds { is_for(viewer, result.manager_id) }
+  claim if succeeds {
+    any Tx.find<ConnectedAppliance>(_, _, _) returned some(found) { shows(result, found) }
+  }
+
+  found = error.found(tx.find<ConnectedAppliance>(access.connected_appliances(viewer), id))
+  viewer.confirm_sees(found.manager_id)
+  view(found, calendar.today())
 }

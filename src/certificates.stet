@@ -31,11 +31,17 @@ data CertificateView {
 
 CertificateView is Json { writes_null = true }
 
-fn view(found: CertificateOnFlue, today: Date) -> CertificateView {
-  claim (result.status == :suspended) == (found.standing != :clear)
+fn view(viewer: Viewer, found: CertificateOnFlue, today: Date) -> CertificateView {
+  claim if succeeds { (result.status == :suspended) == (found.standing != :clear) }
+
+  // A manager is never sent the certificate of anyone else's appliance.
+  claim if succeeds and result.appliance_id is not none and viewer.only_manager_id is some(own) {
+    found.manager_id == some(own)
+  }
 
   Certificate { id, inspection_id, flue_id, appliance_id, valid_until, issued_at } =
     found.certificate
+  if appliance_id is not none { viewer.confirm_sees(found.manager_id) }
   status = validity.status(found.standing, valid_until, today)
   CertificateView { id, inspection_id, flue_id, appliance_id, status, valid_until, issued_at }
 }
@@ -48,11 +54,12 @@ fn list_certificates(viewer: Viewer, filter: Filter, paging: Paging) -> Page<Cer
   if filter.appliance_id is some(id) { rows = rows.where("appliance_id = {id}") }
   page = db.page<CertificateOnFlue>(rows, "id", paging.page())
   today = calendar.today()
-  Page { items: page.items.map(found => view(found, today)), next: page.next }
+  Page { items: page.items.map(found => view(viewer, found, today)), next: page.next }
 }
 
 fn show_certificate(viewer: Viewer, edit tx: Tx, id: Int) -> CertificateView {
-  view(error.found(tx.find<CertificateOnFlue>(access.certificates(viewer), id)), calendar.today())
+  found = error.found(tx.find<CertificateOnFlue>(access.certificates(viewer), id))
+  view(viewer, found, calendar.today())
 }
 
 data Inspected is Row {

@@ -20,6 +20,18 @@ import ./inspections
 import ./qualifications
 import ./repairs
 
+// Only these read appliances and certificates for a manager, and each confirms whose the rows are.
+// Give another the same claims before you list it here.
+claim never uses access.connected_appliances except [
+  appliances.list_appliances,
+  appliances.show_appliance,
+]
+
+claim never uses access.certificates except [
+  certificates.list_certificates,
+  certificates.show_certificate,
+]
+
 fn add_routes(edit router: http.Router<Text>) {
   accounts.add_routes(edit router)
   chimneys.add_routes(edit router)
