@@ -68,10 +68,11 @@ Each takes a bearer token. *Workers* are sweeps, repairers and administrators. *
 - The flue is clear just when each dangerous finding is followed, in the order of entry, by a pass that a sweep made on a day when they were qualified, after a repair. That repair has to be later than every fault that was on record at the pass, and the pass later than every repair.
 - Otherwise, reinspection comes next if a repair was done after the latest fault, and repair comes next if not.
 - A dangerous finding that has just been entered always suspends the flue, whatever its date.
+- Entering a repair or a fault never clears the flue, and nor does taking days off a qualification.
 
 **Proved,** for any standing of a flue:
 - An appliance or a certificate is given the status `suspended` just when its flue isn't clear.
-- The rule for issuing allows a certificate just when the inspection passed and is the latest, the flue is clear, and the 365 days haven't run out. Finding those facts, and asking the rule, are only tested.
+- The rule for issuing allows a certificate just when the inspection passed and is the latest, the flue is clear, and the 365 days haven't run out. No route issues one unless it has found all of that, of the caller's own inspection. The statement that finds it is only tested.
 
 **Proved,** for any caller who has signed in:
 - They're let in as a sweep, a repairer, a worker or a viewer just when they have such a role, and a manager is held to their own account. Finding a token's account, and which of these each route asks for, are only tested.

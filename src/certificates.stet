@@ -108,6 +108,20 @@ data NewCertificate is Json { appliance_id: Int? = none }
 
 // Returns the new certificate's id.
 fn issue(sweep: Sweep, edit tx: Tx, id: Int, new: NewCertificate) -> Noted<NoNote, Int> {
+  // Nothing is written until the sweep's own inspection has been found to meet the rule.
+  claim before access.certificates_to_issue(_) {
+    any find_inspection(_, _, asked) returned some(found) {
+      asked == id
+        and found.sweep_id == sweep.id
+        and found.has_passed
+        and found.is_latest
+        and found.standing == :clear
+        and any calendar.today() returned today {
+          today.day_number() < found.day.day_number() + 365
+        }
+    }
+  }
+
   Inspected { flue_id, sweep_id, day, has_passed, is_latest, standing } =
     error.found(find_inspection(sweep, edit tx, id))
   if sweep_id != sweep.id { fail error.forbidden("another sweep made that inspection") }

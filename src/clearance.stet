@@ -168,9 +168,31 @@ pub proof fn never_clear_without_repair_and_pass(history: [Work], held: [Qualifi
   }
 }
 
+// Logging a repair never clears a flue, whatever its date, and nor does finding a fault.
+pub proof fn only_a_pass_clears(history: [Work], held: [Qualification]) {
+  claim if history.last() is some(work)
+      and work.kind != :passed
+      and standing(history, held) == :clear {
+    standing(history[..history.size - 1], held) == :clear
+  }
+}
+
 // A danger that has just been entered is never ignored, whatever its date.
 pub proof fn new_danger_suspends(history: [Work], held: [Qualification]) {
   claim if history.last() is some(work) and work.kind == :dangerous {
     standing(history, held) != :clear
   }
+}
+
+// Taking days away from any sweeps, as a withdrawal does, never clears a flue.
+pub proof fn withdrawing_never_clears(
+  history: [Work],
+  before: [Qualification],
+  after: [Qualification],
+) {
+  require every work in history {
+    if was_qualified(work, after) { was_qualified(work, before) }
+  }
+
+  claim if standing(history, after) == :clear { standing(history, before) == :clear }
 }

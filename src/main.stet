@@ -32,6 +32,9 @@ claim never uses access.certificates except [
   certificates.show_certificate,
 ]
 
+// Only this writes certificates, so its claim covers every route.
+claim never uses access.certificates_to_issue except [certificates.issue]
+
 fn add_routes(edit router: http.Router<Text>) {
   accounts.add_routes(edit router)
   chimneys.add_routes(edit router)
