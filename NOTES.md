@@ -5,6 +5,7 @@
 - **Does a reinspection that finds a lesser defect call for another repair?** The spec only says that clearance takes a passing one. We take it that the repair didn't work, so repair comes next again.
 - **May work be entered after it was done?** "Qualified on that day" suggests so. Each record has the time of the work, and that time decides what came after what. But a reinspection can only clear what was on record when it was entered, so a dangerous finding that's entered late still suspends the flue, and entering a repair never clears one.
 - **What if a qualification is withdrawn with effect from a past day?** We take the safer reading: a flue that the sweep cleared on that day or later is suspended again, until a qualified sweep passes it.
+- **Should giving account 1 a token end `ADMIN_TOKEN`?** We take it that it shouldn't. The setting is the operator's way back in, and if the reply with the new token were lost, there might be no other.
 
 ## Rules that must always hold
 

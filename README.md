@@ -39,7 +39,7 @@ Each takes a bearer token. *Workers* are sweeps, repairers and administrators. *
 | Route | Who | Body or filters |
 |-|-|-|
 | `POST /accounts` | admin | `name`, `role` (`manager`, `sweep`, `repairer` or `admin`) |
-| `POST /accounts/:id/token` | admin | Returns a new token, and ends the last one |
+| `POST /accounts/:id/token` | admin | Returns a new token, and ends the last one that it returned for that account |
 | `GET /accounts` | admin | |
 | `POST /qualifications` | admin | `sweep_id`, `first_day`, `last_day` (both included) |
 | `POST /qualifications/:id/withdrawal` | admin | `from`, the first day on which it doesn't count |
@@ -56,6 +56,7 @@ Each takes a bearer token. *Workers* are sweeps, repairers and administrators. *
 | `GET /appliances`, `/appliances/:id` | viewers | `suspended?` (`true` or `false`), `flue_id?` |
 | `GET /certificates`, `/certificates/:id` | viewers | `flue_id?`, `appliance_id?` |
 
+- `ADMIN_TOKEN` always signs in as account 1, even after `POST /accounts/1/token`. To end it, change the setting and restart every copy. That doesn't end any token that was given out with it.
 - A flue's `standing` is `clear`, or it's suspended and `awaiting_repair` or `awaiting_reinspection`. The reply to an inspection or a repair has the standing that it left.
 - An appliance's or a certificate's `status` is `valid`, `suspended`, `expired` or, for an appliance, `uncertified`. A certificate lasts 365 days, counting the day of its inspection.
 - Times are RFC 3339. Work that's sent with no time counts as done just now, so give the time when you enter it late.

@@ -40,7 +40,7 @@ fn add_account(admin: Admin, edit tx: Tx, new: NewAccount) -> Created<Account> {
     """)))
 }
 
-// The account's last token stops working.
+// The last token that this gave the account stops working. ADMIN_TOKEN is a setting, so it doesn't.
 fn replace_token(admin: Admin, edit tx: Tx, id: Int) -> http.Response {
   token = auth.new_token()
   tx.must_change("update {access.accounts(admin)} set token_hash = {token.hash} where id = {id}")

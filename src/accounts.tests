@@ -1,5 +1,5 @@
 import keys
-import server/scenarios { anonymous }
+import server/scenarios { anonymous, start }
 import ./desk { add_person, admin, with_server }
 
 with scenarios
@@ -27,5 +27,23 @@ test "a new token ends the last one" {
     expect admin().post("/accounts/{ada.id}/token", "").status() == 201
     expect ada.client.get("/accounts").status() == 401
     expect admin().post("/accounts/99/token", "").status() == 404
+  })
+}
+
+test "ADMIN_TOKEN outlasts the first account's tokens, and ends when the setting changes" {
+  with_server(() => {
+    given = List.filled_by(2, i => {
+      desk.with_token("given {i}", admin().post("/accounts/1/token", "").text_at("token"))
+    })
+
+    expect given.map(client => client.get("/accounts").status()) == [401, 200]
+    expect admin().get("/accounts").status() == 200
+
+    replacement = "another token for the admin"
+    Keys.put("ADMIN_TOKEN", replacement)
+    start([])
+    expect admin().get("/accounts").status() == 401
+    expect desk.with_token("operator", replacement).get("/accounts").status() == 200
+    expect given[1].get("/accounts").status() == 200
   })
 }

@@ -21,7 +21,7 @@ pub fn with_server_in(time_zone: Str, scene: fn()) {
   test_db.run(main.main, database.Migrations.steps, settings: ["TZ={time_zone}"], scene)
 }
 
-fn with_token(name: Str, token: Str) -> TestClient {
+pub fn with_token(name: Str, token: Str) -> TestClient {
   as_user(name).with_header("authorization", "Bearer {token}")
 }
 
