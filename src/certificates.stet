@@ -31,13 +31,19 @@ data CertificateView {
 
 CertificateView is Json { writes_null = true }
 
-fn view(viewer: Viewer, found: CertificateOnFlue, today: Date) -> CertificateView {
-  claim if succeeds { (result.status == :suspended) == (found.standing != :clear) }
+// The reply names that certificate, and is suspended just when its flue is. For a manager, any
+// appliance that it names is their own.
+spec fn shows(viewer: Viewer, shown: CertificateView, found: CertificateOnFlue) -> Bool {
+  shown.id == found.certificate.id
+    and shown.appliance_id == found.certificate.appliance_id
+    and (shown.status == :suspended) == (found.standing != :clear)
+    and if shown.appliance_id is not none and viewer.only_manager_id is some(own) {
+      found.manager_id == some(own)
+    }
+}
 
-  // A manager is never sent the certificate of anyone else's appliance.
-  claim if succeeds and result.appliance_id is not none and viewer.only_manager_id is some(own) {
-    found.manager_id == some(own)
-  }
+fn view(viewer: Viewer, found: CertificateOnFlue, today: Date) -> CertificateView {
+  claim if succeeds { shows(viewer, result, found) }
 
   Certificate { id, inspection_id, flue_id, appliance_id, valid_until, issued_at } =
     found.certificate
@@ -49,6 +55,13 @@ fn view(viewer: Viewer, found: CertificateOnFlue, today: Date) -> CertificateVie
 data Filter is http.Query { flue_id: Int? = none, appliance_id: Int? = none }
 
 fn list_certificates(viewer: Viewer, filter: Filter, paging: Paging) -> Page<CertificateView> {
+  claim if succeeds {
+    any db.page<CertificateOnFlue>(_, _, _) returned found {
+      result.items.size == found.items.size
+        and every at in 0..found.items.size { shows(viewer, result.items[at], found.items[at]) }
+    }
+  }
+
   var rows = access.certificates(viewer)
   if filter.flue_id is some(id) { rows = rows.where("flue_id = {id}") }
   if filter.appliance_id is some(id) { rows = rows.where("appliance_id = {id}") }
@@ -58,6 +71,10 @@ fn list_certificates(viewer: Viewer, filter: Filter, paging: Paging) -> Page<Cer
 }
 
 fn show_certificate(viewer: Viewer, edit tx: Tx, id: Int) -> CertificateView {
+  claim if succeeds {
+    any Tx.find<CertificateOnFlue>(_, _, _) returned some(found) { shows(viewer, result, found) }
+  }
+
   found = error.found(tx.find<CertificateOnFlue>(access.certificates(viewer), id))
   view(viewer, found, calendar.today())
 }
