@@ -66,7 +66,7 @@ Each takes a bearer token. *Workers* are sweeps, repairers and administrators. *
 ## What's proved, and what's only tested
 
 **Proved,** for any history of a flue and any qualifications:
-- The flue is clear just when each dangerous finding is followed, in the order of entry, by a pass that a sweep made on a day when they were qualified, after a repair. That repair has to be later than every fault that was on record at the pass, and the pass later than every repair.
+- The flue is clear just when each dangerous finding is followed, in the order of entry, by a pass that a sweep made on a day when they were qualified, after a repair. That repair has to be later than every fault that was on record at the pass, and the pass later than every repair that was.
 - Otherwise, reinspection comes next if a repair was done after the latest fault, and repair comes next if not.
 - A dangerous finding that has just been entered always suspends the flue, whatever its date.
 - Entering a repair or a fault never clears the flue, and nor does taking days off a qualification.
@@ -78,15 +78,21 @@ Each takes a bearer token. *Workers* are sweeps, repairers and administrators. *
 **Proved,** for any caller who has signed in:
 - They're let in as a sweep, a repairer, a worker or a viewer just when they have such a role, and a manager is held to their own account. Finding a token's account, and which of these each route asks for, are only tested.
 
-**Proved,** for any rows that the database returns:
-- A reply about appliances has every one that was found, with its flue and what comes next, and a list leads on to its next page. That the statement finds all of a manager's appliances is only tested.
+**Proved,** for any rows that the database returns to a `GET` of appliances or certificates:
+- The reply has every one that was found, and calls it `suspended` just when its flue is.
+- Each appliance comes with its flue and what comes next, and their list leads on to its next page.
 
-**Checked on every call:** a manager is sent only their own appliances, and no certificate of anyone else's. A row that isn't theirs gets a 500, and it's proved that no route skips this check. Which flues' own certificates they see is only tested.
+A proof can't see inside SQL. So it's only tested that the statements find all of a manager's suspended appliances, each with the right flue.
+
+**Checked on every call:** a manager is sent only their own appliances, and no certificate of anyone else's appliance. A row that isn't theirs gets a 500. It's proved that those four routes make this check, and the compiler keeps other routes from using their statements for a manager.
 
 **Checked by the database at every commit:**
-- Each flue's stored standing is the one that its own history and the qualifications give it. That's the proved rule again, in SQL, and a test compares the two.
+- Each flue's stored standing is the one that its own history and the qualifications give it. That's the proved rule again, in SQL. That the two agree is tested, on every history of up to four entries over three days, and on generated ones.
 - A new certificate rests on the latest inspection of a clear flue, which passed. It lasts 365 days, and any appliance that it names is on that flue. It's never changed afterward.
 - An inspection is in a sweep's name, and a repair in a repairer's. Neither is changed or removed.
 - An appliance keeps its flue and its manager.
 
-**Only tested:** local days; the lists and their filters; who may do and see what; and races, retries and crashes. The tests compare the server with a plain model, and the scripts in test/ run two copies at once, and a register of 20,000 flues.
+**Only tested:**
+- Local days, the lists' filters, which flues' own certificates a manager sees, and tokens. Generated work, qualifications and certificates are compared with a plain model, for two managers in three time zones.
+- That no reply to a manager changes when a neighbor's appliance is added, certified, or suspended through another flue. But ids are given out in order, so gaps in them show how many other records there are.
+- Races, retries and crashes. The scripts in test/ run two copies at once, and a register of 20,000 flues.
