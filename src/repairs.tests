@@ -1,6 +1,6 @@
 import keys
-import server/scenarios
-import ./desk { Site, add_person, add_site, inspect, qualify, repair, with_server }
+import server/scenarios { move_clock }
+import ./desk { Person, Site, add_person, add_site, inspect, qualify, repair, with_server }
 
 with scenarios
 with Keys, keys.KeyChecks = desk.fake_keys()
@@ -68,5 +68,24 @@ test "only a repairer logs a repair, and only of the past" {
     listed = sweep.client.get("/flues/{flue}/repairs")
     expect listed.int_at("items.size") == 1 and listed.int_at("items.0.repairer_id") == repairer.id
     expect manager.client.get("/flues/{flue}/repairs").status() == 403
+  })
+}
+
+test "a repair that's retried after the weekend doesn't count for a danger found in between" {
+  with_server(() => {
+    Site { flue, sweep, repairer, .. } = add_site()
+    _ = (qualify(sweep), inspect(sweep, flue, "dangerous"))
+    retrier = Person {
+      id: repairer.id,
+      client: repairer.client.with_header("idempotency-key", "k"),
+    }
+
+    first = repair(retrier, flue)
+    _ = inspect(sweep, flue, "dangerous")
+
+    move_clock(72h)
+    again = repair(retrier, flue)
+    expect inspect(sweep, flue, "passed").text_at("standing") == "awaiting_repair"
+    expect again.int_at("repair.id") == first.int_at("repair.id")
   })
 }
