@@ -10,6 +10,7 @@ import zone
 import server/config
 import server/db { Db }
 import server/http
+import server/verbs
 import ./access { Role }
 import ./accounts
 import ./appliances
@@ -36,6 +37,9 @@ claim never uses access.certificates except [
 claim never uses access.certificates_to_issue except [certificates.issue]
 
 fn add_routes(edit router: http.Router<Text>) {
+  // The library's `change` forgets a key after a day, so a later retry would be done again.
+  claim before verbs.Verbs.change(_, _, _, key) { key is :ignored }
+
   accounts.add_routes(edit router)
   chimneys.add_routes(edit router)
   appliances.add_routes(edit router)
