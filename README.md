@@ -61,7 +61,8 @@ Each takes a bearer token. *Workers* are sweeps, repairers and administrators. *
 - An appliance's or a certificate's `status` is `valid`, `suspended`, `expired` or, for an appliance, `uncertified`. A certificate lasts 365 days, counting the day of its inspection.
 - Times are RFC 3339. Work that's sent with no time counts as done just now, so give the time when you enter it late.
 - A list has up to 100 `items`. If it has a `next`, pass that as `after` to get more.
-- A write that's sent again with the same `idempotency-key` header is only done once. Giving out a token is the exception.
+- A write that's sent again with the same `idempotency-key` header is only done once, however much later it comes. So use a new key for each new write. Giving out a token is the exception.
+- A retry gets the first reply, whose `standing` may be out of date. A certificate's retry shows it as it is now, or after a day gets 409.
 
 ## What's proved, and what's only tested
 

@@ -11,13 +11,14 @@ import server/verbs { Verbs }
 import ./access { Admin, Appliances, ConnectedAppliance, Viewer }
 import ./accounts
 import ./calendar
+import ./changes
 import ./chimneys { Flue }
 import ./clearance { Standing }
 import ./fields { Name, Paging }
 import ./validity { Status }
 
 pub fn add_routes(edit router: http.Router<Text>) {
-  router.change("POST /flues/:id/appliances", add_appliance)
+  changes.add(edit router, "POST /flues/:id/appliances", add_appliance)
   router.read("GET /appliances", list_appliances)
   router.query("GET /appliances/:id", show_appliance)
 }

@@ -7,13 +7,14 @@ import server/http { Created }
 import server/row_ids { Id }
 import server/verbs { Verbs }
 import ./access { Admin, Chimneys, Flues, Worker }
+import ./changes
 import ./clearance { Standing }
 import ./fields { Name, Paging }
 
 pub fn add_routes(edit router: http.Router<Text>) {
   router.read("GET /chimneys", list_chimneys)
-  router.change("POST /chimneys", add_chimney)
-  router.change("POST /chimneys/:id/flues", add_flue)
+  changes.add(edit router, "POST /chimneys", add_chimney)
+  changes.add(edit router, "POST /chimneys/:id/flues", add_flue)
   router.read("GET /flues", list_flues)
   router.query("GET /flues/:id", show_flue)
 }

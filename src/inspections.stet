@@ -10,6 +10,7 @@ import server/row_ids { Id }
 import server/verbs { Verbs }
 import ./access { Inspections, Sweep, Worker }
 import ./calendar
+import ./changes
 import ./chimneys { Flue }
 import ./clearance { Standing }
 import ./fields { Notes, Paging }
@@ -17,7 +18,7 @@ import ./history
 
 pub fn add_routes(edit router: http.Router<Text>) {
   router.query("GET /flues/:id/inspections", list_inspections)
-  router.change("POST /flues/:id/inspections", record_inspection)
+  changes.add(edit router, "POST /flues/:id/inspections", record_inspection)
 }
 
 // `defective` is a fault that isn't dangerous. It suspends nothing, but it isn't a pass.

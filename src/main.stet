@@ -37,7 +37,8 @@ claim never uses access.certificates except [
 claim never uses access.certificates_to_issue except [certificates.issue]
 
 fn add_routes(edit router: http.Router<Text>) {
-  // The library's `change` forgets a key after a day, so a later retry would be done again.
+  // The library's `change` forgets a key after a day, so a later retry would be done again. Use
+  // `changes.add`.
   claim before verbs.Verbs.change(_, _, _, key) { key is :ignored }
 
   accounts.add_routes(edit router)

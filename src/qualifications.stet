@@ -9,14 +9,15 @@ import server/row
 import server/verbs { Verbs }
 import ./access { Admin, Worker }
 import ./accounts
+import ./changes
 import ./clearance
 import ./fields { Paging }
 import ./history
 
 pub fn add_routes(edit router: http.Router<Text>) {
   router.read("GET /qualifications", list_qualifications)
-  router.change("POST /qualifications", add_qualification)
-  router.change("POST /qualifications/:id/withdrawal", withdraw)
+  changes.add(edit router, "POST /qualifications", add_qualification)
+  changes.add(edit router, "POST /qualifications/:id/withdrawal", withdraw)
 }
 
 data Qualification is Row {

@@ -10,6 +10,7 @@ import server/row_ids { Id }
 import server/verbs { Verbs }
 import ./access { Repairer, Repairs, Worker }
 import ./calendar
+import ./changes
 import ./chimneys { Flue }
 import ./clearance { Standing }
 import ./fields { Description, Paging }
@@ -17,7 +18,7 @@ import ./history
 
 pub fn add_routes(edit router: http.Router<Text>) {
   router.query("GET /flues/:id/repairs", list_repairs)
-  router.change("POST /flues/:id/repairs", log_repair)
+  changes.add(edit router, "POST /flues/:id/repairs", log_repair)
 }
 
 data Repair is Json, Row {

@@ -1,0 +1,72 @@
+// Adds a route that saves. It's like the library's `router.change`, but it remembers an
+// idempotency key for good. Otherwise a late retry could log an old repair as new, or give back a
+// qualification that has been withdrawn.
+import error
+import type_parts
+import server/db { Recorded, Tx }
+import server/http { Call, Input, Planned, SignedIn, Staff, Writes }
+import server/marks
+import server/repeats
+import server/row_ids { Searchable }
+import server/verbs { Caller, Outcome }
+import ./access { Repairer, Sweep }
+
+// W is the handler's first parameter, and `..A` stands for those that are read from the request.
+pub fn add<W: Writer<Text>, A: record of Input, R: Searchable + Outcome of Recorded>(
+  edit router: http.Router<Text>,
+  route: Route<W, A>,
+  handler: pure fn(W, edit Tx, ..A) -> R fails error.Error allowing marks.InTx,
+) {
+  from handler
+
+  router.writes(route.planned, call => {
+    verbs.change_once<http.Router<Text>, W, A, R, error.Error>(
+      call,
+      key_of<W>(call),
+      :optional,
+      (caller, tx) => { handler(caller, edit tx, ..call.inputs<A>()) },
+    )
+  })
+}
+
+// A retry has the same caller, path and body. `key_sent` refuses a header that's malformed.
+fn key_of<W: Writer<Text>>(call: Call<W.By>) -> repeats.Key? {
+  _ = try repeats.key_sent(call)
+  text = try call.request.header("idempotency-key")
+  repeats.key(
+    call.request,
+    W.account_id(call.by),
+    text,
+    compared: call.sent().body(),
+    lifetime: forever,
+  )
+}
+
+// ## What a route is made of
+
+// A kind of caller that may save. Each account has its own keys.
+pub trait Writer<C>: Caller<C> { account_id(by: Self.By) -> C }
+
+pub Sweep is Writer<Text> {
+  fn account_id(by: SignedIn<Text>) -> Text { by.id }
+}
+
+pub Repairer is Writer<Text> {
+  fn account_id(by: SignedIn<Text>) -> Text { by.id }
+}
+
+pub Staff<C: Copy + Owned> is Writer<C> {
+  fn account_id(by: Staff<C>) -> C { by.id }
+}
+
+// A method and a path, as in "POST /flues/:id/repairs", which is checked against its handler.
+pub type Route<W: Caller<Text>, A> { planned: read Planned<Writes, W.By> }
+
+pub Route<W: Caller<Text>, A: record of Input> is FromLiteral<()> {
+  fn plan(pieces: [Str], _known: [type_parts.Nothing?]) -> Planned<Writes, W.By>
+      fails type_parts.Refused {
+    http.plan<Writes, Text, W.By>(pieces[0], W.checks, http.taken_by<A>, role: W.role)
+  }
+
+  fn fill(plan: Planned<Writes, W.By>, .._holes: ()) -> Route<W, A> { Route { planned: plan } }
+}
