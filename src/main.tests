@@ -1,9 +1,11 @@
 // Tests of the whole desk: callers who race, failures, and what each role can reach.
+import json
 import keys
 import tasks
 import server/access_test { Customer }
+import server/db
 import server/request_search
-import server/scenarios
+import server/scenarios { checkpoint, wait }
 import server/test_db
 import ./desk { Person, Site, add_person, add_site, admin, inspect, qualify, repair, with_server }
 
@@ -67,6 +69,37 @@ test "a certificate that races a danger isn't left valid" {
 
     expect manager.client.get("/appliances/{boiler}").text_at("status") == "suspended"
     expect not manager.client.get("/certificates").contains(`"valid"`)
+  })
+}
+
+// Keeps the flue's writers waiting for two seconds, as a change to a qualification can. They then
+// have to start their transactions again.
+fn hold_up(flue: Int) {
+  with db.Pool = db.new_pool(), db.Db = test_db.of_scene() {
+    db.transaction_no_retry(tx => {
+      _ = tx.execute_and_count("update flue set standing = standing where id = {flue}")
+      wait(2s)
+    })
+  }
+}
+
+test "a repair that's held up doesn't count for a danger that's found while it waits" {
+  with_server(() => {
+    Site { flue, sweep, repairer, .. } = add_site()
+    _ = qualify(sweep)
+    _ = tasks.map_index(3, turn => {
+      wait(500ms * turn)
+      now = Moment.from_ms(checkpoint().at)
+      danger = json.object().put("finding", "dangerous").put("inspected_at", now).finish()
+      match turn {
+        0 => hold_up(flue)
+        1 => _ = repairer.client.post("/flues/{flue}/repairs", `{"description":"Relined"}`)
+        else => _ = sweep.client.post("/flues/{flue}/inspections", danger)
+      }
+    })
+
+    expect sweep.client.get("/flues/{flue}/repairs").int_at("items.size") == 1
+    expect inspect(sweep, flue, "passed").text_at("standing") == "awaiting_repair"
   })
 }
 
