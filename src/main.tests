@@ -2,6 +2,7 @@
 import json
 import keys
 import tasks
+import time
 import server/access_test { Customer }
 import server/db
 import server/request_search
@@ -100,6 +101,27 @@ test "a repair that's held up doesn't count for a danger that's found while it w
 
     expect sweep.client.get("/flues/{flue}/repairs").int_at("items.size") == 1
     expect inspect(sweep, flue, "passed").text_at("standing") == "awaiting_repair"
+  })
+}
+
+test "work with no time is dated when it's sent, however long it waits for its flue" {
+  (finding, head_start) = (each(none, "passed", "defective", "dangerous"), each(100ms, 1s, 1900ms))
+  with_server(() => {
+    Site { flue, sweep, repairer, .. } = add_site()
+    _ = tasks.map_index(2, turn => {
+      if turn == 0 { return hold_up(flue) }
+      wait(head_start)
+      sent = Moment.from_ms(checkpoint().at)
+      dated = if finding is some(found) {
+        body = json.object().put("finding", found).finish()
+        sweep.client.post("/flues/{flue}/inspections", body).text_at("inspection.inspected_at")
+      } else {
+        body = `{"description":"Relined"}`
+        repairer.client.post("/flues/{flue}/repairs", body).text_at("repair.repaired_at")
+      }
+
+      expect time.parse(dated) is some(moment) and sent <= moment < sent + 50ms
+    })
   })
 }
 
