@@ -59,7 +59,7 @@ Each takes a bearer token. *Workers* are sweeps, repairers and administrators. *
 - `ADMIN_TOKEN` always signs in as account 1, even after `POST /accounts/1/token`. To end it, change the setting and restart every copy. That doesn't end any token that was given out with it.
 - A flue's `standing` is `clear`, or it's suspended and `awaiting_repair` or `awaiting_reinspection`. The reply to an inspection or a repair has the standing that it left.
 - An appliance's or a certificate's `status` is `valid`, `suspended`, `expired` or, for an appliance, `uncertified`. A certificate lasts 365 days, counting the day of its inspection.
-- Times are RFC 3339. Work that's sent with no time counts as done just now, so give the time when you enter it late.
+- Times are RFC 3339. Work that's sent with no time counts as done when the desk receives it, so give the time when you enter it late.
 - A list has up to 100 `items`. If it has a `next`, pass that as `after` to get more.
 - A write that's sent again with the same `idempotency-key` header is only done once, however much later it comes. So use a new key for each new write. Giving out a token is the exception.
 - A retry gets the first reply, whose `standing` may be out of date. A certificate's retry shows it as it is now, or after a day gets 409.

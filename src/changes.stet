@@ -20,13 +20,35 @@ pub fn add<W: Writer<Text>, A: record of Input, R: Searchable + Outcome of Recor
   from handler
 
   router.writes(route.planned, call => {
-    verbs.change_once<http.Router<Text>, W, A, R, error.Error>(
-      call,
-      key_of<W>(call),
-      :optional,
-      (caller, tx) => { handler(caller, edit tx, ..call.inputs<A>()) },
-    )
+    run_once<W, A, R>(call, (caller, tx) => handler(caller, edit tx, ..call.inputs<A>()))
   })
+}
+
+// Like `add`, but the handler is also told when the request was received. It can't go by the clock,
+// since its transaction may wait for others, and may be run again.
+pub fn add_timed<W: Writer<Text>, A: record of Input, R: Searchable + Outcome of Recorded>(
+  edit router: http.Router<Text>,
+  route: Route<W, A>,
+  handler: pure fn(W, edit Tx, Moment, ..A) -> R fails error.Error allowing marks.InTx,
+) {
+  from handler
+
+  router.writes(route.planned, call => {
+    received = Clock.now()
+    run_once<W, A, R>(call, (caller, tx) => handler(caller, edit tx, received, ..call.inputs<A>()))
+  })
+}
+
+fn run_once<W: Writer<Text>, A: record of Input, R: Searchable + Outcome of Recorded>(
+  call: Call<W.By>,
+  change: marks.ChangeBy<W, Tx, R>,
+) -> http.Response {
+  verbs.change_once<http.Router<Text>, W, A, R, error.Error>(
+    call,
+    key_of<W>(call),
+    :optional,
+    change,
+  )
 }
 
 // A retry has the same caller, path and body. `key_sent` refuses a header that's malformed.

@@ -18,7 +18,7 @@ import ./history
 
 pub fn add_routes(edit router: http.Router<Text>) {
   router.query("GET /flues/:id/inspections", list_inspections)
-  changes.add(edit router, "POST /flues/:id/inspections", record_inspection)
+  changes.add_timed(edit router, "POST /flues/:id/inspections", record_inspection)
 }
 
 // `defective` is a fault that isn't dangerous. It suspends nothing, but it isn't a pass.
@@ -47,9 +47,15 @@ data Recorded is Json { inspection: Inspection, standing: Standing }
 
 // Any sweep's finding is recorded. The reply's standing says whether it suspended or cleared the
 // flue.
-fn record_inspection(sweep: Sweep, edit tx: Tx, id: Int, new: NewInspection) -> Created<Recorded> {
+fn record_inspection(
+  sweep: Sweep,
+  edit tx: Tx,
+  received: Moment,
+  id: Int,
+  new: NewInspection,
+) -> Created<Recorded> {
   history.lock_flue(edit tx, id)
-  at = calendar.time_of_work("inspected_at", new.inspected_at)
+  at = calendar.time_of_work("inspected_at", new.inspected_at, received)
   inspection = row.required(tx.execute_one<Inspection>("""
     insert into {access.inspections_to_record(sweep)}
       (flue_id, sweep_id, finding, notes, inspected_at, day)

@@ -18,7 +18,7 @@ import ./history
 
 pub fn add_routes(edit router: http.Router<Text>) {
   router.query("GET /flues/:id/repairs", list_repairs)
-  changes.add(edit router, "POST /flues/:id/repairs", log_repair)
+  changes.add_timed(edit router, "POST /flues/:id/repairs", log_repair)
 }
 
 data Repair is Json, Row {
@@ -40,9 +40,15 @@ data NewRepair is Json { description: Description, repaired_at: Moment? = none }
 data Logged is Json { repair: Repair, standing: Standing }
 
 // Work that doesn't count toward clearance is logged too. The reply's standing says what's next.
-fn log_repair(repairer: Repairer, edit tx: Tx, id: Int, new: NewRepair) -> Created<Logged> {
+fn log_repair(
+  repairer: Repairer,
+  edit tx: Tx,
+  received: Moment,
+  id: Int,
+  new: NewRepair,
+) -> Created<Logged> {
   history.lock_flue(edit tx, id)
-  at = calendar.time_of_work("repaired_at", new.repaired_at)
+  at = calendar.time_of_work("repaired_at", new.repaired_at, received)
   repair = row.required(tx.execute_one<Repair>("""
     insert into {access.repairs_to_log(repairer)}
       (flue_id, repairer_id, description, repaired_at, day)

@@ -2,6 +2,7 @@
 """Two copies of the server share a database, and many callers write to the same flues at once."""
 import random
 from concurrent.futures import ThreadPoolExecutor
+from datetime import datetime
 
 from desk import ADMIN, PORT, add_person, call, every_item, server
 
@@ -18,13 +19,15 @@ with server(PORT), server(PORT + 1):
         call(ADMIN, f"/flues/{flue}/appliances", boiler)
 
     def work(job):
-        """Returns the entry's id, its flue, and the standing that it left."""
+        """Returns the entry's id, its flue, its kind and time, and the standing that it left."""
         flue, kind, port = job
         if kind == "repair":
             reply = call(repairer, f"/flues/{flue}/repairs", {"description": "Relined"}, port=port)
-            return reply["repair"]["id"], flue, kind, reply["standing"]
-        reply = call(sweep, f"/flues/{flue}/inspections", {"finding": kind}, port=port)
-        return reply["inspection"]["id"], flue, kind, reply["standing"]
+            entry, at = reply["repair"]["id"], reply["repair"]["repaired_at"]
+        else:
+            reply = call(sweep, f"/flues/{flue}/inspections", {"finding": kind}, port=port)
+            entry, at = reply["inspection"]["id"], reply["inspection"]["inspected_at"]
+        return entry, flue, kind, datetime.fromisoformat(at.rstrip("Z")), reply["standing"]
 
     # The last flue is left alone.
     choose = random.Random(1).choice
@@ -33,15 +36,18 @@ with server(PORT), server(PORT + 1):
     with ThreadPoolExecutor(16) as pool:
         entries = sorted(pool.map(work, jobs))
 
-    # Every reply is the one that it would have been if the entries had come one at a time.
-    moves = {
-        ("awaiting_repair", "repair"): "awaiting_reinspection",
-        ("awaiting_reinspection", "passed"): "clear",
-    }
+    # Every reply is the one that it would have been if the entries had come one at a time. Work is
+    # dated when it's received, so an entry that had to wait can be older than the one before it.
     standing = {flue: "clear" for flue in flues}
-    for entry, flue, kind, answered in entries:
-        before = standing[flue]
-        standing[flue] = "awaiting_repair" if kind == "dangerous" else moves.get((before, kind), before)
+    latest = {flue: dict.fromkeys(kinds, datetime.min) for flue in flues}
+    for entry, flue, kind, at, answered in entries:
+        before, last = standing[flue], latest[flue]
+        last[kind] = max(last[kind], at)
+        is_repaired = last["dangerous"] < last["repair"]
+        if kind == "passed" and is_repaired and last["repair"] < at:
+            standing[flue] = "clear"
+        elif kind == "dangerous" or before != "clear":
+            standing[flue] = "awaiting_reinspection" if is_repaired else "awaiting_repair"
         assert answered == standing[flue], (entry, before, kind, answered)
 
     flues_shown = [item["flue"] for item in every_item(manager, "/appliances?limit=2")]
