@@ -109,3 +109,32 @@ pub fn add_site() -> Site {
   flue = add_flue(chimney, "A")
   Site { chimney, flue, boiler: connect_appliance(flue, manager), manager, sweep, repairer }
 }
+
+// Adds flues that were found dangerous and repaired, and that the site's sweep passed on
+// February 3. The sweep has to be qualified for that day.
+pub fn load_cleared_flues(site: Site, count: Int) {
+  with db.Pool = db.new_pool(), db.Db = test_db.of_scene() {
+    db.transaction(tx => {
+      flues = tx.execute_all<Int>("""
+        insert into flue (chimney_id, label)
+        select {site.chimney}, n from generate_series(1, {count}::int) n returning id
+        """)
+      tx.execute("""
+        insert into inspection (flue_id, sweep_id, finding, notes, inspected_at, day)
+        select id, {site.sweep.id}, 'dangerous', '', '2027-02-01T10:00:00Z', '2027-02-01'
+        from unnest({flues}::bigint[]) id
+        """)
+      tx.execute("""
+        insert into repair (flue_id, repairer_id, description, repaired_at, day)
+        select id, {site.repairer.id}, 'Relined', '2027-02-02T10:00:00Z', '2027-02-02'
+        from unnest({flues}::bigint[]) id
+        """)
+      tx.execute("""
+        insert into inspection (flue_id, sweep_id, finding, notes, inspected_at, day)
+        select id, {site.sweep.id}, 'passed', '', '2027-02-03T10:00:00Z', '2027-02-03'
+        from unnest({flues}::bigint[]) id
+        """)
+      tx.execute("analyze flue, inspection, repair")
+    })
+  }
+}

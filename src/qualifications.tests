@@ -1,5 +1,7 @@
 import keys
-import server/scenarios
+import tasks
+import server/scenarios { set_peer, wait }
+import server/test_db
 import ./desk { Site, add_person, add_site, inspect, qualify, repair, with_server }
 
 with scenarios
@@ -56,5 +58,30 @@ test "a withdrawal undoes a clearance only if it reaches back to that day" {
     expect desk.standing(flue) == "clear"
     _ = desk.withdraw(id, "2027-02-03")
     expect desk.standing(flue) == "awaiting_reinspection"
+  })
+}
+
+test "a withdrawal that reaches 2,000 flues gets through while other sweeps are working" {
+  set_time_limit(5m)
+  with_server(() => {
+    site = add_site()
+    id = qualify(site.sweep).int_at("id")
+    desk.load_cleared_flues(site, 2_000)
+    sue = add_person("sue", "sweep")
+
+    // The database is on another machine.
+    set_peer("sql", :slow(2ms))
+    _ = tasks.map_index(2, who => {
+      if who == 0 {
+        expect desk.withdraw(id, "2027-01-01").status() == 200
+      } else {
+        for _ in 0..30 {
+          wait(1s)
+          expect inspect(sue, site.flue + 1, "passed").status() == 201
+        }
+      }
+    })
+
+    expect test_db.rows("select count(*) from flue where standing <> 'clear'") == [[some("2000")]]
   })
 }
