@@ -1,7 +1,7 @@
 // What has to hold for every kind of write. Add a new route that saves to `Write`.
 import json
 import keys
-import server/scenarios { Reply, TestClient, day, move_clock }
+import server/scenarios { Reply, TestClient, checkpoint, day, move_clock }
 import server/test_db
 import ./desk { Site, add_site, admin, with_server }
 
@@ -97,4 +97,26 @@ test "a key is one caller's, for one request, and can't be empty" {
     for other in [danger, next_door] { expect other.send("k").text_at("code") == "key_reused" }
     expect passed.send(" ").text_at("code") == "odd_key"
   })
+}
+
+// Returns how many calls the write makes to the database, when its sweep has cleared that many
+// flues.
+fn calls_for(write: Write, flues: Int) -> Int {
+  var calls = 0
+  with_server(() => {
+    site = passed_site()
+    desk.load_cleared_flues(site, flues)
+    before = checkpoint().requests
+    expect request_for(write, site).send("k").status() < 300
+    calls = checkpoint().requests - before
+  })
+
+  calls
+}
+
+// A write that takes longer for each row loses to every other once the database is some way off.
+test "no write makes more calls to the database as the register grows" {
+  set_time_limit(5m)
+  write = each(Write.all)
+  expect calls_for(write, flues: 100) == calls_for(write, flues: 1)
 }
