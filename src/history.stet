@@ -2,6 +2,7 @@
 // changes a qualification, has to call one of the updates here in the same transaction, or the
 // database refuses to commit it.
 import error
+import sql { Row }
 import server/db { Tx }
 import ./access
 import ./clearance { Qualification, Standing, Work }
@@ -15,20 +16,7 @@ pub fn lock_flue(edit tx: Tx, flue_id: Int) {
 }
 
 pub fn update_standing(edit tx: Tx, flue_id: Int) -> Standing {
-  history = tx.all<Work>("""
-    select id, finding as kind, sweep_id as worker_id, inspected_at as done_at, day
-    from {access.all_inspections()} where flue_id = {flue_id}
-    union all
-    select id, 'repair', repairer_id, repaired_at, day
-    from {access.all_repairs()} where flue_id = {flue_id}
-    order by id
-    """)
-  qualifications = tx.all<Qualification>("""
-    select * from {access.all_qualifications()}
-    where sweep_id in (select sweep_id from {access.all_inspections()} where flue_id = {flue_id})
-    """)
-
-  standing = clearance.standing(history, qualifications)
+  standing = standings_of(edit tx, [flue_id])[0]
   tx.must_change("update {access.all_flues()} set standing = {standing} where id = {flue_id}")
   standing
 }
@@ -43,5 +31,39 @@ pub fn update_standings_under(edit tx: Tx, held: Qualification) {
         and day between {held.first_day} and {held.last_day})
     order by flue_id
     """)
-  for flue_id in flue_ids { _ = update_standing(edit tx, flue_id) }
+
+  var by_standing = Map<Standing, List<Int>>()
+  for at, standing in standings_of(edit tx, flue_ids) {
+    by_standing.get_or_insert(standing, []).push(flue_ids[at])
+  }
+
+  for standing, ids in by_standing {
+    tx.execute("""
+      update {access.all_flues()} set standing = {standing}
+      where id = any({ids}) and standing <> {standing}
+      """)
+  }
+}
+
+data WorkOnFlue is Row { flue_id: Int, work: Work }
+
+// Works out each flue's standing, in the order given. They're all read at once, since a transaction
+// that made a trip to the database for each would be slow enough to lose to every other write.
+fn standings_of(edit tx: Tx, flue_ids: [Int]) -> List<Standing> {
+  entries = tx.all<WorkOnFlue>("""
+    select id, flue_id, finding as kind, sweep_id as worker_id, inspected_at as done_at, day
+    from {access.all_inspections()} where flue_id = any({flue_ids})
+    union all
+    select id, flue_id, 'repair', repairer_id, repaired_at, day
+    from {access.all_repairs()} where flue_id = any({flue_ids})
+    order by id
+    """)
+  qualifications = tx.all<Qualification>("""
+    select * from {access.all_qualifications()} where sweep_id in (
+      select sweep_id from {access.all_inspections()} where flue_id = any({flue_ids}))
+    """)
+
+  var histories = Map<Int, List<Work>>()
+  for entry in entries { histories.get_or_insert(entry.flue_id, []).push(entry.work) }
+  flue_ids.map(id => clearance.standing(histories.get(id) else [], qualifications))
 }
