@@ -4,8 +4,14 @@
 
 - **Does a reinspection that finds a lesser defect call for another repair?** The spec only says that clearance takes a passing one. We take it that the repair didn't work, so repair comes next again.
 - **May work be entered after it was done?** "Qualified on that day" suggests so. Each record has the time of the work, and that time decides what came after what. But a reinspection can only clear what was on record when it was entered, so a dangerous finding that's entered late still suspends the flue, and entering a repair never clears one.
-- **What if a qualification is withdrawn with effect from a past day?** We take the safer reading: a flue that the sweep cleared on that day or later is suspended again, until a qualified sweep passes it.
+- **What if a qualification is withdrawn with effect from a past day?** We take the safer reading: a flue that the sweep cleared on that day or later is suspended again, until a qualified sweep passes it. If a defect has been found since the repair, it needs another repair first.
 - **Should giving account 1 a token end `ADMIN_TOKEN`?** We take it that it shouldn't. The setting is the operator's way back in, and if the reply with the new token were lost, there might be no other.
+- **Should a defect that's entered late undo a clearance?** If it was found between the repair and the pass, and is entered after the pass, the flue stays clear. Entered on time, it would have called for another repair. We take it that only a danger suspends a flue.
+- **Should work have to give its time?** It needn't, so a repair that was done before a danger, and entered afterward with no time, counts toward clearing it. The desk can't tell.
+- **Should a danger be refused if it's dated a little in the future?** It gets 400, and nothing is suspended, even if the sweep's clock is only two seconds fast. The desk could date it now instead.
+- **Should a withdrawal end all of a sweep's qualifications?** It ends just the one that it names. So if one was recorded twice, or has been renewed, the other still counts.
+- **Should a retry be told the flue's standing as it is now?** It gets the first reply, which can say `clear` of a flue that has since been suspended.
+- **May an appliance be certified on an inspection from before it was registered?** It may, since the register can lag behind the building. So nothing shows that the sweep saw it.
 
 ## Rules that must always hold
 

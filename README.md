@@ -66,8 +66,10 @@ Each takes a bearer token. *Workers* are sweeps, repairers and administrators. *
 
 ## What's proved, and what's only tested
 
+A *fault* is a `defective` or a `dangerous` finding.
+
 **Proved,** for any history of a flue and any qualifications:
-- The flue is clear just when each dangerous finding is followed, in the order of entry, by a pass that a sweep made on a day when they were qualified, after a repair. That repair has to be later than every fault that was on record at the pass, and the pass later than every repair that was.
+- The flue is clear just when a clearance was entered after each dangerous finding. A clearance is a pass by a sweep who was qualified on that day. Of the work that was on record when it was entered, some repair has to be later than every fault, and the pass later than every repair.
 - Otherwise, reinspection comes next if a repair was done after the latest fault, and repair comes next if not.
 - A dangerous finding that has just been entered always suspends the flue, whatever its date.
 - Entering a repair or a fault never clears the flue, and nor does taking days off a qualification.
@@ -77,11 +79,12 @@ Each takes a bearer token. *Workers* are sweeps, repairers and administrators. *
 - The rule for issuing allows a certificate just when the inspection passed and is the latest, the flue is clear, and the 365 days haven't run out. No route issues one unless it has found all of that, of the caller's own inspection. The statement that finds it is only tested.
 
 **Proved,** for any caller who has signed in:
-- They're let in as a sweep, a repairer, a worker or a viewer just when they have such a role, and a manager is held to their own account. Finding a token's account, and which of these each route asks for, are only tested.
+- They're let in as a sweep, a repairer, a worker or a viewer just when they have such a role, and a manager is held to their own account. Finding a token's account, letting in an administrator, and which role each route asks for are only tested.
 
 **Proved,** for any rows that the database returns to a `GET` of appliances or certificates:
 - The reply has every one that was found, and calls it `suspended` just when its flue is.
-- Each appliance comes with its flue and what comes next, and their list leads on to its next page.
+- Each appliance comes with its flue and what comes next.
+- A list of appliances leads on to its next page. For certificates, that's only tested.
 
 A proof can't see inside SQL. So it's only tested that the statements find all of a manager's suspended appliances, each with the right flue.
 
@@ -94,6 +97,7 @@ A proof can't see inside SQL. So it's only tested that the statements find all o
 - An appliance keeps its flue and its manager.
 
 **Only tested:**
-- Local days, the lists' filters, which flues' own certificates a manager sees, and tokens. Generated work, qualifications and certificates are compared with a plain model, for two managers in three time zones.
+- The time and the local day that work is given. The proved rule and the database both take those on trust.
+- Whether a reply says `valid`, `expired` or `uncertified`, the lists' filters, which flues' own certificates a manager sees, and tokens. Generated work, qualifications and certificates are compared with a plain model, for two managers in three time zones.
 - That no reply to a manager changes when a neighbor's appliance is added, certified, or suspended through another flue. But ids are given out in order, so gaps in them show how many other records there are.
-- Races, retries and crashes. The scripts in test/ run two copies at once, and a register of 20,000 flues.
+- Races, retries and crashes, and that a withdrawal which reaches 2,000 flues gets through while sweeps are working. The scripts in test/ run two copies at once, and a register of 20,000 flues.
