@@ -2,16 +2,9 @@
 
 ## Open questions about the spec
 
-- **Does a reinspection that finds a lesser defect call for another repair?** The spec only says that clearance takes a passing one. We take it that the repair didn't work, so repair comes next again.
-- **May work be entered after it was done?** "Qualified on that day" suggests so. Each record has the time of the work, and that time decides what came after what. But a reinspection can only clear what was on record when it was entered, so a dangerous finding that's entered late still suspends the flue, and entering a repair never clears one.
-- **What if a qualification is withdrawn with effect from a past day?** We take the safer reading: a flue that the sweep cleared on that day or later is suspended again, until a qualified sweep passes it. If a defect has been found since the repair, it needs another repair first.
-- **Should giving account 1 a token end `ADMIN_TOKEN`?** We take it that it shouldn't. The setting is the operator's way back in, and if the reply with the new token were lost, there might be no other.
-- **Should a defect that's entered late undo a clearance?** If it was found between the repair and the pass, and is entered after the pass, the flue stays clear. Entered on time, it would have called for another repair. We take it that only a danger suspends a flue.
-- **Should work have to give its time?** It needn't, so a repair that was done before a danger, and entered afterward with no time, counts toward clearing it. The desk can't tell.
 - **Should a danger be refused if it's dated a little in the future?** It gets 400, and nothing is suspended, even if the sweep's clock is only two seconds fast. The desk could date it now instead.
 - **Should a withdrawal end all of a sweep's qualifications?** It ends just the one that it names. So if one was recorded twice, or has been renewed, the other still counts.
 - **Should a retry be told the flue's standing as it is now?** It gets the first reply, which can say `clear` of a flue that has since been suspended.
-- **May an appliance be certified on an inspection from before it was registered?** It may, since the register can lag behind the building. So nothing shows that the sweep saw it.
 
 ## Rules that must always hold
 
@@ -27,13 +20,20 @@
 
 - Any sweep may inspect, find a danger and certify. Only clearing a flue takes a qualification.
 - A `defective` finding suspends nothing and leaves certificates as they are, but no new one can rest on it or on an earlier inspection.
+- A defect at reinspection calls for another repair.
+- Work may be entered late, and its own time decides the order. But a reinspection can only clear what was on record when it was entered. So a dangerous finding that's entered late still suspends the flue, and entering a repair never clears one.
+- A defect that's entered late doesn't undo a clearance, even if it was found between the repair and the pass.
+- Work needn't give its time. So a repair that was done before a danger, and entered afterward with no time, counts toward clearing it.
 - If there were several repairs, the reinspection has to follow all that are on record. Work at the very same moment doesn't count as later.
 - Work can't be dated in the future. Work that doesn't count toward clearance is still recorded.
 - A qualification that's entered late counts for the days that it covers, and so may clear a flue that its sweep had already passed.
+- A withdrawal from a past day suspends again each flue whose clearance rested on the days that it takes away, until a qualified sweep passes it. If a defect has been found since the repair, it needs another repair first.
 - A withdrawal can be moved earlier but not later. To undo one, record a new qualification.
 - Every appliance on a suspended flue is suspended, even if it has no certificate or was connected afterward.
 - When a flue is cleared, its certificates resume until their original last day. Clearing it issues no new ones.
 - A flue or an appliance is certified at most once on each inspection.
+- An appliance may be certified on an inspection from before it was registered.
 - Each appliance has one flue and one manager, and a flue may serve several managers. Neither can be changed once it's registered.
 - A chimney's label is unique at its address, and a flue's in its chimney, by exact spelling.
 - Names and labels have up to 200 characters, and notes and descriptions up to 10,000.
+- `ADMIN_TOKEN` outlasts a new token for account 1.
