@@ -1,5 +1,7 @@
 import keys
-import server/scenarios
+import time
+import server/scenarios { Reply, checkpoint, day }
+import server/test_db
 import ./desk { Site, add_person, add_site, admin, connect_appliance, inspect, with_server }
 
 with scenarios
@@ -58,5 +60,65 @@ test "an inspection's day is the server's, whatever offset the sweep writes" {
     Site { flue, sweep, .. } = add_site()
     recorded = inspect(sweep, flue, "passed", "2027-02-01T15:30:00-05:00")
     expect recorded.text_at("inspection.day") == "2027-02-02"
+  })
+}
+
+fn now() -> Moment { Moment.from_ms(checkpoint().at) }
+
+// What a clock that's this fast will say when `inspect` or `repair` sends its work, in a minute.
+fn ahead(lead: Duration) -> Text { "{now() + 1m + lead}" }
+
+fn is_dated_just_now(reply: Reply) -> Bool {
+  at = time.parse(reply.text_at("inspection.inspected_at"))
+  at is some(moment) and now() - 50ms < moment <= now()
+}
+
+test "a danger from a clock that's two seconds fast suspends the boiler" {
+  with_server(() => {
+    Site { flue, boiler, manager, sweep, .. } = add_site()
+    expect desk.certify(sweep, desk.pass(sweep, flue), boiler).text_at("status") == "valid"
+
+    found = inspect(sweep, flue, "dangerous", ahead(2s))
+    expect found.status() == 201 and found.text_at("standing") == "awaiting_repair"
+    expect is_dated_just_now(found)
+    expect manager.client.get("/appliances/{boiler}").text_at("status") == "suspended"
+  })
+}
+
+test "a danger that's dated a year ahead is found today, so it can be cleared today" {
+  with_server(() => {
+    Site { flue, sweep, repairer, .. } = add_site()
+    _ = desk.qualify(sweep)
+    found = inspect(sweep, flue, "dangerous", ahead(day * 366))
+    expect found.status() == 201 and found.text_at("inspection.day") == "2027-03-01"
+    expect desk.repair(repairer, flue).text_at("standing") == "awaiting_reinspection"
+    expect inspect(sweep, flue, "passed").text_at("standing") == "clear"
+  })
+}
+
+test "a defect that's dated ahead is recorded, but a pass or a repair isn't" {
+  with_server(() => {
+    Site { flue, sweep, repairer, .. } = add_site()
+    _ = (desk.qualify(sweep), inspect(sweep, flue, "dangerous"), desk.repair(repairer, flue))
+    saved = test_db.read_rows()
+    expect inspect(sweep, flue, "passed", ahead(1h)).status() == 400
+    expect desk.repair(repairer, flue, ahead(1h)).status() == 400
+    expect test_db.read_rows() == saved and desk.standing(flue) == "awaiting_reinspection"
+
+    found = inspect(sweep, flue, "defective", ahead(1h))
+    expect found.status() == 201 and found.text_at("standing") == "awaiting_repair"
+  })
+}
+
+test "a finding whose time can't be read is refused" {
+  with_server(() => {
+    Site { flue, sweep, .. } = add_site()
+    for finding in ["passed", "defective", "dangerous"] {
+      for at in ["tomorrow", "2028-02-30T10:00:00Z", "2028-03-01"] {
+        expect inspect(sweep, flue, finding, at).status() == 400
+      }
+    }
+
+    expect sweep.client.get("/flues/{flue}/inspections").int_at("items.size") == 0
   })
 }
