@@ -43,6 +43,17 @@ fn list_inspections(worker: Worker, edit tx: Tx, id: Int, paging: Paging) -> Pag
 }
 
 data NewInspection is Json { finding: Finding, notes: Notes = "", inspected_at: Moment? = none }
+
+fn NewInspection.found_at(self, received: Moment) -> Moment {
+  // No fault is turned away for its time, and a pass only if it's dated ahead.
+  claim fails == (@finding == :passed and @inspected_at is some(given) and given > received)
+
+  // It keeps any time that has already come, and is otherwise found when it was received.
+  claim if succeeds { result == min(@inspected_at else received, received) }
+
+  calendar.time_of_work("inspected_at", @inspected_at, received)
+}
+
 data Recorded is Json { inspection: Inspection, standing: Standing }
 
 // Any sweep's finding is recorded. The reply's standing says whether it suspended or cleared the
@@ -55,7 +66,7 @@ fn record_inspection(
   new: NewInspection,
 ) -> Created<Recorded> {
   history.lock_flue(edit tx, id)
-  at = calendar.time_of_work("inspected_at", new.inspected_at, received)
+  at = new.found_at(received)
   inspection = row.required(tx.execute_one<Inspection>("""
     insert into {access.inspections_to_record(sweep)}
       (flue_id, sweep_id, finding, notes, inspected_at, day)

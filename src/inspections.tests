@@ -1,7 +1,8 @@
 import keys
 import time
-import server/scenarios { Reply, checkpoint, day }
+import server/scenarios { checkpoint, day }
 import server/test_db
+import ./clearance { Kind }
 import ./desk { Site, add_person, add_site, admin, connect_appliance, inspect, with_server }
 
 with scenarios
@@ -68,9 +69,8 @@ fn now() -> Moment { Moment.from_ms(checkpoint().at) }
 // What a clock that's this fast will say when `inspect` or `repair` sends its work, in a minute.
 fn ahead(lead: Duration) -> Text { "{now() + 1m + lead}" }
 
-fn is_dated_just_now(reply: Reply) -> Bool {
-  at = time.parse(reply.text_at("inspection.inspected_at"))
-  at is some(moment) and now() - 50ms < moment <= now()
+fn is_just_now(at: Str) -> Bool {
+  time.parse(at) is some(moment) and now() - 50ms < moment <= now()
 }
 
 test "a danger from a clock that's two seconds fast suspends the boiler" {
@@ -80,7 +80,7 @@ test "a danger from a clock that's two seconds fast suspends the boiler" {
 
     found = inspect(sweep, flue, "dangerous", ahead(2s))
     expect found.status() == 201 and found.text_at("standing") == "awaiting_repair"
-    expect is_dated_just_now(found)
+    expect is_just_now(found.text_at("inspection.inspected_at"))
     expect manager.client.get("/appliances/{boiler}").text_at("status") == "suspended"
   })
 }
@@ -120,5 +120,39 @@ test "a finding whose time can't be read is refused" {
     }
 
     expect sweep.client.get("/flues/{flue}/inspections").int_at("items.size") == 0
+  })
+}
+
+// How many seconds fast a clock is, from ten years slow to the year 9999.
+type Lead = Int where -315_000_000 <= it <= 251_598_400_000
+
+test "whatever a worker's clock says, no fault is lost and no work is dated ahead" (lead: Lead) {
+  set_time_limit(5m)
+  desk.with_server_in("JST-9", () => {
+    Site { chimney, sweep, repairer, .. } = add_site()
+    for kind in Kind.all {
+      flue = desk.add_flue(chimney, kind.name)
+      given = ahead(1s * lead)
+      (reply, list, field) = if kind is :repair {
+        (desk.repair(repairer, flue, given), "repairs", "repaired_at")
+      } else {
+        (inspect(sweep, flue, kind.name, given), "inspections", "inspected_at")
+      }
+
+      saved = sweep.client.get("/flues/{flue}/{list}")
+      expect desk.standing(flue) == if kind is :dangerous { "awaiting_repair" } else { "clear" }
+      if lead > 0 and kind is :passed | :repair {
+        expect reply.status() == 400 and saved.int_at("items.size") == 0
+        continue
+      }
+
+      expect reply.status() == 201 and saved.int_at("items.size") == 1
+      at = saved.text_at("items.0.{field}")
+      if lead > 0 {
+        expect is_just_now(at) and saved.text_at("items.0.day") == "2027-03-01"
+      } else {
+        expect at == given
+      }
+    }
   })
 }
