@@ -2,7 +2,6 @@
 
 ## Open questions about the spec
 
-- **Should a danger be refused if it's dated a little in the future?** It gets 400, and nothing is suspended, even if the sweep's clock is only two seconds fast. The desk could date it now instead.
 - **Should a withdrawal end all of a sweep's qualifications?** It ends just the one that it names. So if one was recorded twice, or has been renewed, the other still counts.
 - **Should a retry be told the flue's standing as it is now?** It gets the first reply, which can say `clear` of a flue that has since been suspended.
 
@@ -15,6 +14,7 @@
 5. No certificate is issued, or shown as valid, while its flue is suspended.
 6. Only sweeps inspect and certify, only repairers log repairs, and only an administrator says who is qualified. Nobody can change or remove an inspection or a repair.
 7. A manager sees all of their own suspended appliances, with the flue and what comes next, and nobody else's appliances.
+8. No dangerous finding is turned away for being dated ahead, and no work is on record as done in the future.
 
 ## Other rules
 
@@ -25,7 +25,7 @@
 - A defect that's entered late doesn't undo a clearance, even if it was found between the repair and the pass.
 - Work needn't give its time. So a repair that was done before a danger, and entered afterward with no time, counts toward clearing it.
 - If there were several repairs, the reinspection has to follow all that are on record. Work at the very same moment doesn't count as later.
-- Work can't be dated in the future. Work that doesn't count toward clearance is still recorded.
+- Work that doesn't count toward clearance is still recorded.
 - A qualification that's entered late counts for the days that it covers, and so may clear a flue that its sweep had already passed.
 - A withdrawal from a past day suspends again each flue whose clearance rested on the days that it takes away, until a qualified sweep passes it. If a defect has been found since the repair, it needs another repair first.
 - A withdrawal can be moved earlier but not later. To undo one, record a new qualification.

@@ -60,6 +60,7 @@ Each takes a bearer token. *Workers* are sweeps, repairers and administrators. *
 - A flue's `standing` is `clear`, or it's suspended and `awaiting_repair` or `awaiting_reinspection`. The reply to an inspection or a repair has the standing that it left.
 - An appliance's or a certificate's `status` is `valid`, `suspended`, `expired` or, for an appliance, `uncertified`. A certificate lasts 365 days, counting the day of its inspection.
 - Times are RFC 3339. Work that's sent with no time counts as done when the desk receives it, so give the time when you enter it late.
+- A `dangerous` or `defective` finding that's dated ahead, by any amount, is recorded as if it had given no time. A pass or a repair that's dated ahead gets 400, and so does a time that can't be read.
 - A list has up to 100 `items`. If it has a `next`, pass that as `after` to get more.
 - A write that's sent again with the same `idempotency-key` header is only done once, however much later it comes. So use a new key for each new write. Giving out a token is the exception.
 - A retry gets the first reply, whose `standing` may be out of date. A certificate's retry shows it as it is now, or after a day gets 409.
@@ -73,6 +74,9 @@ A *fault* is a `defective` or a `dangerous` finding.
 - Otherwise, reinspection comes next if a repair was done after the latest fault, and repair comes next if not.
 - A dangerous finding that has just been entered always suspends the flue, whatever its date.
 - Entering a repair or a fault never clears the flue, and nor does taking days off a qualification.
+
+**Proved,** for any time that can be read:
+- The rule that dates an inspection refuses no fault, and refuses a pass just when it's dated ahead. It keeps a time that has already come, and otherwise gives the time when the request was received. The rule that dates a repair never gives a later one than that.
 
 **Proved,** for any standing of a flue:
 - An appliance or a certificate is given the status `suspended` just when its flue isn't clear.
@@ -97,7 +101,7 @@ A proof can't see inside SQL. So it's only tested that the statements find all o
 - An appliance keeps its flue and its manager.
 
 **Only tested:**
-- The time and the local day that work is given. The proved rule and the database both take those on trust.
+- That work is saved with the time that its rule gave it, and with that time's local day. The rule for a flue's standing and the database both take those on trust.
 - Whether a reply says `valid`, `expired` or `uncertified`, the lists' filters, which flues' own certificates a manager sees, and tokens. Generated work, qualifications and certificates are compared with a plain model, for two managers in three time zones.
 - That no reply to a manager changes when a neighbor's appliance is added, certified, or suspended through another flue. But ids are given out in order, so gaps in them show how many other records there are.
 - Races, retries and crashes, and that a withdrawal which reaches 2,000 flues gets through while sweeps are working. The scripts in test/ run two copies at once, and a register of 20,000 flues.

@@ -51,6 +51,7 @@ fn NewInspection.found_at(self, received: Moment) -> Moment {
   // It keeps any time that has already come, and is otherwise found when it was received.
   claim if succeeds { result == min(@inspected_at else received, received) }
 
+  if @finding != :passed and @inspected_at is some(given) and given > received { return received }
   calendar.time_of_work("inspected_at", @inspected_at, received)
 }
 

@@ -37,7 +37,7 @@ test "a dangerous finding suspends every appliance on that flue, and none on the
   })
 }
 
-test "only a sweep records an inspection, and only of the past" {
+test "only a sweep records an inspection, and a pass only of the past" {
   with_server(() => {
     Site { flue, manager, sweep, repairer, .. } = add_site()
     for person in [manager, repairer, add_person("ada", "admin")] {
@@ -64,13 +64,13 @@ test "an inspection's day is the server's, whatever offset the sweep writes" {
   })
 }
 
-fn now() -> Moment { Moment.from_ms(checkpoint().at) }
+// When `inspect` or `repair` will send its work, if it's called next.
+fn next_sending() -> Moment { Moment.from_ms(checkpoint().at) + 1m }
 
-// What a clock that's this fast will say when `inspect` or `repair` sends its work, in a minute.
-fn ahead(lead: Duration) -> Text { "{now() + 1m + lead}" }
+fn ahead(lead: Duration) -> Text { "{next_sending() + lead}" }
 
-fn is_just_now(at: Str) -> Bool {
-  time.parse(at) is some(moment) and now() - 50ms < moment <= now()
+fn is_on_receipt(at: Str, sent: Moment) -> Bool {
+  time.parse(at) is some(moment) and sent <= moment < sent + 50ms
 }
 
 test "a danger from a clock that's two seconds fast suspends the boiler" {
@@ -78,9 +78,10 @@ test "a danger from a clock that's two seconds fast suspends the boiler" {
     Site { flue, boiler, manager, sweep, .. } = add_site()
     expect desk.certify(sweep, desk.pass(sweep, flue), boiler).text_at("status") == "valid"
 
+    sent = next_sending()
     found = inspect(sweep, flue, "dangerous", ahead(2s))
     expect found.status() == 201 and found.text_at("standing") == "awaiting_repair"
-    expect is_just_now(found.text_at("inspection.inspected_at"))
+    expect is_on_receipt(found.text_at("inspection.inspected_at"), sent)
     expect manager.client.get("/appliances/{boiler}").text_at("status") == "suspended"
   })
 }
@@ -132,7 +133,7 @@ test "whatever a worker's clock says, no fault is lost and no work is dated ahea
     Site { chimney, sweep, repairer, .. } = add_site()
     for kind in Kind.all {
       flue = desk.add_flue(chimney, kind.name)
-      given = ahead(1s * lead)
+      (sent, given) = (next_sending(), ahead(1s * lead))
       (reply, list, field) = if kind is :repair {
         (desk.repair(repairer, flue, given), "repairs", "repaired_at")
       } else {
@@ -149,7 +150,7 @@ test "whatever a worker's clock says, no fault is lost and no work is dated ahea
       expect reply.status() == 201 and saved.int_at("items.size") == 1
       at = saved.text_at("items.0.{field}")
       if lead > 0 {
-        expect is_just_now(at) and saved.text_at("items.0.day") == "2027-03-01"
+        expect is_on_receipt(at, sent) and saved.text_at("items.0.day") == "2027-03-01"
       } else {
         expect at == given
       }
