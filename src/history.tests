@@ -3,7 +3,8 @@
 import json { Json }
 import keys
 import time
-import server/scenarios { checkpoint, move_clock }
+import server/scenarios { Reply, checkpoint, move_clock }
+import server/test_db
 import ./desk { Person, add_person }
 
 with scenarios
@@ -47,12 +48,14 @@ const appliances: List<(Int, Int)> = [(0, 0), (0, 1), (1, 0)]
 
 // A repair has no finding, and no sweep. `time` puts the work in order.
 data Entry { id: Int, flue: Int, finding: Finding?, sweep: Int?, day: Int, time: Int }
+data Sent { step: Step, flue: Int, field: Text, record: Text }  // It's the reply's `field`.
 data Term { id: Int, sweep: Int, days: List<Int> }
 data Certificate { id: Int, basis: Entry, appliance: Int? }
 
 // `today` is a day of February 2028, or 0 until then.
 data Model {
   entries: List<Entry> = [],
+  sent: List<Sent> = [],
   terms: List<Term> = [],
   certificates: List<Certificate> = [],
   today: Int = 0,
@@ -186,18 +189,31 @@ fn set_up(place: Place) -> Scene {
 fn date(day: Int) -> Text { "2027-02-0{day}" }
 fn Scene.moment(self, day: Int, hour: Hour) -> Text { "{date(day)}T{hour.clock}{@place.offset}" }
 
+// Sends an inspection or a repair, under its number as the idempotency key.
+fn Scene.send_work(self, step: Step, number: Int) -> Reply {
+  match step {
+    :inspect(flue, sweep, finding, day, hour) =>
+      desk.inspect(@sweeps[sweep].with_key("{number}"), flue + 1, finding.name, @moment(day, hour))
+    :repair(flue, day, hour) =>
+      desk.repair(@repairer.with_key("{number}"), flue + 1, @moment(day, hour))
+    else => panic("it isn't work")
+  }
+}
+
 // Takes the step on the server and in the model, and compares their answers to it.
 fn Scene.send(self, step: Step, edit model: Model) {
   match step {
     :inspect(flue, sweep, finding, day, hour) => {
-      reply = desk.inspect(@sweeps[sweep], flue + 1, finding.name, @moment(day, hour))
+      reply = @send_work(step, model.sent.size)
+      model.sent.push(Sent { step, flue, field: "inspection", record: reply.json_at("inspection") })
       id = reply.int_at("inspection.id")
       model.entries.push(Entry { id, flue, finding, sweep, day, time: time_of(day, hour) })
       expect reply.status() == 201 and reply.text_at("standing") == model.standing(flue)
       expect reply.text_at("inspection.day") == date(day)
     }
     :repair(flue, day, hour) => {
-      reply = desk.repair(@repairer, flue + 1, @moment(day, hour))
+      reply = @send_work(step, model.sent.size)
+      model.sent.push(Sent { step, flue, field: "repair", record: reply.json_at("repair") })
       (id, time) = (reply.int_at("repair.id"), time_of(day, hour))
       model.entries.push(Entry { id, flue, finding: none, sweep: none, day, time })
       expect reply.status() == 201 and reply.text_at("standing") == model.standing(flue)
@@ -266,6 +282,18 @@ fn Scene.compare_lists(self, model: Model) {
   }
 }
 
+// Each retry gets its first record and its flue's standing as it is now, and saves nothing.
+fn Scene.retry_all_work(self, model: Model) {
+  saved = test_db.read_rows()
+  for number, first in model.sent {
+    again = @send_work(first.step, number)
+    expect again.status() == 201 and again.json_at(first.field) == first.record
+    expect again.text_at("standing") == model.standing(first.flue)
+  }
+
+  expect test_db.read_rows() == saved
+}
+
 fn agrees_with_model(place: Place, steps: [Step]) {
   desk.with_server_in(place.time_zone, () => {
     scene = set_up(place)
@@ -274,6 +302,8 @@ fn agrees_with_model(place: Place, steps: [Step]) {
       scene.send(step, edit model)
       scene.compare_lists(model)
     }
+
+    scene.retry_all_work(model)
   })
 }
 
