@@ -3,7 +3,6 @@
 ## Open questions about the spec
 
 - **Should a withdrawal end all of a sweep's qualifications?** It ends just the one that it names. So if one was recorded twice, or has been renewed, the other still counts.
-- **Should a retry be told the flue's standing as it is now?** It gets the first reply, which can say `clear` of a flue that has since been suspended.
 
 ## Rules that must always hold
 
@@ -15,6 +14,7 @@
 6. Only sweeps inspect and certify, only repairers log repairs, and only an administrator says who is qualified. Nobody can change or remove an inspection or a repair.
 7. A manager sees all of their own suspended appliances, with the flue and what comes next, and nobody else's appliances.
 8. No dangerous finding is turned away for being dated ahead, and no work is on record as done in the future.
+9. No reply to an inspection or a repair, first or retried, calls a suspended flue `clear`.
 
 ## Other rules
 

@@ -63,7 +63,8 @@ Each takes a bearer token. *Workers* are sweeps, repairers and administrators. *
 - A `dangerous` or `defective` finding that's dated ahead, by any amount, is recorded as if it had given no time. A pass or a repair that's dated ahead gets 400, and so does a time that can't be read.
 - A list has up to 100 `items`. If it has a `next`, pass that as `after` to get more.
 - A write that's sent again with the same `idempotency-key` header is only done once, however much later it comes. So use a new key for each new write. Giving out a token is the exception.
-- A retry gets the first reply, whose `standing` may be out of date. A certificate's retry shows it as it is now, or after a day gets 409.
+- The retry of an inspection or a repair gets the first reply's status and record, with the flue's `standing` as it is now. A certificate's retry shows it as it is now, or after a day gets 409.
+- Any other retry gets the first reply. So if it registered a flue or withdrew a qualification, what it shows may be out of date.
 
 ## What's proved, and what's only tested
 
@@ -104,4 +105,5 @@ A proof can't see inside SQL. So it's only tested that the statements find all o
 - That work is saved with the time that its rule gave it, and with that time's local day. The rule for a flue's standing and the database both take those on trust.
 - Whether a reply says `valid`, `expired` or `uncertified`, the lists' filters, which flues' own certificates a manager sees, and tokens. Generated work, qualifications and certificates are compared with a plain model, for two managers in three time zones.
 - That no reply to a manager changes when a neighbor's appliance is added, certified, or suspended through another flue. But ids are given out in order, so gaps in them show how many other records there are.
+- That the retry of an inspection or a repair is told the standing as it is now. Every generated history ends with a retry of all its work.
 - Races, retries and crashes, and that a withdrawal which reaches 2,000 flues gets through while sweeps are working. The scripts in test/ run two copies at once, and a register of 20,000 flues.

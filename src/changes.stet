@@ -2,6 +2,7 @@
 // idempotency key for good. Otherwise a late retry could log an old repair as new, or give back a
 // qualification that has been withdrawn.
 import error
+import json
 import type_parts
 import server/db { Recorded, Tx }
 import server/http { Call, Input, Planned, SignedIn, Staff, Writes }
@@ -10,6 +11,7 @@ import server/repeats
 import server/row_ids { Searchable }
 import server/verbs { Caller, Outcome }
 import ./access { Repairer, Sweep }
+import ./history
 
 // W is the handler's first parameter, and `..A` stands for those that are read from the request.
 pub fn add<W: Writer<Text>, A: record of Input, R: Searchable + Outcome of Recorded>(
@@ -24,9 +26,10 @@ pub fn add<W: Writer<Text>, A: record of Input, R: Searchable + Outcome of Recor
   })
 }
 
-// Like `add`, but the handler is also told when the request was received. It can't go by the clock,
-// since its transaction may wait for others, and may be run again.
-pub fn add_timed<W: Writer<Text>, A: record of Input, R: Searchable + Outcome of Recorded>(
+// Like `add`, for work on the flue that's the path's `:id`. The handler is also told when the
+// request was received. It can't go by the clock, since its transaction may wait for others, and
+// may be run again. Its reply has the flue's `standing`, which a retry is given afresh.
+pub fn add_work<W: Writer<Text>, A: record of Input, R: Searchable + Outcome of Recorded>(
   edit router: http.Router<Text>,
   route: Route<W, A>,
   handler: pure fn(W, edit Tx, Moment, ..A) -> R fails error.Error allowing marks.InTx,
@@ -35,8 +38,23 @@ pub fn add_timed<W: Writer<Text>, A: record of Input, R: Searchable + Outcome of
 
   router.writes(route.planned, call => {
     received = Clock.now()
-    run_once<W, A, R>(call, (caller, tx) => handler(caller, edit tx, received, ..call.inputs<A>()))
+    response = run_once<W, A, R>(call, (caller, tx) => {
+      handler(caller, edit tx, received, ..call.inputs<A>())
+    })
+
+    if not response.is_repeat or response.status >= 300 { return response }
+    with_current_standing(response, call.inputs<OnFlue>().id)
   })
+}
+
+data OnFlue { id: Int }
+
+// The kept reply is edited as JSON, since an earlier build may have written it.
+fn with_current_standing(kept: http.Response, flue_id: Int) -> http.Response {
+  var reply = json.decode<json.Tree>(kept.bytes() else panic("a kept reply has its body"))
+  standing = history.current_standing(flue_id)
+  if not reply.put("standing", :text(standing.name)) { panic("a reply to work is an object") }
+  http.json(kept.status, reply.json()).as_repeat()
 }
 
 fn run_once<W: Writer<Text>, A: record of Input, R: Searchable + Outcome of Recorded>(

@@ -85,3 +85,19 @@ test "a key that an earlier build saved gets its record, and the standing as it 
     expect again.text_at("standing") == "awaiting_repair"
   })
 }
+
+test "whatever fails, a retry isn't given the standing that its first reply had" {
+  set_time_limit(5m)
+  with_server(() => {
+    Site { flue, sweep, .. } = add_site()
+    client = sweep.with_key("p").client
+    (path, body) = ("/flues/{flue}/inspections", `{"finding":"passed"}`)
+    expect client.post(path, body).text_at("standing") == "clear"
+    _ = inspect(sweep, flue, "dangerous")
+
+    again = simulate(() => client.post(path, body))
+    expect not again.body.contains(`"clear"`)
+    if again.end is :status(201) { expect again.text_at("standing") == "awaiting_repair" }
+    expect sweep.client.get(path).int_at("items.size") == 2
+  })
+}

@@ -4,6 +4,7 @@
 import error
 import sql { Row }
 import server/db { Tx }
+import server/row
 import ./access
 import ./clearance { Qualification, Standing, Work }
 
@@ -13,6 +14,10 @@ pub fn lock_flue(edit tx: Tx, flue_id: Int) {
   _ = error.found(
     tx.one<Int>("select id from {access.all_flues()} where id = {flue_id} for update")
   )
+}
+
+pub fn current_standing(flue_id: Int) -> Standing {
+  row.required(db.one<Standing>("select standing from {access.all_flues()} where id = {flue_id}"))
 }
 
 pub fn update_standing(edit tx: Tx, flue_id: Int) -> Standing {

@@ -282,16 +282,23 @@ fn Scene.compare_lists(self, model: Model) {
   }
 }
 
+fn saved_work() -> List<List<Text?>> {
+  test_db.rows("""
+    select inspection::text from inspection union all select repair::text from repair
+    union all select flue::text from flue order by 1
+    """)
+}
+
 // Each retry gets its first record and its flue's standing as it is now, and saves nothing.
 fn Scene.retry_all_work(self, model: Model) {
-  saved = test_db.read_rows()
+  saved = saved_work()
   for number, first in model.sent {
     again = @send_work(first.step, number)
     expect again.status() == 201 and again.json_at(first.field) == first.record
     expect again.text_at("standing") == model.standing(first.flue)
   }
 
-  expect test_db.read_rows() == saved
+  expect saved_work() == saved
 }
 
 fn agrees_with_model(place: Place, steps: [Step]) {

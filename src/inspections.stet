@@ -18,7 +18,7 @@ import ./history
 
 pub fn add_routes(edit router: http.Router<Text>) {
   router.query("GET /flues/:id/inspections", list_inspections)
-  changes.add_timed(edit router, "POST /flues/:id/inspections", record_inspection)
+  changes.add_work(edit router, "POST /flues/:id/inspections", record_inspection)
 }
 
 // `defective` is a fault that isn't dangerous. It suspends nothing, but it isn't a pass.

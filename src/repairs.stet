@@ -18,7 +18,7 @@ import ./history
 
 pub fn add_routes(edit router: http.Router<Text>) {
   router.query("GET /flues/:id/repairs", list_repairs)
-  changes.add_timed(edit router, "POST /flues/:id/repairs", log_repair)
+  changes.add_work(edit router, "POST /flues/:id/repairs", log_repair)
 }
 
 data Repair is Json, Row {
