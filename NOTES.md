@@ -2,7 +2,7 @@
 
 ## Open questions about the spec
 
-- **Should a withdrawal end all of a sweep's qualifications?** It ends just the one that it names. So if one was recorded twice, or has been renewed, the other still counts.
+None.
 
 ## Rules that must always hold
 
@@ -15,6 +15,7 @@
 7. A manager sees all of their own suspended appliances, with the flue and what comes next, and nobody else's appliances.
 8. No dangerous finding is turned away for being dated ahead, and no work is on record as done in the future.
 9. No reply to an inspection or a repair, first or retried, calls a suspended flue `clear`.
+10. Once all of a sweep's qualifications are withdrawn from a day, no pass of theirs on that day or later clears a flue, unless a new qualification covers it.
 
 ## Other rules
 
@@ -29,6 +30,7 @@
 - A qualification that's entered late counts for the days that it covers, and so may clear a flue that its sweep had already passed.
 - A withdrawal from a past day suspends again each flue whose clearance rested on the days that it takes away, until a qualified sweep passes it. If a defect has been found since the repair, it needs another repair first.
 - A withdrawal can be moved earlier but not later. To undo one, record a new qualification.
+- Withdrawing all of a sweep's qualifications withdraws each as if it had been named, even one that has run out or has yet to begin. One that's recorded afterward counts as usual.
 - Every appliance on a suspended flue is suspended, even if it has no certificate or was connected afterward.
 - When a flue is cleared, its certificates resume until their original last day. Clearing it issues no new ones.
 - A flue or an appliance is certified at most once on each inspection.
