@@ -61,6 +61,7 @@ Each takes a bearer token. *Workers* are sweeps, repairers and administrators. *
 - An appliance's or a certificate's `status` is `valid`, `suspended`, `expired` or, for an appliance, `uncertified`. A certificate lasts 365 days, counting the day of its inspection.
 - Times are RFC 3339. Work that's sent with no time counts as done when the desk receives it, so give the time when you enter it late.
 - A `dangerous` or `defective` finding that's dated ahead, by any amount, is recorded as if it had given no time. A pass or a repair that's dated ahead gets 400, and so does a time that can't be read.
+- The reply to a withdrawal is the named qualification, with `others`. Those are the ids, lowest first, of that sweep's other qualifications that still count on some day on or after the `from` that was sent.
 - A list has up to 100 `items`. If it has a `next`, pass that as `after` to get more.
 - A write that's sent again with the same `idempotency-key` header is only done once, however much later it comes. So use a new key for each new write. Giving out a token is the exception.
 - The retry of an inspection or a repair gets the first reply's status and record, with the flue's `standing` as it is now. A certificate's retry shows it as it is now, or after a day gets 409.
@@ -75,6 +76,9 @@ A *fault* is a `defective` or a `dangerous` finding.
 - Otherwise, reinspection comes next if a repair was done after the latest fault, and repair comes next if not.
 - A dangerous finding that has just been entered always suspends the flue, whatever its date.
 - Entering a repair or a fault never clears the flue, and nor does taking days off a qualification.
+
+**Proved,** for any qualification:
+- The rule that picks a withdrawal's `others` takes it just when it still counts on some day on or after `from`. Finding the sweep's qualifications, and their order, are only tested.
 
 **Proved,** for any time that can be read:
 - The rule that dates an inspection refuses no fault, and refuses a pass just when it's dated ahead. It keeps a time that has already come, and otherwise gives the time when the request was received. The rule that dates a repair never gives a later one than that.

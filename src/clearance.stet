@@ -78,17 +78,29 @@ fn is_qualified(work: Work, qualifications: [Qualification]) -> Bool {
   })
 }
 
+pub fn Qualification.counts_on_or_after(self, from: Date) -> Bool {
+  claim result == any day: Date { from <= day and counts_on(self, day) }
+
+  earliest = max(@first_day, from)
+  is_withdrawn = @withdrawn_from is some(end) and end <= earliest
+  prove if earliest <= @last_day and not is_withdrawn { counts_on(self, earliest) }
+  earliest <= @last_day and not is_withdrawn
+}
+
 // ## The rule, as the claims state it
 // Where there's a `count`, these look at that many entries from the start of the history.
 
 spec fn is_fault(work: Work) -> Bool { work.kind is :defective | :dangerous }
 
+spec fn counts_on(held: Qualification, day: Date) -> Bool {
+  held.first_day <= day
+    and day <= held.last_day
+    and if held.withdrawn_from is some(from) { day < from }
+}
+
 spec fn was_qualified(work: Work, qualifications: [Qualification]) -> Bool {
   any held in qualifications {
-    held.sweep_id == work.worker_id
-      and held.first_day <= work.day
-      and work.day <= held.last_day
-      and if held.withdrawn_from is some(from) { work.day < from }
+    held.sweep_id == work.worker_id and counts_on(held, work.day)
   }
 }
 

@@ -93,6 +93,16 @@ fn Model.standing(self, flue: Int) -> Str {
   "clear"
 }
 
+// Returns the ids of the sweep's qualifications that still have a day from then on.
+fn Model.withdraw(edit self, named: Term, from: Int) -> List<Int> {
+  for edit term in @terms {
+    if term.id == named.id { term.days.retain(day => day < from) }
+  }
+
+  left = @terms.filter(term => term.sweep == named.sweep and term.days.any(day => day >= from))
+  left.map(term => term.id)
+}
+
 // These 365 days have no leap day, so they end on the eve of the inspection's anniversary.
 fn Model.has_run_out(self, basis: Entry) -> Bool { @today >= basis.day }
 
@@ -227,9 +237,11 @@ fn Scene.send(self, step: Step, edit model: Model) {
         model.terms.push(Term { id: reply.int_at("id"), sweep, days })
       }
     }
-    :withdraw_latest(from) => if edit model.terms.last() is some(term) {
-      expect desk.withdraw(term.id, date(from)).status() == 200
-      term.days.retain(day => day < from)
+    :withdraw_latest(from) => if copy model.terms.last() is some(named) {
+      reply = desk.withdraw(named.id, date(from))
+      others = model.withdraw(named, from)
+      expect reply.status() == 200 and reply.int_at("id") == named.id
+      expect reply.json_at("others") == json.encode(others)
     }
     :certify(back, appliance) => {
       inspections = model.entries.filter(entry => entry.finding is not none)

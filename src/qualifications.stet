@@ -1,5 +1,6 @@
 // Administrators record which sweeps are qualified to reinspect, and on which days.
 import error
+import format { Flat }
 import json { Json }
 import sql { Row }
 import time { Date }
@@ -59,8 +60,11 @@ fn add_qualification(admin: Admin, edit tx: Tx, new: NewQualification) -> Create
 
 data Withdrawal is Json { from: Date }
 
+// `others` are the sweep's other qualifications that still count on some day from `from` on.
+data Withdrawn is Json { qualification: Flat<Qualification>, others: List<Int> }
+
 // Of several withdrawals the earliest day stands, so that withdrawing never qualifies anyone.
-fn withdraw(admin: Admin, edit tx: Tx, id: Int, withdrawal: Withdrawal) -> Qualification {
+fn withdraw(admin: Admin, edit tx: Tx, id: Int, withdrawal: Withdrawal) -> Withdrawn {
   withdrawn = error.found(tx.execute_one<Qualification>("""
     update {access.qualifications_to_record(admin)}
     set withdrawn_from = least(withdrawn_from, {withdrawal.from})
@@ -68,5 +72,10 @@ fn withdraw(admin: Admin, edit tx: Tx, id: Int, withdrawal: Withdrawal) -> Quali
     returning *
     """))
   history.update_standings_under(edit tx, withdrawn.terms())
-  withdrawn
+  others = tx.all<Qualification>("""
+    select * from {access.qualifications_to_record(admin)}
+    where sweep_id = {withdrawn.sweep_id} and id <> {id} order by id
+    """)
+  counting = others.filter(other => other.terms().counts_on_or_after(withdrawal.from))
+  Withdrawn { qualification: Flat(withdrawn), others: counting.map(other => other.id) }
 }

@@ -2,7 +2,7 @@ import keys
 import tasks
 import server/scenarios { set_peer, wait }
 import server/test_db
-import ./desk { Site, add_person, add_site, inspect, qualify, repair, with_server }
+import ./desk { Person, Site, add_person, add_site, inspect, qualify, repair, with_server }
 
 with scenarios
 with Keys, keys.KeyChecks = desk.fake_keys()
@@ -28,6 +28,29 @@ test "a second withdrawal can't give days back" {
     expect desk.withdraw(id, "2027-07-01").text_at("withdrawn_from") == "2027-06-01"
     expect desk.withdraw(id, "2027-05-01").text_at("withdrawn_from") == "2027-05-01"
     expect desk.withdraw(99, "2027-05-01").status() == 404
+  })
+}
+
+// They get the ids 1, 2 and 3.
+fn qualify_twice_and_renew(sweep: Person) {
+  for year in [2026, 2026, 2027] { _ = qualify(sweep, "{year}-01-01", "{year}-12-31") }
+}
+
+test "a withdrawal says which of the sweep's other qualifications still count" {
+  with_server(() => {
+    qualify_twice_and_renew(add_person("sam", "sweep"))
+    _ = qualify(add_person("sue", "sweep"))
+    expect desk.withdraw(1, "2026-12-01").body
+      == `{"id":1,"sweep_id":2,"first_day":"2026-01-01","last_day":"2026-12-31",`
+        + `"withdrawn_from":"2026-12-01","others":[2,3]}`
+
+    again = desk.withdraw(1, "2027-01-01")
+    expect again.json_at("others") == "[3]" and again.text_at("withdrawn_from") == "2026-12-01"
+
+    // The first counts until November 30, and the third, once it's withdrawn, on no day at all.
+    expect desk.withdraw(3, "2026-12-31").json_at("others") == "[2]"
+    expect desk.withdraw(2, "2026-12-01").json_at("others") == "[]"
+    expect desk.withdraw(2, "2026-11-30").json_at("others") == "[1]"
   })
 }
 
