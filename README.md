@@ -42,7 +42,7 @@ Each takes a bearer token. *Workers* are sweeps, repairers and administrators. *
 | `POST /accounts/:id/token` | admin | Returns a new token, and ends the last one that it returned for that account |
 | `GET /accounts` | admin | |
 | `POST /qualifications` | admin | `sweep_id`, `first_day`, `last_day` (both included) |
-| `POST /qualifications/:id/withdrawal` | admin | `from`, the first day on which it doesn't count |
+| `POST /qualifications/:id/withdrawal` | admin | `from`, the first day on which it doesn't count, and `all?` |
 | `GET /qualifications` | workers | `sweep_id?` |
 | `POST /chimneys` | admin | `address`, `label` |
 | `POST /chimneys/:id/flues` | admin | `label` |
@@ -61,6 +61,7 @@ Each takes a bearer token. *Workers* are sweeps, repairers and administrators. *
 - An appliance's or a certificate's `status` is `valid`, `suspended`, `expired` or, for an appliance, `uncertified`. A certificate lasts 365 days, counting the day of its inspection.
 - Times are RFC 3339. Work that's sent with no time counts as done when the desk receives it, so give the time when you enter it late.
 - A `dangerous` or `defective` finding that's dated ahead, by any amount, is recorded as if it had given no time. A pass or a repair that's dated ahead gets 400, and so does a time that can't be read.
+- To strike a sweep off, send a withdrawal with `"all": true`, which withdraws every qualification that they have on record. Without it, just the named one is withdrawn, which is how a mistaken entry is corrected.
 - The reply to a withdrawal is the named qualification, with `others`. Those are the ids, lowest first, of that sweep's other qualifications that still count on some day on or after the `from` that was sent.
 - A list has up to 100 `items`. If it has a `next`, pass that as `after` to get more.
 - A write that's sent again with the same `idempotency-key` header is only done once, however much later it comes. So use a new key for each new write. Giving out a token is the exception.
@@ -109,5 +110,6 @@ A proof can't see inside SQL. So it's only tested that the statements find all o
 - That work is saved with the time that its rule gave it, and with that time's local day. The rule for a flue's standing and the database both take those on trust.
 - Whether a reply says `valid`, `expired` or `uncertified`, the lists' filters, which flues' own certificates a manager sees, and tokens. Generated work, qualifications and certificates are compared with a plain model, for two managers in three time zones.
 - That no reply to a manager changes when a neighbor's appliance is added, certified, or suspended through another flue. But ids are given out in order, so gaps in them show how many other records there are.
+- That a withdrawal with `all` reaches each of that sweep's qualifications, and nobody else's. The model checks it too.
 - That the retry of an inspection or a repair is told the standing as it is now. Every generated history ends with a retry of all its work.
-- Races, retries and crashes, and that a withdrawal which reaches 2,000 flues gets through while sweeps are working. The scripts in test/ run two copies at once, and a register of 20,000 flues.
+- Races, retries and crashes, and that a withdrawal which reaches 2,000 flues, of one qualification or of all, gets through while sweeps are working. The scripts in test/ run two copies at once, and a register of 20,000 flues.

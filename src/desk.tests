@@ -63,9 +63,10 @@ pub fn qualify(
   admin().post("/qualifications", body.put("sweep_id", sweep.id).finish())
 }
 
-pub fn withdraw(qualification: Int, from: Str) -> Reply {
-  body = json.object().put("from", from).finish()
-  admin().post("/qualifications/{qualification}/withdrawal", body)
+pub fn withdraw(qualification: Int, from: Str, all: Bool? = none) -> Reply {
+  var body = json.object().put("from", from)
+  if all is some(is_all) { body = body.put("all", is_all) }
+  admin().post("/qualifications/{qualification}/withdrawal", body.finish())
 }
 
 // With no `at`, it's made now, a minute after the last piece of work.

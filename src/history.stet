@@ -26,14 +26,16 @@ pub fn update_standing(edit tx: Tx, flue_id: Int) -> Standing {
   standing
 }
 
-// Updates each flue whose standing could depend on this qualification.
-pub fn update_standings_under(edit tx: Tx, held: Qualification) {
+// Updates each flue whose standing could depend on these qualifications.
+pub fn update_standings_under(edit tx: Tx, qualification_ids: [Int]) {
   flue_ids = tx.all<Int>("""
     select distinct flue_id from {access.all_inspections()}
     where finding = 'dangerous' and flue_id in (
-      select flue_id from {access.all_inspections()}
-      where sweep_id = {held.sweep_id} and finding = 'passed'
-        and day between {held.first_day} and {held.last_day})
+      select pass.flue_id from {access.all_inspections()} pass
+      where pass.finding = 'passed' and exists (
+        select 1 from {access.all_qualifications()} held
+        where held.id = any({qualification_ids}) and held.sweep_id = pass.sweep_id
+          and pass.day between held.first_day and held.last_day))
     order by flue_id
     """)
 

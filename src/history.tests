@@ -35,7 +35,7 @@ type Step =
   | inspect(flue: Which, sweep: Which, finding: Finding, day: Day, hour: Hour)
   | repair(flue: Which, day: Day, hour: Hour)
   | qualify(sweep: Which, first: Day, last: Day)
-  | withdraw_latest(from: Day)
+  | withdraw_latest(from: Day, all: Bool)
   | certify(back: Back, appliance: Appliance?)
   | skip_to_next_year(day: Day, is_evening: Bool)
 
@@ -94,9 +94,10 @@ fn Model.standing(self, flue: Int) -> Str {
 }
 
 // Returns the ids of the sweep's qualifications that still have a day from then on.
-fn Model.withdraw(edit self, named: Term, from: Int) -> List<Int> {
+fn Model.withdraw(edit self, named: Term, from: Int, all: Bool) -> List<Int> {
   for edit term in @terms {
-    if term.id == named.id { term.days.retain(day => day < from) }
+    is_reached = if all { term.sweep == named.sweep } else { term.id == named.id }
+    if is_reached { term.days.retain(day => day < from) }
   }
 
   left = @terms.filter(term => term.sweep == named.sweep and term.days.any(day => day >= from))
@@ -237,9 +238,9 @@ fn Scene.send(self, step: Step, edit model: Model) {
         model.terms.push(Term { id: reply.int_at("id"), sweep, days })
       }
     }
-    :withdraw_latest(from) => if copy model.terms.last() is some(named) {
-      reply = desk.withdraw(named.id, date(from))
-      others = model.withdraw(named, from)
+    :withdraw_latest(from, all) => if copy model.terms.last() is some(named) {
+      reply = desk.withdraw(named.id, date(from), all)
+      others = model.withdraw(named, from, all)
       expect reply.status() == 200 and reply.int_at("id") == named.id
       expect reply.json_at("others") == json.encode(others)
     }
@@ -357,7 +358,27 @@ test "work on one day goes by its time, and a qualification by the local day" {
     :inspect(0, 1, :dangerous, 3, :first),
     :repair(0, 3, :noon),
     :inspect(0, 0, :passed, 3, :last),
-    :withdraw_latest(3),
+    :withdraw_latest(3, false),
+  ])
+}
+
+test "a withdrawal reaches clearances under the sweep's other qualifications only if it's of all" {
+  agrees_with_model(:london, [
+    :qualify(0, 3, 3),
+    :qualify(0, 4, 5),
+    :qualify(1, 1, 6),
+    :qualify(0, 1, 2),
+    :inspect(0, 1, :dangerous, 1, :first),
+    :inspect(1, 1, :dangerous, 1, :first),
+    :repair(0, 2, :first),
+    :repair(1, 2, :first),
+    :inspect(0, 0, :passed, 3, :last),
+    :inspect(1, 0, :passed, 5, :first),
+    :withdraw_latest(each(3..7), each(false, true)),
+    :withdraw_latest(6, true),
+    :inspect(1, 0, :passed, 4, :noon),
+    :inspect(0, 1, :passed, 6, :noon),
+    :qualify(0, 5, 5),
   ])
 }
 

@@ -55,6 +55,26 @@ test "a withdrawal that races a pass leaves the flue suspended" {
   })
 }
 
+test "a withdrawal of all that races a pass under another qualification leaves it suspended" {
+  with_server(() => {
+    Site { flue, sweep, .. } = repaired_site()
+    expired = qualify(sweep, "2026-01-01", "2026-12-31").int_at("id")
+    (passer, head_start) = (each(0..2), each(0ms, 2ms, 5ms, 10ms, 20ms))
+    statuses = tasks.map_index(2, i => {
+      wait(head_start * i)
+      reply = if i == passer {
+        inspect(sweep, flue, "passed")
+      } else {
+        desk.withdraw(expired, "2026-12-01", all: true)
+      }
+
+      reply.status()
+    })
+
+    expect statuses.sorted() == [200, 201] and desk.standing(flue) == "awaiting_reinspection"
+  })
+}
+
 test "a certificate that races a danger isn't left valid" {
   with_server(() => {
     Site { flue, boiler, manager, sweep, .. } = add_site()

@@ -54,28 +54,31 @@ fn add_qualification(admin: Admin, edit tx: Tx, new: NewQualification) -> Create
     values ({new.sweep_id}, {new.first_day}, {new.last_day})
     returning *
     """))
-  history.update_standings_under(edit tx, added.terms())
+  history.update_standings_under(edit tx, [added.id])
   Created(added)
 }
 
-data Withdrawal is Json { from: Date }
+// With `all`, each of the sweep's qualifications is withdrawn as if it had been named.
+data Withdrawal is Json { from: Date, all: Bool = false }
 
 // `others` are the sweep's other qualifications that still count on some day from `from` on.
 data Withdrawn is Json { qualification: Flat<Qualification>, others: List<Int> }
 
 // Of several withdrawals the earliest day stands, so that withdrawing never qualifies anyone.
 fn withdraw(admin: Admin, edit tx: Tx, id: Int, withdrawal: Withdrawal) -> Withdrawn {
-  withdrawn = error.found(tx.execute_one<Qualification>("""
-    update {access.qualifications_to_record(admin)}
-    set withdrawn_from = least(withdrawn_from, {withdrawal.from})
-    where id = {id}
-    returning *
-    """))
-  history.update_standings_under(edit tx, withdrawn.terms())
-  others = tx.all<Qualification>("""
-    select * from {access.qualifications_to_record(admin)}
-    where sweep_id = {withdrawn.sweep_id} and id <> {id} order by id
+  Withdrawal { from, all } = withdrawal
+  qualifications = access.qualifications_to_record(admin)
+  sweep_id = error.found(tx.one<Int>("select sweep_id from {qualifications} where id = {id}"))
+  withdrawn_ids = tx.execute_all<Int>("""
+    update {qualifications} set withdrawn_from = least(withdrawn_from, {from})
+    where sweep_id = {sweep_id} and (id = {id} or {all})
+    returning id
     """)
-  counting = others.filter(other => other.terms().counts_on_or_after(withdrawal.from))
-  Withdrawn { qualification: Flat(withdrawn), others: counting.map(other => other.id) }
+  history.update_standings_under(edit tx, withdrawn_ids)
+
+  held =
+    tx.all<Qualification>("select * from {qualifications} where sweep_id = {sweep_id} order by id")
+  named = held.first_where(each => each.id == id) else panic("it was found in this transaction")
+  others = held.filter(other => other.id != id and other.terms().counts_on_or_after(from))
+  Withdrawn { qualification: Flat(named), others: others.map(other => other.id) }
 }

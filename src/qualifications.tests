@@ -28,6 +28,7 @@ test "a second withdrawal can't give days back" {
     expect desk.withdraw(id, "2027-07-01").text_at("withdrawn_from") == "2027-06-01"
     expect desk.withdraw(id, "2027-05-01").text_at("withdrawn_from") == "2027-05-01"
     expect desk.withdraw(99, "2027-05-01").status() == 404
+    expect desk.withdraw(99, "2027-01-01", all: true).status() == 404
   })
 }
 
@@ -51,6 +52,62 @@ test "a withdrawal says which of the sweep's other qualifications still count" {
     expect desk.withdraw(3, "2026-12-31").json_at("others") == "[2]"
     expect desk.withdraw(2, "2026-12-01").json_at("others") == "[]"
     expect desk.withdraw(2, "2026-11-30").json_at("others") == "[1]"
+  })
+}
+
+// Returns each qualification's `withdrawn_from`, as JSON.
+fn withdrawal_days() -> List<Text> {
+  listed = desk.admin().get("/qualifications")
+  List.filled_by(listed.int_at("items.size"), at => listed.json_at("items.{at}.withdrawn_from"))
+}
+
+// Adds a flue that was found dangerous and repaired, and that this sweep passed on that day.
+fn add_cleared_flue(site: Site, label: Str, sweep: Person, day: Str) -> Int {
+  flue = desk.add_flue(site.chimney, label)
+  _ = inspect(sweep, flue, "dangerous", "2026-11-01T10:00:00Z")
+  _ = repair(site.repairer, flue, "2026-11-02T10:00:00Z")
+  expect inspect(sweep, flue, "passed", "{day}T10:00:00Z").text_at("standing") == "clear"
+  flue
+}
+
+test "withdrawing all of a sweep's qualifications undoes their clearances from that day on" {
+  with_server(() => {
+    site = add_site()
+    (sam, sue) = (site.sweep, add_person("sue", "sweep"))
+    qualify_twice_and_renew(sam)
+    _ = qualify(sue)
+    flues = [
+      add_cleared_flue(site, "Flue A", sam, "2026-11-30"),
+      add_cleared_flue(site, "Flue B", sam, "2026-12-01"),
+      add_cleared_flue(site, "Flue C", sam, "2027-01-04"),
+      add_cleared_flue(site, "Flue D", sue, "2027-01-04"),
+    ]
+
+    withdrawn = desk.withdraw(1, "2026-12-01", all: true)
+    expect withdrawn.int_at("id") == 1 and withdrawn.json_at("others") == "[]"
+    expect withdrawal_days() == [`"2026-12-01"`, `"2026-12-01"`, `"2026-12-01"`, "null"]
+    expect flues.map(flue => desk.standing(flue))
+      == ["clear", "awaiting_reinspection", "awaiting_reinspection", "clear"]
+
+    // A qualification that's recorded afterward counts as usual.
+    _ = qualify(sam, "2027-01-01", "2027-12-31")
+    expect flues.map(flue => desk.standing(flue))
+      == ["clear", "awaiting_reinspection", "clear", "clear"]
+  })
+}
+
+test "withdrawing all leaves an earlier withdrawal, and its retry leaves a new qualification" {
+  with_server(() => {
+    sam = add_person("sam", "sweep")
+    qualify_twice_and_renew(sam)
+    _ = desk.withdraw(2, "2026-06-01", all: false)
+    client = desk.admin().with_header("idempotency-key", "k")
+    (path, body) = ("/qualifications/3/withdrawal", `{"from":"2027-02-01","all":true}`)
+    first = client.post(path, body)
+
+    _ = qualify(sam)
+    expect client.post(path, body).body == first.body
+    expect withdrawal_days() == [`"2027-02-01"`, `"2026-06-01"`, `"2027-02-01"`, "null"]
   })
 }
 
@@ -86,8 +143,10 @@ test "a withdrawal undoes a clearance only if it reaches back to that day" {
 
 test "a withdrawal that reaches 2,000 flues gets through while other sweeps are working" {
   set_time_limit(5m)
+  all = each(false, true)
   with_server(() => {
     site = add_site()
+    if all { qualify_twice_and_renew(site.sweep) }
     id = qualify(site.sweep).int_at("id")
     desk.load_cleared_flues(site, 2_000)
     sue = add_person("sue", "sweep")
@@ -96,7 +155,7 @@ test "a withdrawal that reaches 2,000 flues gets through while other sweeps are 
     set_peer("sql", :slow(2ms))
     _ = tasks.map_index(2, who => {
       if who == 0 {
-        expect desk.withdraw(id, "2027-01-01").status() == 200
+        expect desk.withdraw(id, "2027-01-01", all).status() == 200
       } else {
         for _ in 0..30 {
           wait(1s)

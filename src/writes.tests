@@ -16,6 +16,7 @@ type Write =
   | appliance
   | qualification
   | withdrawal
+  | withdrawal_of_all
   | inspection
   | repair
   | certificate
@@ -42,6 +43,8 @@ fn request_for(write: Write, site: Site) -> Request {
       request(admin(), "/flues/{flue}/appliances", appliance.put("manager_id", manager.id).finish())
     :qualification => request(admin(), "/qualifications", term.put("sweep_id", sweep.id).finish())
     :withdrawal => request(admin(), "/qualifications/1/withdrawal", `{"from":"2027-01-01"}`)
+    :withdrawal_of_all =>
+      request(admin(), "/qualifications/1/withdrawal", `{"from":"2027-01-01","all":true}`)
     :inspection => request(sweep.client, "/flues/{flue}/inspections", `{"finding":"passed"}`)
     :repair => request(repairer.client, "/flues/{flue}/repairs", `{"description":"Relined"}`)
     :certificate => request(sweep.client, "/inspections/1/certificates", `{}`)
@@ -62,7 +65,7 @@ test "a retry saves nothing, however late it comes" {
   with_server(() => {
     retried = request_for(write, passed_site())
     first = retried.send("k")
-    expect first.status() == if write is :withdrawal { 200 } else { 201 }
+    expect first.status() == if write is :withdrawal | :withdrawal_of_all { 200 } else { 201 }
 
     saved = test_db.read_rows()
     for delay in [1m, 25h, day * 30, day * 3650] {
@@ -100,12 +103,19 @@ test "a key is one caller's, for one request, and can't be empty" {
 }
 
 // Returns how many calls the write makes to the database, when its sweep has cleared that many
-// flues.
+// flues, and has a further qualification for every ten.
 fn calls_for(write: Write, flues: Int) -> Int {
   var calls = 0
   with_server(() => {
     site = passed_site()
     desk.load_cleared_flues(site, flues)
+
+    // Each scene sends as many requests, so that the write meets a connection in the same state.
+    sue = desk.add_person("sue", "sweep")
+    for n in 0..10 {
+      _ = desk.qualify(if n < flues / 10 { site.sweep } else { sue }, "2028-01-01")
+    }
+
     before = checkpoint().requests
     expect request_for(write, site).send("k").status() < 300
     calls = checkpoint().requests - before

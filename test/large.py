@@ -87,6 +87,17 @@ with server():
     timed("withdrawing", lambda: call(ADMIN, path, {"from": "2020-01-03"}, status=200))
     assert suspended() == 6001
 
+    # The same days again, under a hundred duplicates.
+    renewed = call(ADMIN, "/qualifications", term)["id"]
+    timed("loading", lambda: load(f"""
+        insert into qualification (sweep_id, first_day, last_day)
+          select {sweep_id}, '2020-01-01', '9999-12-31' from generate_series(1, 99)
+        """))
+    reply = timed("withdrawing one", lambda: call(ADMIN, path, {"from": "2020-01-03"}, status=200))
+    assert reply["others"] == list(range(renewed, renewed + 100)) and suspended() == 0
+    reply = timed("withdrawing all", lambda: call(ADMIN, path, {"from": "2020-01-03", "all": True}, status=200))
+    assert reply["others"] == [] and suspended() == 6001
+
     # A flue that has stayed suspended through 10,000 entries, since a defect came between each
     # repair and the pass after it. The database's rule has to consider every one of those passes.
     stubborn = call(ADMIN, f"/chimneys/{chimney}/flues", {"label": "Stubborn"})["id"]
