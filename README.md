@@ -77,6 +77,7 @@ A *fault* is a `defective` or a `dangerous` finding.
 - Otherwise, reinspection comes next if a repair was done after the latest fault, and repair comes next if not.
 - A dangerous finding that has just been entered always suspends the flue, whatever its date.
 - Entering a repair or a fault never clears the flue, and nor does taking days off a qualification.
+- If all of a sweep's qualifications are withdrawn from a day, a flue that has had a danger is only clear by a later pass of someone else's, or by one from before that day.
 
 **Proved,** for any qualification:
 - The rule that picks a withdrawal's `others` takes it just when it still counts on some day on or after `from`. Finding the sweep's qualifications, and their order, are only tested.

@@ -208,3 +208,28 @@ pub proof fn withdrawing_never_clears(
 
   claim if standing(history, after) == :clear { standing(history, before) == :clear }
 }
+
+// Once all of a sweep's qualifications are withdrawn from a day, a flue that has been dangerous is
+// only clear by someone else's pass, or by one from before that day.
+pub proof fn struck_off_sweep_clears_nothing(
+  history: [Work],
+  held: [Qualification],
+  sweep_id: Int,
+  day: Date,
+) {
+  require every one in held {
+    if one.sweep_id == sweep_id { one.withdrawn_from is some(from) and from <= day }
+  }
+
+  claim if standing(history, held) == :clear {
+    every danger in history {
+      if danger.kind == :dangerous {
+        any pass in history {
+          pass.kind == :passed
+            and danger.done_at < pass.done_at
+            and (pass.worker_id != sweep_id or pass.day < day)
+        }
+      }
+    }
+  }
+}
