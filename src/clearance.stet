@@ -83,7 +83,6 @@ pub fn Qualification.counts_on_or_after(self, from: Date) -> Bool {
 
   earliest = max(@first_day, from)
   is_withdrawn = @withdrawn_from is some(end) and end <= earliest
-  prove if earliest <= @last_day and not is_withdrawn { counts_on(self, earliest) }
   earliest <= @last_day and not is_withdrawn
 }
 
