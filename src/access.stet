@@ -12,6 +12,7 @@ import server/row_ids { Id }
 import server/tables
 import server/verbs { NoDatabase }
 import ./clearance { Standing }
+import ./validity { Situation }
 
 // ## Callers
 
@@ -201,9 +202,8 @@ pub data ConnectedAppliance is Row {
   label: Text,
   owner: Text,
   manager_id: Int,
-  flue_id: Int,
+  situation: Situation,
   flue_label: Text,
-  standing: Standing,
   chimney_id: Int,
   chimney_label: Text,
   address: Text,

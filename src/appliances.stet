@@ -15,7 +15,7 @@ import ./changes
 import ./chimneys { Flue }
 import ./clearance { Standing }
 import ./fields { Name, Paging }
-import ./validity { Status }
+import ./validity { Status, Suspension }
 
 pub fn add_routes(edit router: http.Router<Text>) {
   changes.add(edit router, "POST /flues/:id/appliances", add_appliance)
@@ -52,6 +52,7 @@ data ApplianceView {
   owner: Text,
   manager_id: Int,
   status: Status,
+  suspension: Suspension?,
   valid_until: Date?,
   flue: FlueView,
 }
@@ -67,26 +68,29 @@ spec fn is_for(viewer: Viewer, manager_id: Int) -> Bool {
 spec fn shows(shown: ApplianceView, found: ConnectedAppliance) -> Bool {
   shown.id == found.id
     and shown.manager_id == found.manager_id
-    and shown.flue.id == found.flue_id
-    and shown.flue.standing == found.standing
-    and (shown.status == :suspended) == (found.standing != :clear)
+    and shown.flue.id == found.situation.flue_id
+    and shown.flue.standing == found.situation.standing
+    and (shown.status == :suspended) == (found.situation.standing != :clear)
+    and shown.suspension == found.situation.suspension()
 }
 
 fn view(found: ConnectedAppliance, today: Date) -> ApplianceView {
   claim shows(result, found)
 
+  situation = found.situation
   chimney = ChimneyView { id: found.chimney_id, label: found.chimney_label, address: found.address }
   ApplianceView {
     id: found.id,
     label: found.label,
     owner: found.owner,
     manager_id: found.manager_id,
-    status: validity.status(found.standing, found.valid_until, today),
+    status: validity.status(situation.standing, found.valid_until, today),
+    suspension: situation.suspension(),
     valid_until: found.valid_until,
     flue: FlueView {
-      id: found.flue_id,
+      id: situation.flue_id,
       label: found.flue_label,
-      standing: found.standing,
+      standing: situation.standing,
       chimney,
     },
   }

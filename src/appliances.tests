@@ -1,5 +1,6 @@
 import keys
 import server/scenarios
+import ./building { Building, add_building, state_of }
 import ./desk { connect_appliance, add_person, admin, with_server }
 
 with scenarios
@@ -36,5 +37,17 @@ test "an appliance needs a flue and a manager, and only an administrator registe
     expect admin().post("/flues/99/appliances", for_meg).status() == 404
     expect meg.client.post(path, for_meg).status() == 403
     expect admin().post(path, for_meg).status() == 201
+  })
+}
+
+test "a suspended appliance is shown with the flue and what comes next" {
+  with_server(() => {
+    Building { a, boiler, heater, meg, max, sam, rob, .. } = add_building()
+    _ = desk.inspect(sam, a, "dangerous")
+    expect state_of(meg, boiler) == "suspended ({a}, repair)" and state_of(max, heater) == "valid"
+    _ = desk.repair(rob, a)
+    expect state_of(meg, boiler) == "suspended ({a}, reinspection)"
+    _ = desk.pass(sam, a)
+    expect state_of(meg, boiler) == "valid"
   })
 }

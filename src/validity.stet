@@ -1,5 +1,7 @@
-// When a certificate may be issued, how long it lasts, and what it's worth today.
+// When a certificate may be issued, how long it lasts, and what it and its appliance are worth
+// today.
 import json { Json }
+import sql { Row }
 import time { Date }
 import ./clearance { Standing }
 
@@ -24,6 +26,22 @@ pub fn status(standing: Standing, valid_until: Date?, today: Date) -> Status {
   if standing != :clear { return :suspended }
   last_day = valid_until else return :uncertified
   if today <= last_day { :valid } else { :expired }
+}
+
+pub type Next = repair | reinspection
+pub data Suspension { flue_id: Int, next: Next }
+pub Suspension is Json
+
+// What decides whether an appliance is suspended. `standing` is its present flue's.
+pub data Situation { flue_id: Int, standing: Standing }
+pub Situation is Row
+
+pub fn Situation.suspension(self) -> Suspension? {
+  match @standing {
+    :awaiting_repair => Suspension { flue_id: @flue_id, next: :repair }
+    :awaiting_reinspection => Suspension { flue_id: @flue_id, next: :reinspection }
+    :clear => none
+  }
 }
 
 // The inspection that a new certificate would rest on, and how its flue stands now.
