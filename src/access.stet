@@ -96,6 +96,7 @@ pub fn Viewer.confirm_sees(self, manager_id: Int?) {
 }
 
 pub fn Sweep.as_viewer(self) -> Viewer { Viewer { only_manager_id: none } }
+pub fn admin_as_viewer(_: Admin) -> Viewer { Viewer { only_manager_id: none } }
 
 spec fn has_role(caller: SignedIn<Text>, role: Role) -> Bool { caller.role == Int(role) }
 
@@ -207,16 +208,16 @@ pub data ConnectedAppliance is Row {
   chimney_id: Int,
   chimney_label: Text,
   address: Text,
-  valid_until: Date?,  // The last day of its latest certificate.
+  valid_until: Date?,  // The last day of its latest certificate that hasn't ended.
 }
 
 pub fn connected_appliances(viewer: Viewer) -> sql.Rows<ConnectedAppliance> {
   """
     select appliance.id, appliance.label, appliance.owner, appliance.manager_id,
-      appliance.flue_id, flue.label as flue_label, flue.standing,
+      appliance.is_retired, appliance.flue_id, flue.label as flue_label, flue.standing,
       flue.chimney_id, chimney.label as chimney_label, chimney.address,
-      (select max(valid_until) from {Certificates.rows()} where appliance_id = appliance.id)
-        as valid_until
+      (select max(valid_until) from {Certificates.rows()}
+        where appliance_id = appliance.id and not ({has_ended})) as valid_until
     from {appliances(viewer)}
     join {Flues.rows()} on flue.id = appliance.flue_id
     join {Chimneys.rows()} on chimney.id = flue.chimney_id
@@ -292,22 +293,31 @@ pub data CertificateOnFlue is Row {
   certificate: Certificate,
   standing: Standing,
   manager_id: Int?,  // Its appliance's manager, if it has an appliance.
+  has_ended: Bool,
 }
 
-// A manager sees their appliances' certificates, and those of the flues that they're on.
+// A condition on a `certificate` and its `appliance`.
+const has_ended: Sql = "appliance.is_retired"
+
+// A manager sees their appliances' certificates, and a flue's own while they have an appliance on
+// it that isn't retired.
 pub fn certificates(viewer: Viewer) -> sql.Rows<CertificateOnFlue> {
   var visible = Certificates.rows().read_only()
   if viewer.only_manager_id is not none {
-    visible = visible.where("""
-      flue_id in (select appliance.flue_id from {appliances(viewer)})
-      and (appliance_id is null or appliance_id in (select appliance.id from {appliances(viewer)}))
-      """)
+    visible = visible.where_any([
+      "appliance_id in (select appliance.id from {appliances(viewer)})",
+      """
+        appliance_id is null and flue_id in (
+          select appliance.flue_id from {appliances(viewer)} where not appliance.is_retired)
+        """,
+    ])
   }
 
   """
-    select certificate.*, flue.standing,
-      (select manager_id from {Appliances.rows()} where id = certificate.appliance_id) as manager_id
+    select certificate.*, flue.standing, appliance.manager_id,
+      appliance.id is not null and ({has_ended}) as has_ended
     from {visible} join {Flues.rows()} on flue.id = certificate.flue_id
+    left join {Appliances.rows()} on appliance.id = certificate.appliance_id
     """
 }
 

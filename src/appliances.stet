@@ -19,6 +19,7 @@ import ./validity { Status, Suspension }
 
 pub fn add_routes(edit router: http.Router<Text>) {
   changes.add(edit router, "POST /flues/:id/appliances", add_appliance)
+  changes.add_to_appliance(edit router, "POST /appliances/:id/retirement", retire)
   router.read("GET /appliances", list_appliances)
   router.query("GET /appliances/:id", show_appliance)
 }
@@ -46,7 +47,7 @@ fn add_appliance(admin: Admin, edit tx: Tx, id: Int, new: NewAppliance) -> Creat
 data ChimneyView is Json { id: Int, label: Text, address: Text }
 data FlueView is Json { id: Int, label: Text, standing: Standing, chimney: ChimneyView }
 
-data ApplianceView {
+pub data ApplianceView {
   id: Id<Appliances>,
   label: Text,
   owner: Text,
@@ -57,20 +58,25 @@ data ApplianceView {
   flue: FlueView,
 }
 
-ApplianceView is Json { writes_null = true }
+pub ApplianceView is Json { writes_null = true }
+
+// No flue is ever deleted, so a kept reply needn't be searched for one.
+pub ApplianceView is row_ids.Searchable { skip flue }
 
 spec fn is_for(viewer: Viewer, manager_id: Int) -> Bool {
   if viewer.only_manager_id is some(own) { manager_id == own }
 }
 
-// The reply names that appliance, its flue and what comes next, and is suspended just when the flue
-// is.
+// The reply names that appliance, its flue and what comes next, and says if it's retired. If not,
+// it's suspended just when the flue is.
 spec fn shows(shown: ApplianceView, found: ConnectedAppliance) -> Bool {
   shown.id == found.id
     and shown.manager_id == found.manager_id
     and shown.flue.id == found.situation.flue_id
     and shown.flue.standing == found.situation.standing
-    and (shown.status == :suspended) == (found.situation.standing != :clear)
+    and (shown.status == :retired) == found.situation.is_retired
+    and (shown.status == :suspended)
+      == (not found.situation.is_retired and found.situation.standing != :clear)
     and shown.suspension == found.situation.suspension()
 }
 
@@ -84,7 +90,7 @@ fn view(found: ConnectedAppliance, today: Date) -> ApplianceView {
     label: found.label,
     owner: found.owner,
     manager_id: found.manager_id,
-    status: validity.status(situation.standing, found.valid_until, today),
+    status: situation.status(found.valid_until, today),
     suspension: situation.suspension(),
     valid_until: found.valid_until,
     flue: FlueView {
@@ -96,7 +102,7 @@ fn view(found: ConnectedAppliance, today: Date) -> ApplianceView {
   }
 }
 
-data Filter is http.Query { flue_id: Int? = none, suspended: Bool? = none }
+data Filter is http.Query { flue_id: Int? = none, suspended: Bool? = none, retired: Bool = false }
 
 fn list_appliances(viewer: Viewer, filter: Filter, paging: Paging) -> Page<ApplianceView> {
   // A manager is never sent anyone else's appliance.
@@ -114,9 +120,16 @@ fn list_appliances(viewer: Viewer, filter: Filter, paging: Paging) -> Page<Appli
   }
 
   var rows = access.connected_appliances(viewer)
+  rows = rows.where(if filter.retired { "is_retired" } else { "not is_retired" })
   if filter.flue_id is some(flue_id) { rows = rows.where("flue_id = {flue_id}") }
   if filter.suspended is some(is_suspended) {
-    rows = rows.where(if is_suspended { "standing <> 'clear'" } else { "standing = 'clear'" })
+    rows = rows.where(
+      if is_suspended {
+        "not is_retired and standing <> 'clear'"
+      } else {
+        "is_retired or standing = 'clear'"
+      }
+    )
   }
 
   page = db.page<ConnectedAppliance>(rows, "id", paging.page())
@@ -126,7 +139,7 @@ fn list_appliances(viewer: Viewer, filter: Filter, paging: Paging) -> Page<Appli
 }
 
 // Another manager's appliance gets 404, as if it didn't exist.
-fn show_appliance(viewer: Viewer, edit tx: Tx, id: Int) -> ApplianceView {
+pub fn show_appliance(viewer: Viewer, edit tx: Tx, id: Int) -> ApplianceView {
   claim if succeeds { is_for(viewer, result.manager_id) }
   claim if succeeds {
     any Tx.find<ConnectedAppliance>(_, _, _) returned some(found) { shows(result, found) }
@@ -135,4 +148,19 @@ fn show_appliance(viewer: Viewer, edit tx: Tx, id: Int) -> ApplianceView {
   found = error.found(tx.find<ConnectedAppliance>(access.connected_appliances(viewer), id))
   viewer.confirm_sees(found.manager_id)
   view(found, calendar.today())
+}
+
+pub fn retired() -> error.Error { error.conflict("the appliance is retired", code: "retired") }
+
+// Locks the appliance, or fails with 404 if there's none.
+fn is_retired(admin: Admin, edit tx: Tx, id: Int) -> Bool {
+  appliances = access.appliances_to_register(admin)
+  error.found(tx.one<Bool>("select is_retired from {appliances} where id = {id} for update"))
+}
+
+fn retire(admin: Admin, edit tx: Tx, id: Int) -> ApplianceView {
+  if is_retired(admin, edit tx, id) { fail retired() }
+  appliances = access.appliances_to_register(admin)
+  tx.must_change("update {appliances} set is_retired = true where id = {id}")
+  show_appliance(access.admin_as_viewer(admin), edit tx, id)
 }

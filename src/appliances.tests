@@ -1,6 +1,9 @@
 import keys
 import server/scenarios
-import ./building { Building, add_building, state_of }
+import ./building {
+  Building, add_building, certificate_of_a, certificate_of_boiler, certificate_status, ids_at,
+  state_of,
+}
 import ./desk { connect_appliance, add_person, admin, with_server }
 
 with scenarios
@@ -49,5 +52,49 @@ test "a suspended appliance is shown with the flue and what comes next" {
     expect state_of(meg, boiler) == "suspended ({a}, reinspection)"
     _ = desk.pass(sam, a)
     expect state_of(meg, boiler) == "valid"
+  })
+}
+
+test "a retired appliance is never suspended, is listed apart, and its certificates end" {
+  with_server(() => {
+    Building { a, boiler, meg, sam, rob, .. } = add_building()
+    _ = desk.inspect(sam, a, "dangerous")
+    reply = desk.retire(boiler)
+    expect reply.status() == 200 and reply.body == meg.client.get("/appliances/{boiler}").body
+    expect state_of(meg, boiler) == "retired" and reply.json_at("valid_until") == "null"
+
+    for query in ["", "suspended=true", "suspended=false", "retired=false"] {
+      expect ids_at(meg, "/appliances?{query}").is_empty()
+    }
+
+    expect ids_at(meg, "/appliances?retired=true") == [boiler]
+    expect ids_at(sam, "/appliances?retired=true&suspended=false") == [boiler]
+    expect ids_at(sam, "/appliances?retired=true&suspended=true").is_empty()
+    expect ids_at(meg, "/certificates") == [certificate_of_boiler]
+    expect meg.client.get("/certificates/{certificate_of_a}").status() == 404
+    expect certificate_status(meg, certificate_of_boiler) == "ended"
+    expect desk.standing(a) == "awaiting_repair"
+
+    expect desk.conflict(desk.retire(boiler)) == "retired"
+    expect desk.conflict(desk.certify(sam, building.old_pass_of_a, boiler)) == "flue_suspended"
+    _ = desk.repair(rob, a)
+    expect desk.conflict(desk.certify(sam, desk.pass(sam, a), boiler)) == "retired"
+    expect certificate_status(meg, certificate_of_boiler) == "ended"
+  })
+}
+
+test "only an administrator retires an appliance, and a retry shows it as it is now" {
+  with_server(() => {
+    Building { a, boiler, meg, sam, rob, .. } = add_building()
+    path = "/appliances/{boiler}/retirement"
+    for person in [meg, sam, rob] { expect person.client.post(path, "").status() == 403 }
+    expect desk.retire(99).status() == 404 and state_of(meg, boiler) == "valid"
+
+    retrier = admin().with_header("idempotency-key", "r")
+    expect retrier.post(path, "").text_at("flue.standing") == "clear"
+    expect desk.conflict(desk.certify(sam, building.old_pass_of_a, boiler)) == "retired"
+    _ = desk.inspect(sam, a, "dangerous")
+    again = retrier.post(path, "")
+    expect again.status() == 200 and again.text_at("flue.standing") == "awaiting_repair"
   })
 }

@@ -7,10 +7,11 @@ import server/db { NoNote, Page, Tx }
 import server/http { Created, Noted }
 import server/verbs { Verbs }
 import ./access { Certificate, CertificateOnFlue, Sweep, Viewer }
+import ./appliances
 import ./calendar
 import ./clearance { Standing }
 import ./fields { Paging }
-import ./validity { Basis, Refusal, Status }
+import ./validity { Basis, Candidate, Refusal, Status }
 
 pub fn add_routes(edit router: http.Router<Text>) {
   // A retry gets the certificate as it is now, since it may have been suspended in between.
@@ -31,12 +32,13 @@ data CertificateView {
 
 CertificateView is Json { writes_null = true }
 
-// The reply names that certificate, and is suspended just when its flue is. For a manager, any
-// appliance that it names is their own.
+// The reply names that certificate, and says if it has ended. If not, it's suspended just when its
+// flue is. For a manager, any appliance that it names is their own.
 spec fn shows(viewer: Viewer, shown: CertificateView, found: CertificateOnFlue) -> Bool {
   shown.id == found.certificate.id
     and shown.appliance_id == found.certificate.appliance_id
-    and (shown.status == :suspended) == (found.standing != :clear)
+    and (shown.status == :ended) == found.has_ended
+    and (shown.status == :suspended) == (not found.has_ended and found.standing != :clear)
     and if shown.appliance_id is not none and viewer.only_manager_id is some(own) {
       found.manager_id == some(own)
     }
@@ -48,7 +50,13 @@ fn view(viewer: Viewer, found: CertificateOnFlue, today: Date) -> CertificateVie
   Certificate { id, inspection_id, flue_id, appliance_id, valid_until, issued_at } =
     found.certificate
   if appliance_id is not none { viewer.confirm_sees(found.manager_id) }
-  status = validity.status(found.standing, valid_until, today)
+  is_suspended = found.standing != :clear
+  status: Status = if found.has_ended {
+    :ended
+  } else {
+    validity.status(is_suspended, valid_until, today)
+  }
+
   CertificateView { id, inspection_id, flue_id, appliance_id, status, valid_until, issued_at }
 }
 
@@ -104,11 +112,12 @@ fn find_inspection(sweep: Sweep, edit tx: Tx, id: Int) -> Inspected? {
     """)
 }
 
-fn check_connected(sweep: Sweep, edit tx: Tx, appliance_id: Int, flue_id: Int) {
-  appliances = access.appliances_to_certify(sweep)
-  found =
-    tx.one<Int>("select id from {appliances} where id = {appliance_id} and flue_id = {flue_id}")
-  _ = error.check_field("appliance_id", found, "must be an appliance on the inspected flue")
+fn find_candidate(sweep: Sweep, edit tx: Tx, appliance_id: Int, flue_id: Int) -> Candidate {
+  found = tx.one<Candidate>("""
+    select appliance.is_retired from {access.appliances_to_certify(sweep)}
+    where appliance.id = {appliance_id} and appliance.flue_id = {flue_id}
+    """)
+  error.check_field("appliance_id", found, "must be an appliance on the inspected flue")
 }
 
 fn conflict(refusal: Refusal) -> error.Error {
@@ -117,6 +126,7 @@ fn conflict(refusal: Refusal) -> error.Error {
     :flue_suspended => error.conflict("the flue is suspended", code: "flue_suspended")
     :superseded => error.conflict("the flue has been inspected since", code: "superseded")
     :too_old => error.conflict("the certificate would already have expired", code: "too_old")
+    :retired => appliances.retired()
   }
 }
 
@@ -142,13 +152,12 @@ fn issue(sweep: Sweep, edit tx: Tx, id: Int, new: NewCertificate) -> Noted<NoNot
   Inspected { flue_id, sweep_id, day, has_passed, is_latest, standing } =
     error.found(find_inspection(sweep, edit tx, id))
   if sweep_id != sweep.id { fail error.forbidden("another sweep made that inspection") }
-  if new.appliance_id is some(appliance_id) {
-    check_connected(sweep, edit tx, appliance_id, flue_id)
-  }
+  candidate = new.appliance_id.map(named => find_candidate(sweep, edit tx, named, flue_id))
 
   valid_until = validity.last_valid_day(day)
   basis = Basis { has_passed, is_latest, valid_until, standing }
   if basis.refusal(calendar.today()) is some(refusal) { fail conflict(refusal) }
+  if candidate?.refusal() is some(refusal) { fail conflict(refusal) }
 
   issued = tx.execute_one<Int>("""
     insert into {access.certificates_to_issue(sweep)}

@@ -10,7 +10,8 @@ import server/marks
 import server/repeats
 import server/row_ids { Searchable }
 import server/verbs { Caller, Outcome }
-import ./access { Repairer, Sweep }
+import ./access { Admin, Repairer, Sweep }
+import ./appliances { ApplianceView }
 import ./history
 
 // W is the handler's first parameter, and `..A` stands for those that are read from the request.
@@ -43,11 +44,11 @@ pub fn add_work<W: Writer<Text>, A: record of Input, R: Searchable + Outcome of 
     })
 
     if not response.is_repeat or response.status >= 300 { return response }
-    with_current_standing(response, call.inputs<OnFlue>().id)
+    with_current_standing(response, call.inputs<InPath>().id)
   })
 }
 
-data OnFlue { id: Int }
+data InPath { id: Int }
 
 // The kept reply is edited as JSON, since an earlier build may have written it.
 fn with_current_standing(kept: http.Response, flue_id: Int) -> http.Response {
@@ -55,6 +56,27 @@ fn with_current_standing(kept: http.Response, flue_id: Int) -> http.Response {
   standing = history.current_standing(flue_id)
   if not reply.put("standing", :text(standing.name)) { panic("a reply to work is an object") }
   http.json(kept.status, reply.json()).as_repeat()
+}
+
+// Like `add`, for a change to the appliance that's the path's `:id`. A retry is shown the appliance
+// as it is now, since it may have been suspended in between.
+pub fn add_to_appliance<A: record of Input>(
+  edit router: http.Router<Text>,
+  route: Route<Admin, A>,
+  handler: pure fn(Admin, edit Tx, ..A) -> ApplianceView fails error.Error allowing marks.InTx,
+) {
+  from handler
+
+  router.writes(route.planned, call => {
+    response = run_once<Admin, A, ApplianceView>(call, (admin, tx) => {
+      handler(admin, edit tx, ..call.inputs<A>())
+    })
+
+    if not response.is_repeat or response.status >= 300 { return response }
+    (viewer, id) = (access.admin_as_viewer(call.by), call.inputs<InPath>().id)
+    current = db.snapshot(tx => appliances.show_appliance(viewer, edit tx, id))
+    http.json(response.status, json.encode(current)).as_repeat()
+  })
 }
 
 fn run_once<W: Writer<Text>, A: record of Input, R: Searchable + Outcome of Recorded>(

@@ -231,5 +231,16 @@ pub Migrations is db.Schema {
       "appliance",
       "new.flue_id = old.flue_id and new.manager_id = old.manager_id",
     ),
+    // An older build would show a retired appliance's certificates as valid, so it mustn't start.
+    db.step(
+      "add_appliance_is_retired",
+      "alter table appliance add column is_retired boolean not null default false",
+    ).block_rollback(),
+    db_rules.on_update("retirement_is_final", "appliance", "not old.is_retired"),
+    db_rules.on_insert(
+      "certified_unless_retired",
+      "certificate",
+      "not exists (select 1 from appliance where id = new.appliance_id and is_retired)",
+    ),
   ]
 }

@@ -208,10 +208,15 @@ test "a database from before the exact rule gets it, and keeps its flues" {
   })
 }
 
-fn certificate_breaks_rule(rule: Str, inspection: Int, days: Int = 365) -> Bool {
+fn certificate_breaks_rule(
+  rule: Str,
+  inspection: Int,
+  days: Int = 365,
+  appliance: Int? = none,
+) -> Bool {
   breaks_rule(rule, """
-    insert into certificate (inspection_id, flue_id, valid_until)
-    select id, flue_id, day + {days}::int - 1 from inspection where id = {inspection}
+    insert into certificate (inspection_id, flue_id, appliance_id, valid_until)
+    select id, flue_id, {appliance}, day + {days}::int - 1 from inspection where id = {inspection}
     """)
 }
 
@@ -283,5 +288,15 @@ test "the database refuses to change or remove an inspection or a repair" {
     expect breaks_rule("inspection_is_kept", "delete from inspection")
     expect breaks_rule("repair_is_final", "update repair set repaired_at = now()")
     expect breaks_rule("repair_is_kept", "delete from repair")
+  })
+}
+
+test "the database refuses to bring back a retired appliance, or to certify it" {
+  with_server(() => {
+    Site { flue, boiler, sweep, .. } = add_site()
+    _ = desk.retire(boiler)
+    expect breaks_rule("retirement_is_final", "update appliance set is_retired = false")
+    passed = desk.pass(sweep, flue)
+    expect certificate_breaks_rule("certified_unless_retired", passed, appliance: boiler)
   })
 }

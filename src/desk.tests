@@ -96,6 +96,14 @@ pub fn certify(sweep: Person, inspection: Int, appliance: Int? = none) -> Reply 
   sweep.client.post("/inspections/{inspection}/certificates", body.finish())
 }
 
+pub fn retire(appliance: Int) -> Reply { admin().post("/appliances/{appliance}/retirement", "") }
+
+// Returns the code of a reply that has to be a 409.
+pub fn conflict(reply: Reply) -> Text {
+  expect reply.status() == 409
+  reply.text_at("code")
+}
+
 pub fn standing(flue: Int) -> Text { admin().get("/flues/{flue}").text_at("standing") }
 
 // A flue with a boiler on it, and a person in each role. The sweep isn't qualified yet.

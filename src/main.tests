@@ -174,6 +174,7 @@ fn set_up_building(name: Str) -> Customer {
   _ = (desk.certify(sweep, passed), desk.certify(sweep, passed, boiler))
   _ = (inspect(sweep, flue, "dangerous"), repair(repairer, flue), desk.pass(sweep, flue))
   _ = desk.connect_appliance(flue, manager, owner: name)
+  _ = desk.retire(desk.connect_appliance(flue, manager, owner: name))
   for path in ["/appliances", "/certificates"] {
     _ = manager.client.get("{path}?after={manager.client.get("{path}?limit=1").text_at("next")}")
   }
@@ -181,7 +182,10 @@ fn set_up_building(name: Str) -> Customer {
   Customer {
     people: [manager.client],
     staff: [admin(), sweep.client, repairer.client],
-    staff_only: ["/accounts/*", "/chimneys/*", "/flues/*", "/inspections/*", "/qualifications/*"],
+    staff_only: [
+      "/accounts/*", "/chimneys/*", "/flues/*", "/inspections/*", "/qualifications/*",
+      "POST /appliances/*",
+    ],
     never_changes: [
       ([admin(), sweep.client], "select * from repair"),
       ([admin(), repairer.client], "select * from inspection"),

@@ -14,16 +14,17 @@ pub fn last_valid_day(inspected_on: Date) -> Date {
   inspected_on.plus_days(days_valid - 1) else panic("no inspection is dated in the future")
 }
 
-pub type Status = valid | suspended | expired | uncertified
+// Only an appliance is `uncertified` or `retired`, and only a certificate is `ended`.
+pub type Status = valid | suspended | expired | uncertified | retired | ended
 pub Status is Json
 
 // A certificate has no status of its own to store, so none can be missed when its flue is
 // suspended. `valid_until` is none for an appliance that has never had one.
-pub fn status(standing: Standing, valid_until: Date?, today: Date) -> Status {
-  claim (result == :suspended) == (standing != :clear)
-  claim (result == :valid) == (standing == :clear and valid_until is some(last) and today <= last)
+pub fn status(is_suspended: Bool, valid_until: Date?, today: Date) -> Status {
+  claim (result == :suspended) == is_suspended
+  claim (result == :valid) == (not is_suspended and valid_until is some(last) and today <= last)
 
-  if standing != :clear { return :suspended }
+  if is_suspended { return :suspended }
   last_day = valid_until else return :uncertified
   if today <= last_day { :valid } else { :expired }
 }
@@ -33,10 +34,11 @@ pub data Suspension { flue_id: Int, next: Next }
 pub Suspension is Json
 
 // What decides whether an appliance is suspended. `standing` is its present flue's.
-pub data Situation { flue_id: Int, standing: Standing }
+pub data Situation { flue_id: Int, standing: Standing, is_retired: Bool }
 pub Situation is Row
 
 pub fn Situation.suspension(self) -> Suspension? {
+  if @is_retired { return none }
   match @standing {
     :awaiting_repair => Suspension { flue_id: @flue_id, next: :repair }
     :awaiting_reinspection => Suspension { flue_id: @flue_id, next: :reinspection }
@@ -44,17 +46,30 @@ pub fn Situation.suspension(self) -> Suspension? {
   }
 }
 
+// `valid_until` is the last day of its latest certificate that hasn't ended.
+pub fn Situation.status(self, valid_until: Date?, today: Date) -> Status {
+  if @is_retired { :retired } else { status(@suspension() is not none, valid_until, today) }
+}
+
 // The inspection that a new certificate would rest on, and how its flue stands now.
 pub data Basis { has_passed: Bool, is_latest: Bool, valid_until: Date, standing: Standing }
 
-pub type Refusal = not_passed | flue_suspended | superseded | too_old
+pub type Refusal = not_passed | flue_suspended | superseded | too_old | retired
 
 pub fn Basis.refusal(self, today: Date) -> Refusal? {
   claim (result is none)
-    == (@has_passed and @is_latest and status(@standing, @valid_until, today) == :valid)
+    == (@has_passed and @is_latest and status(@standing != :clear, @valid_until, today) == :valid)
 
   if not @has_passed { return :not_passed }
   if @standing != :clear { return :flue_suspended }
   if not @is_latest { return :superseded }
   if @valid_until < today { :too_old } else { none }
+}
+
+// The appliance that a new certificate would be for.
+pub data Candidate { is_retired: Bool }
+pub Candidate is Row
+
+pub fn Candidate.refusal(self) -> Refusal? {
+  if @is_retired { :retired } else { none }
 }

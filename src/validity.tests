@@ -5,12 +5,13 @@ expect last_valid_day(date("2028-02-29")) == date("2029-02-27")
 
 test "a certificate is valid through its last day" {
   last_day = date("2027-02-28")
-  expect status(:clear, last_day, last_day) == :valid
-  expect status(:clear, last_day, date("2027-03-01")) == :expired
-  expect status(:clear, none, last_day) == :uncertified
+  expect status(false, last_day, last_day) == :valid
+  expect status(false, last_day, date("2027-03-01")) == :expired
+  expect status(false, none, last_day) == :uncertified
 }
 
 test "an appliance on a suspended flue is suspended, even with no certificate" {
   standing = each(Standing.awaiting_repair, :awaiting_reinspection)
-  expect status(standing, none, date("2027-03-01")) == :suspended
+  situation = Situation { flue_id: 1, standing, is_retired: false }
+  expect situation.status(none, date("2027-03-01")) == :suspended
 }

@@ -20,6 +20,7 @@ type Write =
   | inspection
   | repair
   | certificate
+  | retirement
 
 data Request { client: TestClient, path: Text, body: Text }
 
@@ -32,7 +33,7 @@ fn passed_site() -> Site {
 
 // Returns a request that succeeds on a `passed_site`.
 fn request_for(write: Write, site: Site) -> Request {
-  Site { chimney, flue, manager, sweep, repairer, .. } = site
+  Site { chimney, flue, boiler, manager, sweep, repairer } = site
   appliance = json.object().put("label", "Oven").put("owner", "Flat 2")
   term = json.object().put("first_day", "2027-01-01").put("last_day", "2027-12-31")
   match write {
@@ -48,6 +49,7 @@ fn request_for(write: Write, site: Site) -> Request {
     :inspection => request(sweep.client, "/flues/{flue}/inspections", `{"finding":"passed"}`)
     :repair => request(repairer.client, "/flues/{flue}/repairs", `{"description":"Relined"}`)
     :certificate => request(sweep.client, "/inspections/1/certificates", `{}`)
+    :retirement => request(admin(), "/appliances/{boiler}/retirement", `{}`)
   }
 }
 
@@ -65,7 +67,8 @@ test "a retry saves nothing, however late it comes" {
   with_server(() => {
     retried = request_for(write, passed_site())
     first = retried.send("k")
-    expect first.status() == if write is :withdrawal | :withdrawal_of_all { 200 } else { 201 }
+    is_update = write is :withdrawal | :withdrawal_of_all | :retirement
+    expect first.status() == if is_update { 200 } else { 201 }
 
     saved = test_db.read_rows()
     for delay in [1m, 25h, day * 30, day * 3650] {
