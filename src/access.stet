@@ -179,7 +179,7 @@ pub type Appliances {}
 
 Appliances is tables.Shared {
   name = "appliance"
-  fixed = ["flue_id"]
+  fixed = ["manager_id"]
 }
 
 pub Appliances is row_ids.Table {
@@ -222,6 +222,23 @@ pub fn connected_appliances(viewer: Viewer) -> sql.Rows<ConnectedAppliance> {
     join {Flues.rows()} on flue.id = appliance.flue_id
     join {Chimneys.rows()} on chimney.id = flue.chimney_id
     """
+}
+
+// ## Moves
+
+pub type Moves {}
+Moves is tables.Shared { name = "move" }
+
+pub Moves is row_ids.Table {
+  Key = Int
+  fn column() -> row_ids.Column { Moves.whole().ids_in("id") }
+}
+
+pub fn moves_to_log(_: Repairer) -> sql.Writable<Moves, sql.Everyone> { Moves.rows() }
+pub fn flues_to_connect(_: Repairer) -> sql.Rows<Flues> { Flues.rows().read_only() }
+
+pub fn appliances_to_move(_: Repairer) -> sql.Writable<Appliances, sql.Everyone> {
+  Appliances.rows()
 }
 
 // ## Qualifications
@@ -279,6 +296,7 @@ pub fn certificates_to_issue(_: Sweep) -> sql.Writable<Certificates, sql.Everyon
 
 pub fn flues_to_certify(_: Sweep) -> sql.Rows<Flues> { Flues.rows().read_only() }
 pub fn appliances_to_certify(_: Sweep) -> sql.Rows<Appliances> { Appliances.rows().read_only() }
+pub fn moves_to_certify(_: Sweep) -> sql.Rows<Moves> { Moves.rows().read_only() }
 
 pub data Certificate is Row {
   id: Int,
@@ -297,7 +315,8 @@ pub data CertificateOnFlue is Row {
 }
 
 // A condition on a `certificate` and its `appliance`.
-const has_ended: Sql = "appliance.is_retired"
+const has_ended: Sql =
+  "(appliance.is_retired or certificate.move_id is distinct from appliance.move_id)"
 
 // A manager sees their appliances' certificates, and a flue's own while they have an appliance on
 // it that isn't retired.
@@ -315,7 +334,7 @@ pub fn certificates(viewer: Viewer) -> sql.Rows<CertificateOnFlue> {
 
   """
     select certificate.*, flue.standing, appliance.manager_id,
-      appliance.id is not null and ({has_ended}) as has_ended
+      appliance.id is not null and {has_ended} as has_ended
     from {visible} join {Flues.rows()} on flue.id = certificate.flue_id
     left join {Appliances.rows()} on appliance.id = certificate.appliance_id
     """

@@ -57,7 +57,7 @@ test "a suspended appliance is shown with the flue and what comes next" {
 
 test "a retired appliance is never suspended, is listed apart, and its certificates end" {
   with_server(() => {
-    Building { a, boiler, meg, sam, rob, .. } = add_building()
+    Building { a, b, boiler, meg, sam, rob, .. } = add_building()
     _ = desk.inspect(sam, a, "dangerous")
     reply = desk.retire(boiler)
     expect reply.status() == 200 and reply.body == meg.client.get("/appliances/{boiler}").body
@@ -75,6 +75,8 @@ test "a retired appliance is never suspended, is listed apart, and its certifica
     expect certificate_status(meg, certificate_of_boiler) == "ended"
     expect desk.standing(a) == "awaiting_repair"
 
+    expect desk.conflict(desk.move(rob, boiler, a, b)) == "retired"
+    expect desk.conflict(desk.move(rob, boiler, b, a)) == "retired"
     expect desk.conflict(desk.retire(boiler)) == "retired"
     expect desk.conflict(desk.certify(sam, building.old_pass_of_a, boiler)) == "flue_suspended"
     _ = desk.repair(rob, a)

@@ -90,6 +90,7 @@ fn show_certificate(viewer: Viewer, edit tx: Tx, id: Int) -> CertificateView {
 data Inspected is Row {
   flue_id: Int,
   sweep_id: Int,
+  inspected_at: Moment,
   day: Date,
   has_passed: Bool,
   is_latest: Bool,
@@ -100,7 +101,8 @@ data Inspected is Row {
 fn find_inspection(sweep: Sweep, edit tx: Tx, id: Int) -> Inspected? {
   inspections = access.inspections_to_record(sweep)
   tx.one<Inspected>("""
-    select basis.flue_id, basis.sweep_id, basis.day, basis.finding = 'passed' as has_passed,
+    select basis.flue_id, basis.sweep_id, basis.inspected_at, basis.day,
+      basis.finding = 'passed' as has_passed,
       not exists (
         select 1 from {inspections} other
         where other.flue_id = basis.flue_id and (other.inspected_at > basis.inspected_at
@@ -114,7 +116,9 @@ fn find_inspection(sweep: Sweep, edit tx: Tx, id: Int) -> Inspected? {
 
 fn find_candidate(sweep: Sweep, edit tx: Tx, appliance_id: Int, flue_id: Int) -> Candidate {
   found = tx.one<Candidate>("""
-    select appliance.is_retired from {access.appliances_to_certify(sweep)}
+    select appliance.is_retired, move.moved_at
+    from {access.appliances_to_certify(sweep)}
+    left join {access.moves_to_certify(sweep)} on move.id = appliance.move_id
     where appliance.id = {appliance_id} and appliance.flue_id = {flue_id}
     """)
   error.check_field("appliance_id", found, "must be an appliance on the inspected flue")
@@ -127,6 +131,7 @@ fn conflict(refusal: Refusal) -> error.Error {
     :superseded => error.conflict("the flue has been inspected since", code: "superseded")
     :too_old => error.conflict("the certificate would already have expired", code: "too_old")
     :retired => appliances.retired()
+    :before_move => error.conflict("the appliance has been moved since", code: "before_move")
   }
 }
 
@@ -149,7 +154,7 @@ fn issue(sweep: Sweep, edit tx: Tx, id: Int, new: NewCertificate) -> Noted<NoNot
     }
   }
 
-  Inspected { flue_id, sweep_id, day, has_passed, is_latest, standing } =
+  Inspected { flue_id, sweep_id, inspected_at, day, has_passed, is_latest, standing } =
     error.found(find_inspection(sweep, edit tx, id))
   if sweep_id != sweep.id { fail error.forbidden("another sweep made that inspection") }
   candidate = new.appliance_id.map(named => find_candidate(sweep, edit tx, named, flue_id))
@@ -157,12 +162,13 @@ fn issue(sweep: Sweep, edit tx: Tx, id: Int, new: NewCertificate) -> Noted<NoNot
   valid_until = validity.last_valid_day(day)
   basis = Basis { has_passed, is_latest, valid_until, standing }
   if basis.refusal(calendar.today()) is some(refusal) { fail conflict(refusal) }
-  if candidate?.refusal() is some(refusal) { fail conflict(refusal) }
+  if candidate?.refusal(inspected_at) is some(refusal) { fail conflict(refusal) }
 
   issued = tx.execute_one<Int>("""
     insert into {access.certificates_to_issue(sweep)}
-      (inspection_id, flue_id, appliance_id, valid_until)
-    values ({id}, {flue_id}, {new.appliance_id}, {valid_until})
+      (inspection_id, flue_id, appliance_id, valid_until, move_id)
+    values ({id}, {flue_id}, {new.appliance_id}, {valid_until}, (
+      select move_id from {access.appliances_to_certify(sweep)} where id = {new.appliance_id}))
     on conflict do nothing returning id
     """)
     else fail error.conflict("it's already certified", code: "already_certified")

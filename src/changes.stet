@@ -27,9 +27,23 @@ pub fn add<W: Writer<Text>, A: record of Input, R: Searchable + Outcome of Recor
   })
 }
 
-// Like `add`, for work on the flue that's the path's `:id`. The handler is also told when the
-// request was received. It can't go by the clock, since its transaction may wait for others, and
-// may be run again. Its reply has the flue's `standing`, which a retry is given afresh.
+// Like `add`, but the handler is also told when the request was received. It can't go by the clock,
+// since its transaction may wait for others, and may be run again.
+pub fn add_dated<W: Writer<Text>, A: record of Input, R: Searchable + Outcome of Recorded>(
+  edit router: http.Router<Text>,
+  route: Route<W, A>,
+  handler: pure fn(W, edit Tx, Moment, ..A) -> R fails error.Error allowing marks.InTx,
+) {
+  from handler
+
+  router.writes(route.planned, call => {
+    received = Clock.now()
+    run_once<W, A, R>(call, (caller, tx) => handler(caller, edit tx, received, ..call.inputs<A>()))
+  })
+}
+
+// Like `add_dated`, for work on the flue that's the path's `:id`. Its reply has the flue's
+// `standing`, which a retry is given afresh.
 pub fn add_work<W: Writer<Text>, A: record of Input, R: Searchable + Outcome of Recorded>(
   edit router: http.Router<Text>,
   route: Route<W, A>,

@@ -225,7 +225,7 @@ pub Migrations is db.Schema {
       "repair",
       "exists (select 1 from account where id = new.repairer_id and role = 'repairer')",
     ),
-    // Moving an appliance would end its suspension, or hide that from its manager.
+    // The rules for a move have since taken this one's place.
     db_rules.on_update(
       "appliance_keeps_flue_and_manager",
       "appliance",
@@ -242,5 +242,65 @@ pub Migrations is db.Schema {
       "certificate",
       "not exists (select 1 from appliance where id = new.appliance_id and is_retired)",
     ),
+    // An appliance's `move_id` is its latest move, and a certificate's is what its appliance's was
+    // when it was issued.
+    db.step(
+      "create_move",
+      """
+        create table move (
+          id bigserial primary key,
+          appliance_id bigint not null references appliance,
+          from_flue_id bigint not null references flue,
+          to_flue_id bigint not null references flue check (to_flue_id <> from_flue_id),
+          repairer_id bigint not null references account,
+          description text not null,
+          moved_at timestamptz not null);
+        create index move_by_appliance on move (appliance_id, id);
+        alter table appliance add column move_id bigint references move;
+        alter table certificate add column move_id bigint references move,
+          drop constraint certificate_appliance_id_flue_id_fkey,
+          add foreign key (appliance_id) references appliance
+        """,
+    ),
+    db_rules.on_update("move_is_final", "move", "false"),
+    db_rules.on_delete("move_is_kept", "move", "false"),
+    db_rules.on_insert(
+      "moved_by_a_repairer",
+      "move",
+      "exists (select 1 from account where id = new.repairer_id and role = 'repairer')",
+    ),
+    db_rules.always(
+      "appliance_has_latest_move",
+      "appliance",
+      "move_id is not distinct from (select max(id) from move where appliance_id = appliance.id)",
+    ),
+    db_rules.on_update(
+      "flue_changes_by_a_move",
+      "appliance",
+      """
+        case when new.move_id is not distinct from old.move_id then new.flue_id = old.flue_id
+        else exists (
+          select 1 from move
+          where id = new.move_id and from_flue_id = old.flue_id and to_flue_id = new.flue_id) end
+        """,
+    ),
+    db_rules.on_insert(
+      "certified_on_present_flue",
+      "certificate",
+      """
+        new.appliance_id is null or exists (
+          select 1 from appliance where id = new.appliance_id and flue_id = new.flue_id
+            and move_id is not distinct from new.move_id)
+        """,
+    ),
+    db_rules.on_insert(
+      "certified_after_move",
+      "certificate",
+      """
+        new.move_id is null or (select moved_at from move where id = new.move_id)
+          < (select inspected_at from inspection where id = new.inspection_id)
+        """,
+    ),
+    db_rules.drop("appliance_keeps_flue_and_manager"),
   ]
 }

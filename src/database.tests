@@ -4,9 +4,10 @@ import sql
 import time { Date }
 import server/scenarios
 import server/test_db
+import ./building { Building, add_building, old_pass_of_b }
 import ./clearance { Kind, Qualification, Standing, Work }
 import ./main
-import ./desk { Site, add_site, inspect, qualify, repair, with_server }
+import ./desk { Person, Site, add_site, inspect, qualify, repair, with_server }
 
 with scenarios
 with Keys, keys.KeyChecks = desk.fake_keys()
@@ -270,13 +271,53 @@ test "the database refuses work in the name of someone in another role" {
   })
 }
 
-test "the database refuses to give an appliance another flue or manager" {
+// Moves the first appliance as the route would.
+fn move_breaks_rule(rule: Str, mover: Person, from: Int, to: Int) -> Bool {
+  breaks_rule(rule, """
+    with logged as (
+      insert into move (appliance_id, from_flue_id, to_flue_id, repairer_id, description, moved_at)
+      values (1, {from}, {to}, {mover.id}, 'Reconnected', now()) returning id)
+    update appliance set flue_id = {to}, move_id = (select id from logged) where id = 1
+    """)
+}
+
+test "the database gives an appliance another flue only by a repairer's move, which is final" {
   with_server(() => {
-    next_flue = desk.add_flue(add_site().chimney, "B")
-    neighbor = desk.add_person("max", "manager")
-    rule = "appliance_keeps_flue_and_manager"
-    expect breaks_rule(rule, "update appliance set flue_id = {next_flue}")
-    expect breaks_rule(rule, "update appliance set manager_id = {neighbor.id}")
+    Building { a, b, c, sam, rob, .. } = add_building()
+    expect breaks_rule("flue_changes_by_a_move", "update appliance set flue_id = {b}")
+    expect move_breaks_rule("flue_changes_by_a_move", rob, c, b)
+    expect move_breaks_rule("moved_by_a_repairer", sam, a, b)
+
+    expect desk.move(rob, 1, a, b).status() == 201
+    expect breaks_rule("move_is_final", "update move set description = 'Swept'")
+    expect breaks_rule(
+      "appliance_has_latest_move",
+      """
+        insert into move (appliance_id, from_flue_id, to_flue_id, repairer_id, description, moved_at)
+        values (1, {b}, {c}, {rob.id}, 'Reconnected', now())
+        """,
+    )
+
+    expect desk.move(rob, 1, b, a).status() == 201
+    expect breaks_rule("move_is_kept", "delete from move where to_flue_id = {b}")
+  })
+}
+
+test "the database refuses a certificate on another flue's inspection, or one from before a move" {
+  with_server(() => {
+    Building { a, b, boiler, rob, .. } = add_building()
+    rule = "certified_on_present_flue"
+    expect certificate_breaks_rule(rule, old_pass_of_b, appliance: boiler)
+
+    moved = desk.move(rob, boiler, a, b).int_at("id")
+    expect certificate_breaks_rule(rule, old_pass_of_b, appliance: boiler)
+    expect breaks_rule(
+      "certified_after_move",
+      """
+        insert into certificate (inspection_id, flue_id, appliance_id, move_id, valid_until)
+        select id, flue_id, {boiler}, {moved}, day + 364 from inspection where id = {old_pass_of_b}
+        """,
+    )
   })
 }
 

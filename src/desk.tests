@@ -96,6 +96,16 @@ pub fn certify(sweep: Person, inspection: Int, appliance: Int? = none) -> Reply 
   sweep.client.post("/inspections/{inspection}/certificates", body.finish())
 }
 
+pub fn move_body(from: Int, to: Int) -> Text {
+  flues = json.object().put("from_flue_id", from).put("to_flue_id", to)
+  flues.put("description", "Reconnected").finish()
+}
+
+pub fn move(repairer: Person, appliance: Int, from: Int, to: Int) -> Reply {
+  move_clock(1m)
+  repairer.client.post("/appliances/{appliance}/moves", move_body(from, to))
+}
+
 pub fn retire(appliance: Int) -> Reply { admin().post("/appliances/{appliance}/retirement", "") }
 
 // Returns the code of a reply that has to be a 409.

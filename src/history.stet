@@ -16,6 +16,20 @@ pub fn lock_flue(edit tx: Tx, flue_id: Int) {
   )
 }
 
+// Keeps work on these flues waiting until the transaction ends. It returns those that exist.
+pub fn lock_flues(edit tx: Tx, flue_ids: [Int]) -> List<Int> {
+  tx.all<Int>("""
+    select id from {access.all_flues()} where id = any({flue_ids}) order by id for update
+    """)
+}
+
+pub fn last_inspected_at(edit tx: Tx, flue_ids: [Int]) -> Moment? {
+  tx.one<Moment>("""
+    select inspected_at from {access.all_inspections()} where flue_id = any({flue_ids})
+    order by inspected_at desc limit 1
+    """)
+}
+
 pub fn current_standing(flue_id: Int) -> Standing {
   row.required(db.one<Standing>("select standing from {access.all_flues()} where id = {flue_id}"))
 }

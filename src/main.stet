@@ -18,6 +18,7 @@ import ./certificates
 import ./chimneys
 import ./database
 import ./inspections
+import ./moves
 import ./qualifications
 import ./repairs
 
@@ -44,6 +45,7 @@ fn add_routes(edit router: http.Router<Text>) {
   accounts.add_routes(edit router)
   chimneys.add_routes(edit router)
   appliances.add_routes(edit router)
+  moves.add_routes(edit router)
   qualifications.add_routes(edit router)
   inspections.add_routes(edit router)
   repairs.add_routes(edit router)

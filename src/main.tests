@@ -174,6 +174,8 @@ fn set_up_building(name: Str) -> Customer {
   _ = (desk.certify(sweep, passed), desk.certify(sweep, passed, boiler))
   _ = (inspect(sweep, flue, "dangerous"), repair(repairer, flue), desk.pass(sweep, flue))
   _ = desk.connect_appliance(flue, manager, owner: name)
+  spare_flue = desk.add_flue(desk.add_chimney("{name} Lodge"), "{name}'s spare flue")
+  _ = (desk.move(repairer, boiler, flue, spare_flue), desk.move(repairer, boiler, spare_flue, flue))
   _ = desk.retire(desk.connect_appliance(flue, manager, owner: name))
   for path in ["/appliances", "/certificates"] {
     _ = manager.client.get("{path}?after={manager.client.get("{path}?limit=1").text_at("next")}")
@@ -188,6 +190,7 @@ fn set_up_building(name: Str) -> Customer {
     ],
     never_changes: [
       ([admin(), sweep.client], "select * from repair"),
+      ([admin(), sweep.client], "select * from move"),
       ([admin(), repairer.client], "select * from inspection"),
       ([admin(), repairer.client], "select * from certificate"),
       ([sweep.client, repairer.client], "select * from qualification"),

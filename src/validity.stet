@@ -54,7 +54,7 @@ pub fn Situation.status(self, valid_until: Date?, today: Date) -> Status {
 // The inspection that a new certificate would rest on, and how its flue stands now.
 pub data Basis { has_passed: Bool, is_latest: Bool, valid_until: Date, standing: Standing }
 
-pub type Refusal = not_passed | flue_suspended | superseded | too_old | retired
+pub type Refusal = not_passed | flue_suspended | superseded | too_old | retired | before_move
 
 pub fn Basis.refusal(self, today: Date) -> Refusal? {
   claim (result is none)
@@ -66,10 +66,12 @@ pub fn Basis.refusal(self, today: Date) -> Refusal? {
   if @valid_until < today { :too_old } else { none }
 }
 
-// The appliance that a new certificate would be for.
-pub data Candidate { is_retired: Bool }
+// The appliance that a new certificate would be for. `moved_at` is the time of its latest move.
+pub data Candidate { is_retired: Bool, moved_at: Moment? }
 pub Candidate is Row
 
-pub fn Candidate.refusal(self) -> Refusal? {
-  if @is_retired { :retired } else { none }
+pub fn Candidate.refusal(self, inspected_at: Moment) -> Refusal? {
+  if @is_retired { return :retired }
+  if @moved_at is some(moved) and inspected_at <= moved { return :before_move }
+  none
 }

@@ -20,6 +20,7 @@ type Write =
   | inspection
   | repair
   | certificate
+  | move
   | retirement
 
 data Request { client: TestClient, path: Text, body: Text }
@@ -49,6 +50,10 @@ fn request_for(write: Write, site: Site) -> Request {
     :inspection => request(sweep.client, "/flues/{flue}/inspections", `{"finding":"passed"}`)
     :repair => request(repairer.client, "/flues/{flue}/repairs", `{"description":"Relined"}`)
     :certificate => request(sweep.client, "/inspections/1/certificates", `{}`)
+    :move => {
+      body = desk.move_body(flue, desk.add_flue(chimney, "B"))
+      request(repairer.client, "/appliances/{boiler}/moves", body)
+    }
     :retirement => request(admin(), "/appliances/{boiler}/retirement", `{}`)
   }
 }

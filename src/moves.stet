@@ -1,0 +1,82 @@
+// Repairers move an appliance from one flue to another.
+import error
+import json { Json }
+import sql { Row }
+import server/db { Tx }
+import server/http { Created }
+import server/row
+import server/row_ids { Id }
+import ./access { Moves, Repairer }
+import ./appliances
+import ./changes
+import ./fields { Description }
+import ./history
+import ./validity { Situation }
+
+pub fn add_routes(edit router: http.Router<Text>) {
+  changes.add_dated(edit router, "POST /appliances/:id/moves", log_move)
+}
+
+data Move is Json, Row {
+  id: Id<Moves>,
+  appliance_id: Int,
+  from_flue_id: Int,
+  to_flue_id: Int,
+  repairer_id: Int,
+  description: Text,
+  moved_at: Moment,
+}
+
+data NewMove is Json { from_flue_id: Int, to_flue_id: Int, description: Description }
+data Movable is Row { situation: Situation, last_moved_at: Moment? }
+
+fn find_movable(repairer: Repairer, edit tx: Tx, id: Int) -> Movable {
+  error.found(tx.one<Movable>("""
+    select appliance.*, flue.standing, move.moved_at as last_moved_at
+    from {access.appliances_to_move(repairer)}
+    join {access.flues_to_connect(repairer)} on flue.id = appliance.flue_id
+    left join {access.moves_to_log(repairer)} on move.id = appliance.move_id
+    where appliance.id = {id}
+    """))
+}
+
+// A request can be overtaken while it waits, or meet a copy whose clock is behind. Nothing that got
+// on record ahead of a move may seem to follow it.
+fn time_of_move(received: Moment, last_moved_at: Moment?, last_inspected_at: Moment?) -> Moment {
+  max(received, max(last_moved_at else received, last_inspected_at else received))
+}
+
+fn log_move(
+  repairer: Repairer,
+  edit tx: Tx,
+  received: Moment,
+  id: Int,
+  new: NewMove,
+) -> Created<Move> {
+  NewMove { from_flue_id, to_flue_id, description } = new
+
+  // Otherwise a danger could be answered while this runs, and the appliance still leave without it.
+  flue_ids = history.lock_flues(edit tx, [from_flue_id, to_flue_id])
+  Movable { situation, last_moved_at } = find_movable(repairer, edit tx, id)
+  destination = flue_ids.find_where(flue_id => flue_id != from_flue_id)
+  _ = error.check_field("to_flue_id", destination, "must be the id of another flue")
+  if situation.is_retired { fail appliances.retired() }
+  if situation.flue_id != from_flue_id {
+    fail error.conflict("the appliance isn't on that flue", code: "wrong_flue")
+  }
+
+  if situation.suspension() is not none { fail error.conflict("the appliance is suspended") }
+
+  at = time_of_move(received, last_moved_at, history.last_inspected_at(edit tx, flue_ids))
+  move = row.required(tx.execute_one<Move>("""
+    insert into {access.moves_to_log(repairer)}
+      (appliance_id, from_flue_id, to_flue_id, repairer_id, description, moved_at)
+    values ({id}, {from_flue_id}, {to_flue_id}, {repairer.id}, {description}, {at})
+    returning *
+    """))
+  tx.must_change("""
+    update {access.appliances_to_move(repairer)}
+    set flue_id = {to_flue_id}, move_id = {move.id} where id = {id}
+    """)
+  Created(move)
+}

@@ -1,0 +1,77 @@
+import keys
+import server/scenarios
+import ./building {
+  Building, add_building, certificate_of_b, certificate_of_boiler, certificate_status, ids_at,
+  old_pass_of_a, old_pass_of_b, state_of,
+}
+import ./desk { certify, conflict, inspect, move, pass, with_server }
+
+with scenarios
+with Keys, keys.KeyChecks = desk.fake_keys()
+
+test "a moved appliance follows its new flue, and needs a new certificate" {
+  with_server(() => {
+    Building { a, b, boiler, stove, meg, max, sam, una, rob, .. } = add_building()
+    moved = move(rob, boiler, a, b)
+    expect moved.status() == 201 and moved.text_at("description") == "Reconnected"
+    fields = ["id", "appliance_id", "from_flue_id", "to_flue_id", "repairer_id"]
+    expect fields.map(field => moved.int_at(field)) == [1, boiler, a, b, rob.id]
+
+    shown = meg.client.get("/appliances/{boiler}")
+    expect shown.int_at("flue.id") == b and shown.json_at("valid_until") == "null"
+    expect state_of(meg, boiler) == "uncertified"
+    expect ids_at(meg, "/certificates") == [certificate_of_b, certificate_of_boiler]
+    expect certificate_status(meg, certificate_of_boiler) == "ended"
+    expect certificate_status(meg, certificate_of_b) == "valid"
+
+    expect conflict(certify(sam, old_pass_of_b, boiler)) == "before_move"
+    expect conflict(certify(sam, pass(sam, b, moved.text_at("moved_at")), boiler)) == "before_move"
+    renewed = certify(una, pass(una, b), boiler).int_at("id")
+    expect state_of(meg, boiler) == "valid"
+    expect meg.client.get("/appliances/{boiler}").text_at("valid_until") == "2028-02-28"
+
+    _ = inspect(sam, a, "dangerous")
+    expect state_of(max, stove) == "suspended ({a}, repair)" and state_of(meg, boiler) == "valid"
+    _ = inspect(sam, b, "dangerous")
+    expect state_of(meg, boiler) == "suspended ({b}, repair)"
+    expect certificate_status(meg, renewed) == "suspended"
+    expect certificate_status(meg, certificate_of_boiler) == "ended"
+  })
+}
+
+test "moving an appliance back doesn't bring back its certificate" {
+  with_server(() => {
+    Building { a, b, boiler, stove, meg, max, sam, rob, .. } = add_building()
+    for (from, to) in [(a, b), (b, a)] {
+      expect move(rob, boiler, from, to).status() == 201 and state_of(max, stove) == "valid"
+    }
+
+    expect state_of(meg, boiler) == "uncertified"
+    expect certificate_status(meg, certificate_of_boiler) == "ended"
+    expect conflict(certify(sam, old_pass_of_a, boiler)) == "before_move"
+  })
+}
+
+test "a move takes a repairer, the appliance's flue and another, and a retry ends nothing" {
+  with_server(() => {
+    Building { a, b, c, boiler, meg, sam, rob, .. } = add_building()
+    for person in [desk.add_person("ada", "admin"), sam, meg] {
+      expect move(person, boiler, a, b).status() == 403
+    }
+
+    for from in [b, 99] { expect conflict(move(rob, boiler, from, c)) == "wrong_flue" }
+    for (from, to) in [(a, a), (a, 99), (b, b)] {
+      refused = move(rob, boiler, from, to)
+      expect refused.status() == 400 and refused.text_at("field") == "to_flue_id"
+    }
+
+    expect move(rob, 99, a, b).status() == 404
+    expect state_of(meg, boiler) == "valid"
+
+    first = move(rob.with_key("m"), boiler, a, b)
+    _ = certify(sam, pass(sam, b), boiler)
+    again = move(rob.with_key("m"), boiler, a, b)
+    expect again.status() == 201 and again.body == first.body
+    expect state_of(meg, boiler) == "valid"
+  })
+}
