@@ -234,6 +234,10 @@ pub Moves is row_ids.Table {
   fn column() -> row_ids.Column { Moves.whole().ids_in("id") }
 }
 
+pub fn moves(viewer: Viewer) -> sql.Rows<Moves> {
+  Moves.rows().read_only().where("appliance_id in (select appliance.id from {appliances(viewer)})")
+}
+
 pub fn moves_to_log(_: Repairer) -> sql.Writable<Moves, sql.Everyone> { Moves.rows() }
 pub fn flues_to_connect(_: Repairer) -> sql.Rows<Flues> { Flues.rows().read_only() }
 

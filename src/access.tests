@@ -24,16 +24,23 @@ fn add_neighbors() -> Neighbors {
   Neighbors { site, max, stove, passed, next_flue }
 }
 
-type Secret = new_appliance | appliance_certified | next_flue_certified | next_flue_dangerous
+type Secret =
+  | new_appliance
+  | appliance_certified
+  | appliance_moved
+  | next_flue_certified
+  | next_flue_dangerous
 
 fn Neighbors.make(self, secret: Secret) -> Reply {
-  Site { flue, sweep, .. } = @site
+  Site { flue, sweep, repairer, .. } = @site
   match secret {
     :new_appliance => {
       body = json.object().put("label", "Oven").put("owner", "Flat 9").put("manager_id", @max.id)
       desk.admin().post("/flues/{flue}/appliances", body.finish())
     }
     :appliance_certified => certify(sweep, @passed, @stove)
+    :appliance_moved =>
+      repairer.client.post("/appliances/{@stove}/moves", desk.move_body(flue, @next_flue))
     :next_flue_certified => {
       passed = sweep.client.post("/flues/{@next_flue}/inspections", `{"finding":"passed"}`)
       certify(sweep, passed.int_at("inspection.id"))
@@ -62,6 +69,7 @@ test "a manager can't tell what's recorded about a neighbor's appliances" {
       "/appliances?limit=1",
       "/appliances?suspended=true&limit=1",
       "/appliances?flue_id={neighbors.next_flue}",
+      "/appliances/{neighbors.stove}/moves",
       "/appliances/3",
       "/appliances/4",
       "/certificates?limit=2",

@@ -2,18 +2,20 @@
 import error
 import json { Json }
 import sql { Row }
-import server/db { Tx }
+import server/db { Page, Tx }
 import server/http { Created }
 import server/row
 import server/row_ids { Id }
-import ./access { Moves, Repairer }
+import server/verbs { Verbs }
+import ./access { Moves, Repairer, Viewer }
 import ./appliances
 import ./changes
-import ./fields { Description }
+import ./fields { Description, Paging }
 import ./history
 import ./validity { Situation }
 
 pub fn add_routes(edit router: http.Router<Text>) {
+  router.query("GET /appliances/:id/moves", list_moves)
   changes.add_dated(edit router, "POST /appliances/:id/moves", log_move)
 }
 
@@ -25,6 +27,11 @@ data Move is Json, Row {
   repairer_id: Int,
   description: Text,
   moved_at: Moment,
+}
+
+fn list_moves(viewer: Viewer, edit tx: Tx, id: Int, paging: Paging) -> Page<Move> {
+  _ = appliances.show_appliance(viewer, edit tx, id)
+  tx.page<Move>(access.moves(viewer).where("appliance_id = {id}"), "id", paging.page())
 }
 
 data NewMove is Json { from_flue_id: Int, to_flue_id: Int, description: Description }

@@ -52,6 +52,25 @@ test "moving an appliance back doesn't bring back its certificate" {
   })
 }
 
+test "whoever may see an appliance lists its moves, oldest first" {
+  with_server(() => {
+    Building { a, b, boiler, stove, meg, max, sam, rob, .. } = add_building()
+    there = move(rob, boiler, a, b)
+    _ = move(rob, stove, a, b)
+    back = move(rob, boiler, b, a)
+
+    path = "/appliances/{boiler}/moves"
+    for viewer in [meg, sam] {
+      expect viewer.client.get(path).json_at("items") == "[{there.body},{back.body}]"
+    }
+
+    next = meg.client.get("{path}?limit=1").text_at("next")
+    expect ids_at(meg, "{path}?after={next}") == [back.int_at("id")]
+    expect max.client.get(path).status() == 404 and rob.client.get(path).status() == 403
+    expect sam.client.get("/appliances/99/moves").status() == 404
+  })
+}
+
 test "a move takes a repairer, the appliance's flue and another, and a retry ends nothing" {
   with_server(() => {
     Building { a, b, c, boiler, meg, sam, rob, .. } = add_building()
@@ -72,6 +91,7 @@ test "a move takes a repairer, the appliance's flue and another, and a retry end
     _ = certify(sam, pass(sam, b), boiler)
     again = move(rob.with_key("m"), boiler, a, b)
     expect again.status() == 201 and again.body == first.body
+    expect ids_at(meg, "/appliances/{boiler}/moves") == [first.int_at("id")]
     expect state_of(meg, boiler) == "valid"
   })
 }
