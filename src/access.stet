@@ -214,7 +214,8 @@ pub data ConnectedAppliance is Row {
 pub fn connected_appliances(viewer: Viewer) -> sql.Rows<ConnectedAppliance> {
   """
     select appliance.id, appliance.label, appliance.owner, appliance.manager_id,
-      appliance.is_retired, appliance.flue_id, flue.label as flue_label, flue.standing,
+      appliance.is_retired, appliance.carried_from,
+      appliance.flue_id, flue.label as flue_label, flue.standing,
       flue.chimney_id, chimney.label as chimney_label, chimney.address,
       (select max(valid_until) from {Certificates.rows()}
         where appliance_id = appliance.id and not ({has_ended})) as valid_until
@@ -314,7 +315,8 @@ pub data Certificate is Row {
 pub data CertificateOnFlue is Row {
   certificate: Certificate,
   standing: Standing,
-  manager_id: Int?,  // Its appliance's manager, if it has an appliance.
+  manager_id: Int?,    // Its appliance's manager, if it has an appliance.
+  carried_from: Int?,  // Its appliance's too.
   has_ended: Bool,
 }
 
@@ -337,7 +339,7 @@ pub fn certificates(viewer: Viewer) -> sql.Rows<CertificateOnFlue> {
   }
 
   """
-    select certificate.*, flue.standing, appliance.manager_id,
+    select certificate.*, flue.standing, appliance.manager_id, appliance.carried_from,
       appliance.id is not null and {has_ended} as has_ended
     from {visible} join {Flues.rows()} on flue.id = certificate.flue_id
     left join {Appliances.rows()} on appliance.id = certificate.appliance_id

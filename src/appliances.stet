@@ -68,7 +68,7 @@ spec fn is_for(viewer: Viewer, manager_id: Int) -> Bool {
 }
 
 // The reply names that appliance, its flue and what comes next, and says if it's retired. If not,
-// it's suspended just when the flue is.
+// it's suspended just when the flue is, or it carries a suspension.
 spec fn shows(shown: ApplianceView, found: ConnectedAppliance) -> Bool {
   shown.id == found.id
     and shown.manager_id == found.manager_id
@@ -76,7 +76,8 @@ spec fn shows(shown: ApplianceView, found: ConnectedAppliance) -> Bool {
     and shown.flue.standing == found.situation.standing
     and (shown.status == :retired) == found.situation.is_retired
     and (shown.status == :suspended)
-      == (not found.situation.is_retired and found.situation.standing != :clear)
+      == (not found.situation.is_retired
+        and (found.situation.standing != :clear or found.situation.carried_from is not none))
     and shown.suspension == found.situation.suspension()
 }
 
@@ -125,9 +126,9 @@ fn list_appliances(viewer: Viewer, filter: Filter, paging: Paging) -> Page<Appli
   if filter.suspended is some(is_suspended) {
     rows = rows.where(
       if is_suspended {
-        "not is_retired and standing <> 'clear'"
+        "not is_retired and (standing <> 'clear' or carried_from is not null)"
       } else {
-        "is_retired or standing = 'clear'"
+        "is_retired or (standing = 'clear' and carried_from is null)"
       }
     )
   }

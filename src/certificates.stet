@@ -33,12 +33,14 @@ data CertificateView {
 CertificateView is Json { writes_null = true }
 
 // The reply names that certificate, and says if it has ended. If not, it's suspended just when its
-// flue is. For a manager, any appliance that it names is their own.
+// flue is, or its appliance carries a suspension. For a manager, any appliance that it names is
+// their own.
 spec fn shows(viewer: Viewer, shown: CertificateView, found: CertificateOnFlue) -> Bool {
   shown.id == found.certificate.id
     and shown.appliance_id == found.certificate.appliance_id
     and (shown.status == :ended) == found.has_ended
-    and (shown.status == :suspended) == (not found.has_ended and found.standing != :clear)
+    and (shown.status == :suspended)
+      == (not found.has_ended and (found.standing != :clear or found.carried_from is not none))
     and if shown.appliance_id is not none and viewer.only_manager_id is some(own) {
       found.manager_id == some(own)
     }
@@ -50,7 +52,7 @@ fn view(viewer: Viewer, found: CertificateOnFlue, today: Date) -> CertificateVie
   Certificate { id, inspection_id, flue_id, appliance_id, valid_until, issued_at } =
     found.certificate
   if appliance_id is not none { viewer.confirm_sees(found.manager_id) }
-  is_suspended = found.standing != :clear
+  is_suspended = found.standing != :clear or found.carried_from is not none
   status: Status = if found.has_ended {
     :ended
   } else {
@@ -116,7 +118,7 @@ fn find_inspection(sweep: Sweep, edit tx: Tx, id: Int) -> Inspected? {
 
 fn find_candidate(sweep: Sweep, edit tx: Tx, appliance_id: Int, flue_id: Int) -> Candidate {
   found = tx.one<Candidate>("""
-    select appliance.is_retired, move.moved_at
+    select appliance.is_retired, move.moved_at, appliance.carried_from
     from {access.appliances_to_certify(sweep)}
     left join {access.moves_to_certify(sweep)} on move.id = appliance.move_id
     where appliance.id = {appliance_id} and appliance.flue_id = {flue_id}
@@ -132,6 +134,8 @@ fn conflict(refusal: Refusal) -> error.Error {
     :too_old => error.conflict("the certificate would already have expired", code: "too_old")
     :retired => appliances.retired()
     :before_move => error.conflict("the appliance has been moved since", code: "before_move")
+    :appliance_suspended =>
+      error.conflict("the appliance is suspended", code: "appliance_suspended")
   }
 }
 

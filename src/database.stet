@@ -302,5 +302,34 @@ pub Migrations is db.Schema {
         """,
     ),
     db_rules.drop("appliance_keeps_flue_and_manager"),
+    // A move's `carried_from` is the flue that the appliance was suspended through just before it.
+    // The appliance has the same for as long as it carries that suspension.
+    db.step(
+      "add_carried_from",
+      """
+        alter table move add column carried_from bigint references flue;
+        alter table appliance add column carried_from bigint references flue
+        """,
+    ),
+    db_rules.on_update(
+      "move_carries_suspension",
+      "appliance",
+      """
+        new.move_id is not distinct from old.move_id or (
+          new.carried_from is not distinct from (
+            select case when standing = 'clear' then old.carried_from else id end
+            from flue where id = old.flue_id)
+          and new.carried_from is not distinct from (
+            select carried_from from move where id = new.move_id))
+        """,
+    ),
+    db_rules.on_insert(
+      "certified_unless_carrying",
+      "certificate",
+      """
+        not exists (
+          select 1 from appliance where id = new.appliance_id and carried_from is not null)
+        """,
+    ),
   ]
 }

@@ -341,3 +341,22 @@ test "the database refuses to bring back a retired appliance, or to certify it" 
     expect certificate_breaks_rule("certified_unless_retired", passed, appliance: boiler)
   })
 }
+
+test "the database refuses a move that leaves a suspension behind, or a certificate under one" {
+  with_server(() => {
+    Building { a, b, c, boiler, una, rob, .. } = add_building()
+    _ = inspect(una, a, "dangerous")
+    expect move_breaks_rule("move_carries_suspension", rob, a, b)
+    moved = desk.move(rob, boiler, a, b).int_at("id")
+    expect move_breaks_rule("move_carries_suspension", rob, b, c)
+
+    passed = desk.pass(una, b)
+    expect breaks_rule(
+      "certified_unless_carrying",
+      """
+        insert into certificate (inspection_id, flue_id, appliance_id, move_id, valid_until)
+        select id, flue_id, {boiler}, {moved}, day + 364 from inspection where id = {passed}
+        """,
+    )
+  })
+}

@@ -72,18 +72,18 @@ fn log_move(
     fail error.conflict("the appliance isn't on that flue", code: "wrong_flue")
   }
 
-  if situation.suspension() is not none { fail error.conflict("the appliance is suspended") }
-
+  carried_from = situation.suspension()?.flue_id
   at = time_of_move(received, last_moved_at, history.last_inspected_at(edit tx, flue_ids))
   move = row.required(tx.execute_one<Move>("""
     insert into {access.moves_to_log(repairer)}
-      (appliance_id, from_flue_id, to_flue_id, repairer_id, description, moved_at)
-    values ({id}, {from_flue_id}, {to_flue_id}, {repairer.id}, {description}, {at})
+      (appliance_id, from_flue_id, to_flue_id, repairer_id, description, moved_at, carried_from)
+    values
+      ({id}, {from_flue_id}, {to_flue_id}, {repairer.id}, {description}, {at}, {carried_from})
     returning *
     """))
   tx.must_change("""
     update {access.appliances_to_move(repairer)}
-    set flue_id = {to_flue_id}, move_id = {move.id} where id = {id}
+    set flue_id = {to_flue_id}, move_id = {move.id}, carried_from = {carried_from} where id = {id}
     """)
   Created(move)
 }

@@ -95,3 +95,33 @@ test "a move takes a repairer, the appliance's flue and another, and a retry end
     expect state_of(meg, boiler) == "valid"
   })
 }
+
+test "a suspended appliance takes its suspension along, whatever becomes of its old flue" {
+  with_server(() => {
+    Building { a, b, boiler, stove, heater, meg, max, sam, una, rob, .. } = add_building()
+    _ = (inspect(sam, a, "dangerous"), move(rob, boiler, a, b))
+    listed = meg.client.get("/appliances?suspended=true")
+    expect listed.int_at("items.0.flue.id") == b
+    expect listed.text_at("items.0.flue.standing") == "clear"
+    expect listed.json_at("items.0.suspension") == `{"flue_id":1,"next":"reinspection"}`
+    expect ids_at(meg, "/appliances?suspended=false").is_empty()
+    expect state_of(max, stove) == "suspended ({a}, repair)" and state_of(max, heater) == "valid"
+    expect conflict(certify(sam, old_pass_of_b, boiler)) == "before_move"
+
+    _ = (desk.repair(rob, a), pass(sam, a))
+    expect state_of(max, stove) == "valid"
+    expect state_of(meg, boiler) == "suspended ({a}, reinspection)"
+    expect conflict(certify(una, pass(una, b), boiler)) == "appliance_suspended"
+    expect state_of(meg, boiler) == "suspended ({a}, reinspection)"
+  })
+}
+
+test "an appliance that moves on from a second suspended flue names that one" {
+  with_server(() => {
+    Building { a, b, c, boiler, meg, sam, rob, .. } = add_building()
+    _ = (inspect(sam, a, "dangerous"), move(rob, boiler, a, b))
+    _ = (inspect(sam, b, "dangerous"), move(rob, boiler, b, c))
+    expect state_of(meg, boiler) == "suspended ({b}, reinspection)"
+    expect desk.retire(boiler).status() == 200 and state_of(meg, boiler) == "retired"
+  })
+}

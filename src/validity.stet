@@ -33,8 +33,9 @@ pub type Next = repair | reinspection
 pub data Suspension { flue_id: Int, next: Next }
 pub Suspension is Json
 
-// What decides whether an appliance is suspended. `standing` is its present flue's.
-pub data Situation { flue_id: Int, standing: Standing, is_retired: Bool }
+// What decides whether an appliance is suspended. `standing` is its present flue's. While it
+// carries a suspension that it took along in a move, `carried_from` is the flue that that names.
+pub data Situation { flue_id: Int, standing: Standing, carried_from: Int?, is_retired: Bool }
 pub Situation is Row
 
 pub fn Situation.suspension(self) -> Suspension? {
@@ -42,7 +43,7 @@ pub fn Situation.suspension(self) -> Suspension? {
   match @standing {
     :awaiting_repair => Suspension { flue_id: @flue_id, next: :repair }
     :awaiting_reinspection => Suspension { flue_id: @flue_id, next: :reinspection }
-    :clear => none
+    :clear => Suspension { flue_id: try @carried_from, next: :reinspection }
   }
 }
 
@@ -54,7 +55,14 @@ pub fn Situation.status(self, valid_until: Date?, today: Date) -> Status {
 // The inspection that a new certificate would rest on, and how its flue stands now.
 pub data Basis { has_passed: Bool, is_latest: Bool, valid_until: Date, standing: Standing }
 
-pub type Refusal = not_passed | flue_suspended | superseded | too_old | retired | before_move
+pub type Refusal =
+  | not_passed
+  | flue_suspended
+  | superseded
+  | too_old
+  | retired
+  | before_move
+  | appliance_suspended
 
 pub fn Basis.refusal(self, today: Date) -> Refusal? {
   claim (result is none)
@@ -67,11 +75,11 @@ pub fn Basis.refusal(self, today: Date) -> Refusal? {
 }
 
 // The appliance that a new certificate would be for. `moved_at` is the time of its latest move.
-pub data Candidate { is_retired: Bool, moved_at: Moment? }
+pub data Candidate { is_retired: Bool, moved_at: Moment?, carried_from: Int? }
 pub Candidate is Row
 
 pub fn Candidate.refusal(self, inspected_at: Moment) -> Refusal? {
   if @is_retired { return :retired }
   if @moved_at is some(moved) and inspected_at <= moved { return :before_move }
-  none
+  if @carried_from is none { none } else { :appliance_suspended }
 }

@@ -12,6 +12,6 @@ test "a certificate is valid through its last day" {
 
 test "an appliance on a suspended flue is suspended, even with no certificate" {
   standing = each(Standing.awaiting_repair, :awaiting_reinspection)
-  situation = Situation { flue_id: 1, standing, is_retired: false }
+  situation = Situation { flue_id: 1, standing, carried_from: none, is_retired: false }
   expect situation.status(none, date("2027-03-01")) == :suspended
 }
