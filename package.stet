@@ -13,3 +13,4 @@ limits src/main.stet
   // These reach every row, with no caller.
   only src/history may use src/access.all_flues, src/access.all_inspections
   only src/history may use src/access.all_repairs, src/access.all_qualifications
+  only src/history may use src/access.all_moves, src/access.all_appliances

@@ -346,10 +346,12 @@ pub fn certificates(viewer: Viewer) -> sql.Rows<CertificateOnFlue> {
     """
 }
 
-// ## For working out a flue's standing
+// ## For working out a flue's standing, and what its appliances carry
 // These take no caller, so package.stet lets only history.stet use them.
 
 pub fn all_flues() -> sql.Writable<Flues, sql.Everyone> { Flues.rows() }
 pub fn all_inspections() -> sql.Rows<Inspections> { Inspections.rows().read_only() }
 pub fn all_repairs() -> sql.Rows<Repairs> { Repairs.rows().read_only() }
 pub fn all_qualifications() -> sql.Rows<Qualifications> { Qualifications.rows().read_only() }
+pub fn all_moves() -> sql.Rows<Moves> { Moves.rows().read_only() }
+pub fn all_appliances() -> sql.Writable<Appliances, sql.Everyone> { Appliances.rows() }

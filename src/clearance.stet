@@ -1,5 +1,6 @@
 // When a flue is suspended, and what clears it. A flue's standing follows from its own history and
-// the sweeps' qualifications, and from nothing else.
+// the sweeps' qualifications, and from nothing else. So does the lifting of a suspension that an
+// appliance brought to it.
 import json { Json }
 import sql { Row }
 import time { Date }
@@ -57,6 +58,19 @@ pub fn standing(history: [Work], qualifications: [Qualification]) -> Standing {
 
   if not is_suspended { return :clear }
   if is_after(last_repair, last_fault) { :awaiting_reinspection } else { :awaiting_repair }
+}
+
+// For each time at which an appliance brought a suspension to this flue, says if it's been lifted.
+// The move counts as the repair, so all that it takes is a later pass by a qualified sweep.
+pub fn are_lifted(moves: [Moment], history: [Work], qualifications: [Qualification]) -> List<Bool> {
+  var last_pass: Moment? = none
+  for work in history {
+    if work.kind == :passed and is_qualified(work, qualifications) {
+      last_pass = later_of(last_pass, work.done_at)
+    }
+  }
+
+  moves.map(moved_at => is_after(last_pass, moved_at))
 }
 
 fn later_of(latest: Moment?, moment: Moment) -> Moment {

@@ -331,5 +331,27 @@ pub Migrations is db.Schema {
           select 1 from appliance where id = new.appliance_id and carried_from is not null)
         """,
     ),
+    db.step(
+      "index_move_by_destination",
+      """
+        create index move_by_destination on move (to_flue_id);
+        create index appliance_by_move on appliance (move_id)
+        """,
+    ),
+    // Like standing_follows_history, this says in SQL what clearance.stet proves. It reaches the
+    // flue through the move, so that no write checks an appliance that has never been moved.
+    db_rules.always(
+      "carried_follows_history",
+      "appliance",
+      """
+        is_retired or carried_from is not distinct from (
+          select move.carried_from from move where move.id = appliance.move_id and not exists (
+            select 1 from inspection pass join qualification held on held.sweep_id = pass.sweep_id
+            where pass.flue_id = move.to_flue_id and pass.finding = 'passed'
+              and pass.inspected_at > move.moved_at
+              and pass.day between held.first_day and held.last_day
+              and (held.withdrawn_from is null or pass.day < held.withdrawn_from)))
+        """,
+    ),
   ]
 }

@@ -360,3 +360,20 @@ test "the database refuses a move that leaves a suspension behind, or a certific
     )
   })
 }
+
+test "the database refuses to lift a carried suspension without a qualified pass, or to keep it" {
+  with_server(() => {
+    Building { a, b, boiler, sam, una, rob, .. } = add_building()
+    rule = "carried_follows_history"
+    _ = (inspect(una, a, "dangerous"), desk.move(rob, boiler, a, b), desk.pass(una, b))
+    expect breaks_rule(rule, "update appliance set carried_from = null")
+    expect breaks_rule(rule, """
+      insert into inspection (flue_id, sweep_id, finding, notes, inspected_at, day)
+      values ({b}, {sam.id}, 'passed', '', now(), '2027-03-01')
+      """)
+
+    _ = desk.pass(sam, b)
+    expect breaks_rule(rule, "update appliance set carried_from = {a} where id = {boiler}")
+    expect breaks_rule(rule, "update qualification set withdrawn_from = first_day")
+  })
+}

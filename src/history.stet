@@ -1,6 +1,6 @@
-// Keeps each flue's stored standing in step with its history. Whatever adds to a history, or
-// changes a qualification, has to call one of the updates here in the same transaction, or the
-// database refuses to commit it.
+// Keeps each flue's stored standing in step with its history, and so too the suspensions that its
+// appliances carry. Whatever adds to a history, or changes a qualification, has to call one of the
+// updates here in the same transaction, or the database refuses to commit it.
 import error
 import sql { Row }
 import server/db { Tx }
@@ -35,16 +35,21 @@ pub fn current_standing(flue_id: Int) -> Standing {
 }
 
 pub fn update_standing(edit tx: Tx, flue_id: Int) -> Standing {
-  standing = standings_of(edit tx, [flue_id])[0]
+  records = read_records(edit tx, [flue_id])
+  standing = records.standing(flue_id)
   tx.must_change("update {access.all_flues()} set standing = {standing} where id = {flue_id}")
+  update_carried(edit tx, [flue_id], records)
   standing
 }
 
-// Updates each flue whose standing could depend on these qualifications.
+// Updates each flue whose standing, or whose appliances' suspensions, could depend on these
+// qualifications.
 pub fn update_standings_under(edit tx: Tx, qualification_ids: [Int]) {
   flue_ids = tx.all<Int>("""
-    select distinct flue_id from {access.all_inspections()}
-    where finding = 'dangerous' and flue_id in (
+    select flue_id from (
+      select flue_id from {access.all_inspections()} where finding = 'dangerous'
+      union select to_flue_id from {access.all_moves()} where carried_from is not null) affected
+    where flue_id in (
       select pass.flue_id from {access.all_inspections()} pass
       where pass.finding = 'passed' and exists (
         select 1 from {access.all_qualifications()} held
@@ -53,10 +58,9 @@ pub fn update_standings_under(edit tx: Tx, qualification_ids: [Int]) {
     order by flue_id
     """)
 
+  records = read_records(edit tx, flue_ids)
   var by_standing = Map<Standing, List<Int>>()
-  for at, standing in standings_of(edit tx, flue_ids) {
-    by_standing.get_or_insert(standing, []).push(flue_ids[at])
-  }
+  for id in flue_ids { by_standing.get_or_insert(records.standing(id), []).push(id) }
 
   for standing, ids in by_standing {
     tx.execute("""
@@ -64,13 +68,57 @@ pub fn update_standings_under(edit tx: Tx, qualification_ids: [Int]) {
       where id = any({ids}) and standing <> {standing}
       """)
   }
+
+  update_carried(edit tx, flue_ids, records)
+}
+
+// An appliance's latest move, which took a suspension along.
+data Arrival is Row { appliance_id: Int, to_flue_id: Int, moved_at: Moment }
+
+fn update_carried(edit tx: Tx, flue_ids: [Int], records: Records) {
+  arrivals = tx.all<Arrival>("""
+    select move.appliance_id, move.to_flue_id, move.moved_at
+    from {access.all_moves()} join {access.all_appliances()} on appliance.move_id = move.id
+    where move.to_flue_id = any({flue_ids}) and move.carried_from is not null
+      and not appliance.is_retired
+    """)
+  if arrivals.is_empty() { return }
+
+  var lifted = List<Int>(), carrying = List<Int>()
+  for flue_id, here in arrivals.group_by(arrival => arrival.to_flue_id) {
+    moves = here.map(arrival => arrival.moved_at)
+    history = records.history(flue_id)
+    for at, is_lifted in clearance.are_lifted(moves, history, records.qualifications) {
+      edit ids = if is_lifted { lifted } else { carrying }
+      ids.push(here[at].appliance_id)
+    }
+  }
+
+  tx.execute("""
+    update {access.all_appliances()} set carried_from = null
+    where id = any({lifted}) and carried_from is not null
+    """)
+  tx.execute("""
+    update {access.all_appliances()} set carried_from = (
+      select move.carried_from from {access.all_moves()} where move.id = appliance.move_id)
+    where id = any({carrying}) and carried_from is null
+    """)
 }
 
 data WorkOnFlue is Row { flue_id: Int, work: Work }
 
-// Works out each flue's standing, in the order given. They're all read at once, since a transaction
-// that made a trip to the database for each would be slow enough to lose to every other write.
-fn standings_of(edit tx: Tx, flue_ids: [Int]) -> List<Standing> {
+// Some flues' histories, and the qualifications of the sweeps who inspected them.
+data Records { histories: Map<Int, List<Work>>, qualifications: List<Qualification> }
+
+fn Records.history(self, flue_id: Int) -> [Work] { @histories.get(flue_id) else [] }
+
+fn Records.standing(self, flue_id: Int) -> Standing {
+  clearance.standing(@history(flue_id), @qualifications)
+}
+
+// The flues are all read at once, since a transaction that made a trip to the database for each
+// would be slow enough to lose to every other write.
+fn read_records(edit tx: Tx, flue_ids: [Int]) -> Records {
   entries = tx.all<WorkOnFlue>("""
     select id, flue_id, finding as kind, sweep_id as worker_id, inspected_at as done_at, day
     from {access.all_inspections()} where flue_id = any({flue_ids})
@@ -86,5 +134,5 @@ fn standings_of(edit tx: Tx, flue_ids: [Int]) -> List<Standing> {
 
   var histories = Map<Int, List<Work>>()
   for entry in entries { histories.get_or_insert(entry.flue_id, []).push(entry.work) }
-  flue_ids.map(id => clearance.standing(histories.get(id) else [], qualifications))
+  Records { histories, qualifications }
 }

@@ -96,7 +96,7 @@ test "a move takes a repairer, the appliance's flue and another, and a retry end
   })
 }
 
-test "a suspended appliance takes its suspension along, whatever becomes of its old flue" {
+test "a suspension goes along with a move, and only a qualified pass of the new flue lifts it" {
   with_server(() => {
     Building { a, b, boiler, stove, heater, meg, max, sam, una, rob, .. } = add_building()
     _ = (inspect(sam, a, "dangerous"), move(rob, boiler, a, b))
@@ -113,6 +113,59 @@ test "a suspended appliance takes its suspension along, whatever becomes of its 
     expect state_of(meg, boiler) == "suspended ({a}, reinspection)"
     expect conflict(certify(una, pass(una, b), boiler)) == "appliance_suspended"
     expect state_of(meg, boiler) == "suspended ({a}, reinspection)"
+
+    passed = pass(sam, b)
+    expect state_of(meg, boiler) == "uncertified"
+    renewed = certify(sam, passed, boiler).int_at("id")
+    expect state_of(meg, boiler) == "valid"
+
+    // A withdrawal brings it back, and a late qualification lifts it again.
+    _ = desk.withdraw(1, "2027-03-01")
+    expect state_of(meg, boiler) == "suspended ({a}, reinspection)"
+    expect certificate_status(meg, renewed) == "suspended"
+    expect desk.standing(b) == "clear" and state_of(max, heater) == "valid"
+    expect conflict(certify(sam, passed, boiler)) == "appliance_suspended"
+
+    _ = desk.qualify(una, "2027-03-01", "2027-03-01")
+    expect state_of(meg, boiler) == "valid"
+    expect state_of(max, stove) == "suspended ({a}, reinspection)"
+    expect conflict(certify(sam, passed, boiler)) == "already_certified"
+  })
+}
+
+test "a suspension goes along with further moves, and the present flue's comes first" {
+  with_server(() => {
+    Building { a, b, c, boiler, meg, sam, rob, .. } = add_building()
+    carried = "suspended ({a}, reinspection)"
+    _ = (inspect(sam, a, "dangerous"), move(rob, boiler, a, b))
+    expect state_of(meg, boiler) == carried
+    _ = pass(sam, b, "2027-02-28T09:00:00Z")
+    expect state_of(meg, boiler) == carried
+    moved_at = move(rob, boiler, b, c).text_at("moved_at")
+    expect state_of(meg, boiler) == carried
+    _ = (pass(sam, b), pass(sam, c, moved_at))
+    expect state_of(meg, boiler) == carried
+
+    _ = inspect(sam, c, "dangerous")
+    expect state_of(meg, boiler) == "suspended ({c}, repair)"
+    _ = desk.repair(rob, c)
+    expect state_of(meg, boiler) == "suspended ({c}, reinspection)"
+    _ = pass(sam, c)
+    expect state_of(meg, boiler) == "uncertified"
+  })
+}
+
+test "once an appliance has moved again, a withdrawal or a late qualification doesn't reach back" {
+  with_server(() => {
+    Building { a, b, c, boiler, stove, meg, max, sam, una, rob, .. } = add_building()
+    _ = (inspect(sam, a, "dangerous"), move(rob, boiler, a, b), move(rob, stove, a, b))
+    _ = (pass(una, b), move(rob, stove, b, c))
+    _ = (pass(sam, b), move(rob, boiler, b, c))
+
+    _ = desk.withdraw(1, "2027-03-01")
+    expect state_of(meg, boiler) == "uncertified"
+    _ = desk.qualify(una)
+    expect state_of(max, stove) == "suspended ({a}, reinspection)"
   })
 }
 
