@@ -177,10 +177,7 @@ pub fn flues_to_register(_: Admin) -> sql.Writable<Flues, sql.Everyone> { Flues.
 
 pub type Appliances {}
 
-Appliances is tables.Shared {
-  name = "appliance"
-  fixed = ["manager_id"]
-}
+Appliances is tables.Shared { name = "appliance" }
 
 pub Appliances is row_ids.Table {
   Key = Int

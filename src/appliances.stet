@@ -20,6 +20,7 @@ import ./validity { Status, Suspension }
 pub fn add_routes(edit router: http.Router<Text>) {
   changes.add(edit router, "POST /flues/:id/appliances", add_appliance)
   changes.add_to_appliance(edit router, "POST /appliances/:id/retirement", retire)
+  changes.add_to_appliance(edit router, "POST /appliances/:id/handover", hand_over)
   router.read("GET /appliances", list_appliances)
   router.query("GET /appliances/:id", show_appliance)
 }
@@ -163,5 +164,20 @@ fn retire(admin: Admin, edit tx: Tx, id: Int) -> ApplianceView {
   if is_retired(admin, edit tx, id) { fail retired() }
   appliances = access.appliances_to_register(admin)
   tx.must_change("update {appliances} set is_retired = true where id = {id}")
+  show_appliance(access.admin_as_viewer(admin), edit tx, id)
+}
+
+// With no `owner`, that stays as it is.
+data Handover is Json { manager_id: Int, owner: Name? = none }
+
+fn hand_over(admin: Admin, edit tx: Tx, id: Int, handover: Handover) -> ApplianceView {
+  is_gone = is_retired(admin, edit tx, id)
+  accounts.check_role(admin, edit tx, "manager_id", handover.manager_id, :manager)
+  if is_gone { fail retired() }
+  tx.must_change("""
+    update {access.appliances_to_register(admin)}
+    set manager_id = {handover.manager_id}, owner = coalesce({handover.owner}, owner)
+    where id = {id}
+    """)
   show_appliance(access.admin_as_viewer(admin), edit tx, id)
 }

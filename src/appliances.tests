@@ -1,5 +1,6 @@
 import keys
-import server/scenarios
+import server/scenarios { day, move_clock }
+import server/test_db
 import ./building {
   Building, add_building, certificate_of_a, certificate_of_boiler, certificate_status, ids_at,
   state_of,
@@ -77,6 +78,7 @@ test "a retired appliance is never suspended, is listed apart, and its certifica
 
     expect desk.conflict(desk.move(rob, boiler, a, b)) == "retired"
     expect desk.conflict(desk.move(rob, boiler, b, a)) == "retired"
+    expect desk.conflict(desk.hand_over(boiler, meg)) == "retired"
     expect desk.conflict(desk.retire(boiler)) == "retired"
     expect desk.conflict(desk.certify(sam, building.old_pass_of_a, boiler)) == "flue_suspended"
     _ = desk.repair(rob, a)
@@ -98,5 +100,66 @@ test "only an administrator retires an appliance, and a retry shows it as it is 
     _ = desk.inspect(sam, a, "dangerous")
     again = retrier.post(path, "")
     expect again.status() == 200 and again.text_at("flue.standing") == "awaiting_repair"
+  })
+}
+
+test "a handover changes who sees an appliance and not its status, and a retry changes nothing" {
+  with_server(() => {
+    Building { a, boiler, stove, meg, max, sam, .. } = add_building()
+    path = "/appliances/{boiler}"
+    handed = desk.hand_over(boiler, max, "Flat 9", key: "h")
+    expect handed.status() == 200 and handed.text_at("status") == "valid"
+    expect handed.body == max.client.get(path).body
+    certificates = [certificate_of_boiler, certificate_of_a].map(id => "/certificates/{id}")
+    for seen in certificates + [path, "{path}/moves"] {
+      expect meg.client.get(seen).status() == 404 and max.client.get(seen).status() == 200
+    }
+
+    _ = desk.inspect(sam, a, "dangerous")
+    expect ids_at(max, "/appliances?suspended=true") == [boiler, stove]
+    back = desk.hand_over(boiler, meg)
+    expect back.text_at("status") == "suspended" and back.text_at("owner") == "Flat 9"
+    expect back.int_at("manager_id") == meg.id
+
+    saved = test_db.read_rows()
+    for delay in [0s, day * 30] {
+      move_clock(delay)
+      again = desk.hand_over(boiler, max, "Flat 9", key: "h")
+      expect again.status() == 200 and again.body == back.body and test_db.read_rows() == saved
+    }
+  })
+}
+
+test "only an administrator hands over an appliance, to a manager, who may be the same" {
+  with_server(() => {
+    Building { boiler, meg, max, sam, rob, .. } = add_building()
+    for person in [meg, sam, rob] {
+      body = `{"manager_id":` + "{max.id}}"
+      expect person.client.post("/appliances/{boiler}/handover", body).status() == 403
+    }
+
+    expect desk.hand_over(boiler, sam).status() == 400
+    expect desk.hand_over(boiler, max, owner: " ").status() == 400
+    expect desk.hand_over(99, max).status() == 404
+    expect state_of(meg, boiler) == "valid"
+    expect desk.hand_over(boiler, meg, "Flat 9").text_at("owner") == "Flat 9"
+  })
+}
+
+test "a new manager gets an appliance's moves, its ended certificates and what it carries" {
+  with_server(() => {
+    Building { a, c, boiler, meg, sam, rob, .. } = add_building()
+    _ = desk.inspect(sam, a, "dangerous")
+    moved = desk.move(rob.with_key("m"), boiler, a, c)
+    mia = add_person("mia", "manager")
+    _ = desk.hand_over(boiler, mia)
+
+    expect ids_at(mia, "/appliances?suspended=true") == [boiler]
+    expect ids_at(mia, "/appliances/{boiler}/moves") == [moved.int_at("id")]
+    expect ids_at(mia, "/certificates?flue_id={a}") == [certificate_of_boiler]
+    expect ids_at(meg, "/certificates").is_empty()
+
+    _ = desk.retire(boiler)
+    expect desk.move(rob.with_key("m"), boiler, a, c).body == moved.body
   })
 }

@@ -106,6 +106,13 @@ pub fn move(repairer: Person, appliance: Int, from: Int, to: Int) -> Reply {
   repairer.client.post("/appliances/{appliance}/moves", move_body(from, to))
 }
 
+pub fn hand_over(appliance: Int, manager: Person, owner: Str? = none, key: Str? = none) -> Reply {
+  var body = json.object().put("manager_id", manager.id), client = admin()
+  if owner is some(name) { body = body.put("owner", name) }
+  if key is some(text) { client = client.with_header("idempotency-key", text) }
+  client.post("/appliances/{appliance}/handover", body.finish())
+}
+
 pub fn retire(appliance: Int) -> Reply { admin().post("/appliances/{appliance}/retirement", "") }
 
 // Returns the code of a reply that has to be a 409.

@@ -176,6 +176,8 @@ fn set_up_building(name: Str) -> Customer {
   _ = desk.connect_appliance(flue, manager, owner: name)
   spare_flue = desk.add_flue(desk.add_chimney("{name} Lodge"), "{name}'s spare flue")
   _ = (desk.move(repairer, boiler, flue, spare_flue), desk.move(repairer, boiler, spare_flue, flue))
+  _ = desk.certify(sweep, desk.pass(sweep, flue), boiler)
+  _ = desk.hand_over(boiler, manager, owner: "{name}'s heir")
   _ = desk.retire(desk.connect_appliance(flue, manager, owner: name))
   for path in ["/appliances", "/certificates"] {
     _ = manager.client.get("{path}?after={manager.client.get("{path}?limit=1").text_at("next")}")
@@ -194,6 +196,7 @@ fn set_up_building(name: Str) -> Customer {
       ([admin(), repairer.client], "select * from inspection"),
       ([admin(), repairer.client], "select * from certificate"),
       ([sweep.client, repairer.client], "select * from qualification"),
+      ([sweep.client, repairer.client], "select id, manager_id, owner, is_retired from appliance"),
     ],
   }
 }

@@ -22,6 +22,7 @@ type Write =
   | certificate
   | move
   | retirement
+  | handover
 
 data Request { client: TestClient, path: Text, body: Text }
 
@@ -55,6 +56,10 @@ fn request_for(write: Write, site: Site) -> Request {
       request(repairer.client, "/appliances/{boiler}/moves", body)
     }
     :retirement => request(admin(), "/appliances/{boiler}/retirement", `{}`)
+    :handover => {
+      body = json.object().put("manager_id", manager.id).put("owner", "Flat 9").finish()
+      request(admin(), "/appliances/{boiler}/handover", body)
+    }
   }
 }
 
@@ -72,7 +77,7 @@ test "a retry saves nothing, however late it comes" {
   with_server(() => {
     retried = request_for(write, passed_site())
     first = retried.send("k")
-    is_update = write is :withdrawal | :withdrawal_of_all | :retirement
+    is_update = write is :withdrawal | :withdrawal_of_all | :retirement | :handover
     expect first.status() == if is_update { 200 } else { 201 }
 
     saved = test_db.read_rows()
