@@ -158,6 +158,22 @@ fn issue(sweep: Sweep, edit tx: Tx, id: Int, new: NewCertificate) -> Noted<NoNot
     }
   }
 
+  // Nor until any appliance has been found on that flue, in use, moved there before the inspection,
+  // and carrying no suspension.
+  claim before access.certificates_to_issue(_) {
+    if new.appliance_id is some(named) {
+      any find_inspection(_, _, _) returned some(inspected) {
+        any find_candidate(_, _, asked, on_flue) returned found {
+          asked == named
+            and on_flue == inspected.flue_id
+            and not found.is_retired
+            and found.carried_from is none
+            and if found.moved_at is some(moved) { moved < inspected.inspected_at }
+        }
+      }
+    }
+  }
+
   Inspected { flue_id, sweep_id, inspected_at, day, has_passed, is_latest, standing } =
     error.found(find_inspection(sweep, edit tx, id))
   if sweep_id != sweep.id { fail error.forbidden("another sweep made that inspection") }

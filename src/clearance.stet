@@ -63,8 +63,17 @@ pub fn standing(history: [Work], qualifications: [Qualification]) -> Standing {
 // For each time at which an appliance brought a suspension to this flue, says if it's been lifted.
 // The move counts as the repair, so all that it takes is a later pass by a qualified sweep.
 pub fn are_lifted(moves: [Moment], history: [Work], qualifications: [Qualification]) -> List<Bool> {
+  claim result.size == moves.size
+  claim every at in 0..moves.size {
+    result[at] == is_passed_since(moves[at], history, qualifications, history.size)
+  }
+
   var last_pass: Moment? = none
-  for work in history {
+  for at, work in history {
+    invariant every moved_at in moves {
+      is_after(last_pass, moved_at) == is_passed_since(moved_at, history, qualifications, at)
+    }
+
     if work.kind == :passed and is_qualified(work, qualifications) {
       last_pass = later_of(last_pass, work.done_at)
     }
@@ -147,6 +156,21 @@ spec fn is_all_cleared(history: [Work], qualifications: [Qualification], count: 
     if history[danger].kind == :dangerous {
       any pass in danger + 1..count { is_clearance(history, qualifications, pass) }
     }
+  }
+}
+
+spec fn is_passed_since(
+  moment: Moment,
+  history: [Work],
+  held: [Qualification],
+  count: Int,
+) -> Bool {
+  require 0 <= count <= history.size
+
+  any pass in 0..count {
+    history[pass].kind == :passed
+      and moment < history[pass].done_at
+      and was_qualified(history[pass], held)
   }
 }
 

@@ -50,6 +50,11 @@ fn find_movable(repairer: Repairer, edit tx: Tx, id: Int) -> Movable {
 // A request can be overtaken while it waits, or meet a copy whose clock is behind. Nothing that got
 // on record ahead of a move may seem to follow it.
 fn time_of_move(received: Moment, last_moved_at: Moment?, last_inspected_at: Moment?) -> Moment {
+  claim received <= result
+  claim if last_moved_at is some(moment) { moment <= result }
+  claim if last_inspected_at is some(moment) { moment <= result }
+  claim result == received or some(result) == last_moved_at or some(result) == last_inspected_at
+
   max(received, max(last_moved_at else received, last_inspected_at else received))
 }
 
@@ -72,7 +77,7 @@ fn log_move(
     fail error.conflict("the appliance isn't on that flue", code: "wrong_flue")
   }
 
-  carried_from = situation.suspension()?.flue_id
+  carried_from = situation.taken_along()
   at = time_of_move(received, last_moved_at, history.last_inspected_at(edit tx, flue_ids))
   move = row.required(tx.execute_one<Move>("""
     insert into {access.moves_to_log(repairer)}

@@ -34,16 +34,44 @@ pub data Suspension { flue_id: Int, next: Next }
 pub Suspension is Json
 
 // What decides whether an appliance is suspended. `standing` is its present flue's. While it
-// carries a suspension that it took along in a move, `carried_from` is the flue that that names.
+// carries a suspension that it took along in a move, `carried_from` is the flue that it came from.
 pub data Situation { flue_id: Int, standing: Standing, carried_from: Int?, is_retired: Bool }
 pub Situation is Row
 
 pub fn Situation.suspension(self) -> Suspension? {
+  claim (result is none) == (@is_retired or (@standing == :clear and @carried_from is none))
+
+  // Its present flue comes before what it carries, and only that can be waiting for a repair.
+  claim if result is some(named) {
+    (if @standing == :clear {
+      @carried_from == some(named.flue_id)
+    } else {
+      named.flue_id == @flue_id
+    }) and (named.next == :repair) == (@standing == :awaiting_repair)
+  }
+
   if @is_retired { return none }
   match @standing {
     :awaiting_repair => Suspension { flue_id: @flue_id, next: :repair }
     :awaiting_reinspection => Suspension { flue_id: @flue_id, next: :reinspection }
     :clear => Suspension { flue_id: try @carried_from, next: :reinspection }
+  }
+}
+
+// Returns the `carried_from` that a move would give it.
+pub fn Situation.taken_along(self) -> Int? { @suspension()?.flue_id }
+
+// No move by itself makes a suspended appliance fit to use, however sound the new flue is.
+pub proof fn moving_ends_no_suspension(
+  before: Situation,
+  after: Situation,
+  valid_until: Date?,
+  today: Date,
+) {
+  require after.carried_from == before.taken_along() and not after.is_retired
+
+  claim if before.status(valid_until, today) == :suspended {
+    after.status(none, today) == :suspended
   }
 }
 
@@ -79,6 +107,11 @@ pub data Candidate { is_retired: Bool, moved_at: Moment?, carried_from: Int? }
 pub Candidate is Row
 
 pub fn Candidate.refusal(self, inspected_at: Moment) -> Refusal? {
+  claim (result is none)
+    == (not @is_retired
+      and @carried_from is none
+      and if @moved_at is some(moved) { moved < inspected_at })
+
   if @is_retired { return :retired }
   if @moved_at is some(moved) and inspected_at <= moved { return :before_move }
   if @carried_from is none { none } else { :appliance_suspended }
