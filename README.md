@@ -125,7 +125,7 @@ A proof can't see inside SQL. So it's only tested that the statements find all o
 
 **Only tested:**
 - That work is saved with the time that its rule gave it, and with that time's local day. The rule for a flue's standing and the database both take those on trust.
-- Whether a reply says `valid`, `expired` or `uncertified`, the lists' filters, which flues' own certificates a manager sees, and tokens. Generated work, qualifications and certificates are compared with a plain model, for two managers in three time zones.
+- Whether a reply says `valid`, `expired` or `uncertified`, the lists' filters, which flues' own certificates a manager sees, and tokens. Generated work, qualifications, certificates, moves, retirements and handovers are compared with a plain model, for two managers in three time zones.
 - Which certificates have ended, whose moves a manager sees, handovers, and the order of refusals.
 - That no reply to a manager changes when a neighbor's appliance is added, certified, moved, or suspended through another flue. But ids are given out in order, so gaps in them show how many other records there are.
 - That a withdrawal with `all` reaches each of that sweep's qualifications, and nobody else's. The model checks it too.

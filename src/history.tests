@@ -12,8 +12,10 @@ with Keys, keys.KeyChecks = desk.fake_keys()
 
 // ## Steps
 
-// Few enough that steps often meet, or tie. A day is one of February's, in the server's zone.
-type Day = Int where 1 <= it <= 6
+// Few enough that steps often meet, or tie. A day is one of February's, in the server's zone. But
+// the last is March 1, when the scene runs, and its work is sent with no time.
+const scene_day = 7
+type Day = Int where 1 <= it <= scene_day
 type Which = Int where 0 <= it <= 1
 type Appliance = Int where 0 <= it <= 2
 type Back = Int where 0 <= it <= 2  // How many inspections to go back from the last one entered.
@@ -37,20 +39,37 @@ type Step =
   | qualify(sweep: Which, first: Day, last: Day)
   | withdraw_latest(from: Day, all: Bool)
   | certify(back: Back, appliance: Appliance?)
+  | pass_now(flue: Which, sweep: Which)
+  | move(appliance: Appliance, to: Which)
+  | retire(appliance: Appliance)
+  | hand_over(appliance: Appliance, manager: Which)
   | skip_to_next_year(day: Day, is_evening: Bool)
 
 type Steps = List<Step> where it.size <= 20
 
 // ## The model
 
-// Each appliance's flue and manager, in the order of their ids. The managers share the first flue.
-const appliances: List<(Int, Int)> = [(0, 0), (0, 1), (1, 0)]
+// `brought` is the id of the flue that its suspension named just before its latest move.
+data Installed {
+  flue: Int,
+  manager: Int,
+  is_retired: Bool = false,
+  move_time: Int = 0,
+  brought: Int? = none,
+}
+
+// These are in the order of their ids. The managers share the first flue.
+const registered: List<Installed> = [
+  Installed { flue: 0, manager: 0 },
+  Installed { flue: 0, manager: 1 },
+  Installed { flue: 1, manager: 0 },
+]
 
 // A repair has no finding, and no sweep. `time` puts the work in order.
 data Entry { id: Int, flue: Int, finding: Finding?, sweep: Int?, day: Int, time: Int }
 data Sent { step: Step, flue: Int, field: Text, record: Text }  // It's the reply's `field`.
 data Term { id: Int, sweep: Int, days: List<Int> }
-data Certificate { id: Int, basis: Entry, appliance: Int? }
+data Certificate { id: Int, basis: Entry, appliance: Int?, has_ended: Bool = false }
 
 // `today` is a day of February 2028, or 0 until then.
 data Model {
@@ -58,10 +77,21 @@ data Model {
   sent: List<Sent> = [],
   terms: List<Term> = [],
   certificates: List<Certificate> = [],
+  appliances: List<Installed> = registered,
   today: Int = 0,
+  steps_taken: Int = 0,
 }
 
-fn time_of(day: Int, hour: Hour) -> Int { day * 3 + Int(hour) }
+fn Model.now(self) -> Int { scene_day * 3 + @steps_taken }
+
+fn Model.time_of(self, day: Int, hour: Hour) -> Int {
+  if day == scene_day { @now() } else { day * 3 + Int(hour) }
+}
+
+fn Model.is_qualified_pass(self, entry: Entry) -> Bool {
+  entry.finding is some(:passed)
+    and @terms.any(term => entry.sweep == some(term.sweep) and term.days.has(entry.day))
+}
 
 fn Entry.is_fault(self) -> Bool { @finding is some(:defective | :dangerous) }
 
@@ -84,10 +114,9 @@ fn Model.standing(self, flue: Int) -> Str {
       }
     }
 
-    is_qualified = @terms.any(term => entry.sweep == some(term.sweep) and term.days.has(entry.day))
     follows_repairs = has_repair_since_faults(entries[..at])
       and not entries[..at].any(repair => repair.finding is none and repair.time >= entry.time)
-    if entry.finding is some(:passed) and is_qualified and follows_repairs { break }
+    if @is_qualified_pass(entry) and follows_repairs { break }
   }
 
   "clear"
@@ -105,20 +134,51 @@ fn Model.withdraw(edit self, named: Term, from: Int, all: Bool) -> List<Int> {
 }
 
 // These 365 days have no leap day, so they end on the eve of the inspection's anniversary.
-fn Model.has_run_out(self, basis: Entry) -> Bool { @today >= basis.day }
+fn Model.has_run_out(self, basis: Entry) -> Bool { basis.day != scene_day and @today >= basis.day }
 
 fn last_valid_day(basis: Entry) -> Text {
+  if basis.day == scene_day { return "2028-02-28" }
   if basis.day == 1 { "2028-01-31" } else { "2028-02-0{basis.day - 1}" }
 }
 
-fn Model.status(self, flue: Int, basis: Entry?) -> Str {
+fn Model.suspension(self, appliance: Int) -> Suspension? {
+  Installed { flue, is_retired, move_time, brought, .. } = @appliances[appliance]
+  if is_retired { return none }
+  if @standing(flue).strip_prefix("awaiting_") is some(next) {
+    return Suspension { flue_id: flue + 1, next }
+  }
+
+  since = @entries.filter(entry => entry.flue == flue and entry.time > move_time)
+  if since.any(entry => @is_qualified_pass(entry)) { return none }
+  Suspension { flue_id: try brought, next: "reinspection" }
+}
+
+fn Model.end_certificates(edit self, appliance: Int) {
+  for edit held in @certificates {
+    if held.appliance == some(appliance) { held.has_ended = true }
+  }
+}
+
+// Returns the code of any refusal.
+fn Model.move(edit self, appliance: Int, to: Int) -> Text? {
+  before = @appliances[appliance]
+  if before.is_retired { return "retired" }
+  if before.flue == to { return "wrong_flue" }
+  brought = @suspension(appliance)?.flue_id
+  @appliances[appliance] = Installed { ..before, flue: to, move_time: @now(), brought }
+  @end_certificates(appliance)
+  none
+}
+
+fn Model.status(self, flue: Int, appliance: Int?, basis: Entry?) -> Str {
   if @standing(flue) != "clear" { return "suspended" }
+  if appliance is some(at) and @suspension(at) is not none { return "suspended" }
   if @has_run_out(basis else return "uncertified") { "expired" } else { "valid" }
 }
 
 // Returns the code or the field that the desk's refusal names.
 fn Model.refusal(self, basis: Entry, appliance: Int?) -> Str? {
-  if appliance is some(at) and appliances[at].0 != basis.flue { return "appliance_id" }
+  if appliance is some(at) and @appliances[at].flue != basis.flue { return "appliance_id" }
   if basis.finding is not some(:passed) { return "not_passed" }
   if @standing(basis.flue) != "clear" { return "flue_suspended" }
   for other in @entries {
@@ -129,13 +189,27 @@ fn Model.refusal(self, basis: Entry, appliance: Int?) -> Str? {
   }
 
   if @has_run_out(basis) { return "too_old" }
+  if appliance is some(at) {
+    if @appliances[at].is_retired { return "retired" }
+    if basis.time <= @appliances[at].move_time { return "before_move" }
+    if @suspension(at) is not none { return "appliance_suspended" }
+  }
+
   is_repeat = @certificates.any(held => held.basis.id == basis.id and held.appliance == appliance)
   if is_repeat { "already_certified" } else { none }
 }
 
 // These are the parts of a reply that the model predicts.
 data ShownFlue is Json { id: Int, standing: Text }
-data ShownAppliance is Json { id: Int, status: Text, valid_until: Text?, flue: ShownFlue }
+data Suspension is Json { flue_id: Int, next: Text }
+
+data ShownAppliance is Json {
+  id: Int,
+  status: Text,
+  suspension: Suspension?,
+  valid_until: Text?,
+  flue: ShownFlue,
+}
 
 data ShownCertificate is Json {
   id: Int,
@@ -148,13 +222,16 @@ data ShownCertificate is Json {
 
 fn Model.appliances_of(self, manager: Int) -> List<ShownAppliance> {
   var shown = List<ShownAppliance>()
-  for at, (flue, its_manager) in appliances {
-    if its_manager != manager { continue }
-    bases = @certificates.filter(held => held.appliance == some(at)).map(held => held.basis)
+  for at, installed in @appliances {
+    if installed.manager != manager { continue }
+    flue = installed.flue
+    current = @certificates.filter(held => held.appliance == some(at) and not held.has_ended)
+    bases = current.map(held => held.basis)
     latest = bases.max_by(basis => basis.day)
     shown.push(ShownAppliance {
       id: at + 1,
-      status: @status(flue, latest),
+      status: if installed.is_retired { "retired" } else { @status(flue, at, latest) },
+      suspension: @suspension(at),
       valid_until: latest.map(basis => last_valid_day(basis)),
       flue: ShownFlue { id: flue + 1, standing: @standing(flue) },
     })
@@ -169,15 +246,21 @@ fn Model.shown(self, held: Certificate) -> ShownCertificate {
     inspection_id: held.basis.id,
     flue_id: held.basis.flue + 1,
     appliance_id: held.appliance.map(at => at + 1),
-    status: @status(held.basis.flue, held.basis),
+    status: if held.has_ended {
+      "ended"
+    } else {
+      @status(held.basis.flue, held.appliance, held.basis)
+    },
     valid_until: last_valid_day(held.basis),
   }
 }
 
 fn Model.certificates_of(self, manager: Int) -> List<ShownCertificate> {
   own = @certificates.filter(held => {
-    at = held.appliance else return appliances.has((held.basis.flue, manager))
-    appliances[at].1 == manager
+    if held.appliance is some(at) { return @appliances[at].manager == manager }
+    @appliances.any(
+      one => one.flue == held.basis.flue and one.manager == manager and not one.is_retired
+    )
   })
 
   own.map(held => @shown(held))
@@ -192,13 +275,21 @@ fn set_up(place: Place) -> Scene {
   managers = [add_person("meg", "manager"), add_person("max", "manager")]
   chimney = desk.add_chimney("1 Mill Lane")
   flues = [desk.add_flue(chimney, "A"), desk.add_flue(chimney, "B")]
-  for (flue, manager) in appliances { _ = desk.connect_appliance(flues[flue], managers[manager]) }
+  for one in registered {
+    _ = desk.connect_appliance(flues[one.flue], managers[one.manager])
+  }
+
   sweeps = [add_person("sam", "sweep"), add_person("sue", "sweep")]
   Scene { place, managers, sweeps, repairer: add_person("rob", "repairer") }
 }
 
-fn date(day: Int) -> Text { "2027-02-0{day}" }
-fn Scene.moment(self, day: Int, hour: Hour) -> Text { "{date(day)}T{hour.clock}{@place.offset}" }
+fn date(day: Int) -> Text {
+  if day == scene_day { "2027-03-01" } else { "2027-02-0{day}" }
+}
+
+fn Scene.moment(self, day: Int, hour: Hour) -> Text? {
+  if day == scene_day { none } else { "{date(day)}T{hour.clock}{@place.offset}" }
+}
 
 // Sends an inspection or a repair, under its number as the idempotency key.
 fn Scene.send_work(self, step: Step, number: Int) -> Reply {
@@ -211,21 +302,28 @@ fn Scene.send_work(self, step: Step, number: Int) -> Reply {
   }
 }
 
+fn is_answered(reply: Reply, status: Int, refusal: Text?) -> Bool {
+  code = refusal else return reply.status() == status
+  desk.conflict(reply) == code
+}
+
 // Takes the step on the server and in the model, and compares their answers to it.
 fn Scene.send(self, step: Step, edit model: Model) {
+  model.steps_taken += 1
   match step {
     :inspect(flue, sweep, finding, day, hour) => {
       reply = @send_work(step, model.sent.size)
       model.sent.push(Sent { step, flue, field: "inspection", record: reply.json_at("inspection") })
       id = reply.int_at("inspection.id")
-      model.entries.push(Entry { id, flue, finding, sweep, day, time: time_of(day, hour) })
+      time = model.time_of(day, hour)
+      model.entries.push(Entry { id, flue, finding, sweep, day, time })
       expect reply.status() == 201 and reply.text_at("standing") == model.standing(flue)
       expect reply.text_at("inspection.day") == date(day)
     }
     :repair(flue, day, hour) => {
       reply = @send_work(step, model.sent.size)
       model.sent.push(Sent { step, flue, field: "repair", record: reply.json_at("repair") })
-      (id, time) = (reply.int_at("repair.id"), time_of(day, hour))
+      (id, time) = (reply.int_at("repair.id"), model.time_of(day, hour))
       model.entries.push(Entry { id, flue, finding: none, sweep: none, day, time })
       expect reply.status() == 201 and reply.text_at("standing") == model.standing(flue)
       expect reply.text_at("repair.day") == date(day)
@@ -233,7 +331,7 @@ fn Scene.send(self, step: Step, edit model: Model) {
     :qualify(sweep, first, last) => {
       reply = desk.qualify(@sweeps[sweep], date(first), date(last))
       expect reply.status() == if first <= last { 201 } else { 400 }
-      days = [1, 2, 3, 4, 5, 6].filter(day => first <= day <= last)
+      days = [1, 2, 3, 4, 5, 6, scene_day].filter(day => first <= day <= last)
       if first <= last {
         model.terms.push(Term { id: reply.int_at("id"), sweep, days })
       }
@@ -247,6 +345,23 @@ fn Scene.send(self, step: Step, edit model: Model) {
     :certify(back, appliance) => {
       inspections = model.entries.filter(entry => entry.finding is not none)
       if inspections.reversed().get(back) is some(basis) { @certify(basis, appliance, edit model) }
+    }
+    :pass_now(flue, sweep) => @send(:inspect(flue, sweep, :passed, scene_day, :noon), edit model)
+    :move(at, to) => {
+      reply = desk.move(@repairer, at + 1, from: 2 - to, to: to + 1)
+      refusal = model.move(at, to)
+      expect is_answered(reply, 201, refusal)
+    }
+    :retire(at) => {
+      refusal: Text? = if model.appliances[at].is_retired { "retired" } else { none }
+      expect is_answered(desk.retire(at + 1), 200, refusal)
+      model.appliances[at].is_retired = true
+      model.end_certificates(at)
+    }
+    :hand_over(at, manager) => {
+      refusal: Text? = if model.appliances[at].is_retired { "retired" } else { none }
+      expect is_answered(desk.hand_over(at + 1, @managers[manager]), 200, refusal)
+      if refusal is none { model.appliances[at].manager = manager }
     }
     :skip_to_next_year(day, is_evening) => if day > model.today {
       // Each piece of work moves the clock on by a minute, so this leaves room before midnight.
@@ -287,7 +402,10 @@ fn every_item<T: Json + Owned>(viewer: Person, path: Str) -> List<T> {
 fn Scene.compare_lists(self, model: Model) {
   for at, manager in @managers {
     own = model.appliances_of(at)
-    expect every_item<ShownAppliance>(manager, "/appliances?limit=100") == own
+    expect every_item<ShownAppliance>(manager, "/appliances?limit=100")
+      == own.filter(appliance => appliance.status != "retired")
+    expect every_item<ShownAppliance>(manager, "/appliances?retired=true")
+      == own.filter(appliance => appliance.status == "retired")
     expect every_item<ShownAppliance>(manager, "/appliances?suspended=true&limit=1")
       == own.filter(appliance => appliance.status == "suspended")
     expect every_item<ShownCertificate>(manager, "/certificates?limit=2")
@@ -344,6 +462,23 @@ test "the desk agrees with a plain model" (place: Place, head_start: HeadStart, 
     :certify(0, 1),
   ]
   agrees_with_model(place, clearance[..head_start] + steps)
+}
+
+test "it agrees on from a suspended appliance's move" (head_start: HeadStart, steps: Steps) {
+  set_time_limit(5m)
+  remedy: List<Step> = [
+    :qualify(0, 1, scene_day),
+    :inspect(0, 1, :dangerous, 1, :noon),
+    :move(0, 1),
+    :pass_now(1, 1),
+    :certify(0, 0),
+    :move(1, 1),
+    :pass_now(1, 0),
+    :certify(0, 0),
+    :withdraw_latest(scene_day, false),
+    :qualify(1, scene_day, scene_day),
+  ]
+  agrees_with_model(:seattle, remedy[..3 + head_start] + steps)
 }
 
 test "work on one day goes by its time, and a qualification by the local day" {
