@@ -307,6 +307,7 @@ pub data Certificate is Row {
   appliance_id: Int?,
   valid_until: Date,
   issued_at: Moment,
+  move_id: Int?,  // Its appliance's latest move, when it was issued.
 }
 
 pub data CertificateOnFlue is Row {
@@ -324,21 +325,22 @@ const has_ended: Sql =
 // A manager sees their appliances' certificates, and a flue's own while they have an appliance on
 // it that isn't retired.
 pub fn certificates(viewer: Viewer) -> sql.Rows<CertificateOnFlue> {
-  var visible = Certificates.rows().read_only()
+  var visible: sql.Rows<Certificate> = "select * from {Certificates.rows()}"
   if viewer.only_manager_id is not none {
-    visible = visible.where_any([
-      "appliance_id in (select appliance.id from {appliances(viewer)})",
+    // With an `or` in place of the union, Postgres would read everyone's certificates.
+    visible = """
+      select * from {Certificates.rows()}
+      where appliance_id in (select appliance.id from {appliances(viewer)})
+      union all
+      select * from {Certificates.rows()} where appliance_id is null and flue_id in (
+        select appliance.flue_id from {appliances(viewer)} where not appliance.is_retired)
       """
-        appliance_id is null and flue_id in (
-          select appliance.flue_id from {appliances(viewer)} where not appliance.is_retired)
-        """,
-    ])
   }
 
   """
     select certificate.*, flue.standing, appliance.manager_id, appliance.carried_from,
       appliance.id is not null and {has_ended} as has_ended
-    from {visible} join {Flues.rows()} on flue.id = certificate.flue_id
+    from {visible} certificate join {Flues.rows()} on flue.id = certificate.flue_id
     left join {Appliances.rows()} on appliance.id = certificate.appliance_id
     """
 }

@@ -49,7 +49,7 @@ spec fn shows(viewer: Viewer, shown: CertificateView, found: CertificateOnFlue) 
 fn view(viewer: Viewer, found: CertificateOnFlue, today: Date) -> CertificateView {
   claim if succeeds { shows(viewer, result, found) }
 
-  Certificate { id, inspection_id, flue_id, appliance_id, valid_until, issued_at } =
+  Certificate { id, inspection_id, flue_id, appliance_id, valid_until, issued_at, .. } =
     found.certificate
   if appliance_id is not none { viewer.confirm_sees(found.manager_id) }
   is_suspended = found.standing != :clear or found.carried_from is not none
