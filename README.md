@@ -130,4 +130,5 @@ A proof can't see inside SQL. So it's only tested that the statements find all o
 - That no reply to a manager changes when a neighbor's appliance is added, certified, moved, or suspended through another flue. But ids are given out in order, so gaps in them show how many other records there are.
 - That a withdrawal with `all` reaches each of that sweep's qualifications, and nobody else's. The model checks it too.
 - That the retry of an inspection or a repair is told the standing as it is now. Every generated history ends with a retry of all its work.
+- That a database from before moves opens with every status as it was.
 - Races, retries and crashes, and that a withdrawal which reaches 2,000 flues, of one qualification or of all, gets through while sweeps are working. The scripts in test/ run two copies at once, and a register of 20,000 flues.

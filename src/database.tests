@@ -4,7 +4,7 @@ import sql
 import time { Date }
 import server/scenarios
 import server/test_db
-import ./building { Building, add_building, old_pass_of_b }
+import ./building { Building, add_building, certificate_status, old_pass_of_b, state_of }
 import ./clearance { Kind, Qualification, Standing, Work }
 import ./main
 import ./desk { Person, Site, add_site, inspect, qualify, repair, with_server }
@@ -206,6 +206,32 @@ test "a database from before the exact rule gets it, and keeps its flues" {
   test_db.run(main.main, Migrations.steps[..16], settings: ["TZ=UTC"], inserts: [rows], () => {
     expect desk.standing(1) == "awaiting_repair"
     expect storable_standings(1) == [:awaiting_repair]
+  })
+}
+
+test "a database from before moves keeps every status, and its appliances can be moved" {
+  rows: Sql = """
+    insert into account (name, role) values ('sam', 'sweep'), ('meg', 'manager');
+    insert into chimney (address, label) values ('1 Mill Lane', 'North');
+    insert into flue (chimney_id, label) values (1, 'A'), (1, 'B'), (1, 'C'), (1, 'D');
+    insert into appliance (flue_id, manager_id, label, owner)
+    select id, 3, 'Boiler', 'Flat 1' from flue order by id;
+    with suspended as (update flue set standing = 'awaiting_repair' where id = 3)
+    insert into inspection (flue_id, sweep_id, finding, notes, inspected_at, day) values
+      (1, 2, 'passed', '', '2027-02-01T10:00:00Z', '2027-02-01'),
+      (2, 2, 'passed', '', '2026-02-01T10:00:00Z', '2026-02-01'),
+      (3, 2, 'dangerous', '', '2027-02-01T10:00:00Z', '2027-02-01');
+    insert into certificate (inspection_id, flue_id, appliance_id, valid_until)
+    values (1, 1, 1, '2028-01-31'), (2, 2, 2, '2027-01-31'), (1, 1, null, '2028-01-31')
+    """
+  test_db.run(main.main, Migrations.steps[..24], settings: ["TZ=UTC"], inserts: [rows], () => {
+    sue = desk.add_person("sue", "sweep")
+    expect [1, 2, 3, 4].map(id => state_of(sue, id))
+      == ["valid", "expired", "suspended (3, repair)", "uncertified"]
+    expect [1, 2, 3].map(id => certificate_status(sue, id)) == ["valid", "expired", "valid"]
+
+    expect desk.move(desk.add_person("rob", "repairer"), 1, from: 1, to: 4).status() == 201
+    expect [1, 2, 3].map(id => certificate_status(sue, id)) == ["ended", "expired", "valid"]
   })
 }
 

@@ -6,8 +6,9 @@ import time
 import server/access_test { Customer }
 import server/db
 import server/request_search
-import server/scenarios { checkpoint, wait }
+import server/scenarios { Reply, checkpoint, wait }
 import server/test_db
+import ./building { Building, add_building, state_of }
 import ./desk { Person, Site, add_person, add_site, admin, inspect, qualify, repair, with_server }
 
 with scenarios
@@ -142,6 +143,84 @@ test "work with no time is dated when it's sent, however long it waits for its f
 
       expect time.parse(dated) is some(moment) and sent <= moment < sent + 50ms
     })
+  })
+}
+
+// Sends both requests, in each order and with each of several head starts.
+fn race(first: fn() -> Reply, second: fn() -> Reply) -> List<Reply> {
+  (leader, head_start) = (each(0..2), each(0ms, 2ms, 5ms, 10ms))
+  tasks.map_index(2, i => {
+    if i != leader { wait(head_start) }
+    if i == 0 { first() } else { second() }
+  })
+}
+
+// Unlike `desk.move`, this leaves the clock alone.
+fn move_boiler(site: Building, to: Int) -> Reply {
+  site.rob.client.post("/appliances/{site.boiler}/moves", desk.move_body(site.a, to))
+}
+
+test "of two moves from the same flue at once, one is refused" {
+  with_server(() => {
+    site = add_building()
+    replies = race(() => move_boiler(site, site.b), () => move_boiler(site, site.c))
+    expect replies.map(reply => reply.status()).sorted() == [201, 409]
+    expect building.ids_at(site.meg, "/appliances/{site.boiler}/moves").size == 1
+  })
+}
+
+test "a certificate that races a move or a retirement isn't left valid" {
+  set_time_limit(5m)
+  is_retired = each(false, true)
+  with_server(() => {
+    site = add_building()
+    passed = desk.pass(site.sam, site.a)
+    _ = race(
+      () => desk.certify(site.sam, passed, site.boiler),
+      () => if is_retired { desk.retire(site.boiler) } else { move_boiler(site, site.b) },
+    )
+    expect state_of(site.meg, site.boiler) == if is_retired { "retired" } else { "uncertified" }
+    expect not site.meg.client.get("/certificates?appliance_id={site.boiler}").contains(`"valid"`)
+  })
+}
+
+test "a pass that races a move lifts its suspension just when it's dated after it" {
+  with_server(() => {
+    site = add_building()
+    _ = inspect(site.sam, site.a, "dangerous")
+    replies = race(
+      () => move_boiler(site, site.b),
+      () => site.sam.client.post("/flues/{site.b}/inspections", `{"finding":"passed"}`),
+    )
+    moved_at = json.decode<Moment>(replies[0].json_at("moved_at"))
+    passed_at = json.decode<Moment>(replies[1].json_at("inspection.inspected_at"))
+    expect state_of(site.meg, site.boiler)
+      == if moved_at < passed_at { "uncertified" } else { "suspended (1, reinspection)" }
+  })
+}
+
+test "a move that's held up is dated when it's sent, but not before a pass that overtakes it" {
+  is_overtaken = each(false, true)
+  with_server(() => {
+    site = add_building()
+    _ = inspect(site.sam, site.a, "dangerous")
+    _ = tasks.map_index(3, turn => {
+      wait(500ms * turn)
+      sent = Moment.from_ms(checkpoint().at)
+      match turn {
+        0 => hold_up(site.a)
+        1 => {
+          due = if is_overtaken { sent + 500ms } else { sent }
+          moved_at = json.decode<Moment>(move_boiler(site, site.b).json_at("moved_at"))
+          expect due <= moved_at < due + 50ms
+        }
+        else => if is_overtaken {
+          _ = site.sam.client.post("/flues/{site.b}/inspections", `{"finding":"passed"}`)
+        }
+      }
+    })
+
+    expect state_of(site.meg, site.boiler) == "suspended ({site.a}, reinspection)"
   })
 }
 
