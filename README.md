@@ -131,4 +131,4 @@ A proof can't see inside SQL. So it's only tested that the statements find all o
 - That a withdrawal with `all` reaches each of that sweep's qualifications, and nobody else's. The model checks it too.
 - That the retry of an inspection or a repair is told the standing as it is now. Every generated history ends with a retry of all its work.
 - That a database from before moves opens with every status as it was.
-- Races, retries and crashes, and that a withdrawal which reaches 2,000 flues, of one qualification or of all, gets through while sweeps are working. The scripts in test/ run two copies at once, and a register of 20,000 flues.
+- Races, retries and crashes, and that a withdrawal which reaches 2,000 flues, of one qualification or of all, gets through while sweeps are working. The scripts in test/ run two copies at once, a register of 20,000 flues, and 4,000 carried suspensions.

@@ -353,5 +353,10 @@ pub Migrations is db.Schema {
               and (held.withdrawn_from is null or pass.day < held.withdrawn_from)))
         """,
     ),
+    // Without this, that rule would read a flue's whole history for each appliance on it.
+    db.step(
+      "index_inspection_by_time",
+      "create index inspection_by_time on inspection (flue_id, inspected_at)",
+    ),
   ]
 }

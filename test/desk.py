@@ -42,6 +42,24 @@ def add_person(role):
     return account, call(ADMIN, f"/accounts/{account}/token", {})["token"]
 
 
+def timed(name, action):
+    start = time.monotonic()
+    result = action()
+    print(f"{name}: {time.monotonic() - start:.2f} s", flush=True)
+    return result
+
+
+def load(statements):
+    command = ["psql", "-q", "-1", "-v", "ON_ERROR_STOP=1", os.environ["DATABASE_URL"]]
+    subprocess.run(command + ["-c", statements, "-c", "analyze"], check=True)
+
+
+# These characters take four bytes each, and twelve once they're escaped. They're all different,
+# so that the database can't compress them.
+def text(size):
+    return "".join(chr(0x20000 + n * 7919 % 40_000) for n in range(size))
+
+
 @contextlib.contextmanager
 def server(port=PORT):
     settings = dict(os.environ, PORT=str(port), ADMIN_TOKEN=ADMIN, TZ="UTC")

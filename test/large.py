@@ -1,33 +1,11 @@
 #!/usr/bin/env python3
 """The largest requests, and a town's worth of rows. It prints how long each call takes."""
-import os
-import subprocess
-import time
-
-from desk import ADMIN, add_person, call, every_item, server
-
-
-def timed(name, action):
-    start = time.monotonic()
-    result = action()
-    print(f"{name}: {time.monotonic() - start:.2f} s", flush=True)
-    return result
-
-
-def load(statements):
-    command = ["psql", "-q", "-1", "-v", "ON_ERROR_STOP=1", os.environ["DATABASE_URL"]]
-    subprocess.run(command + ["-c", statements, "-c", "analyze"], check=True)
-
+from desk import ADMIN, add_person, call, every_item, load, server, text, timed
 
 with server():
     manager_id, manager = add_person("manager")
     sweep_id, sweep = add_person("sweep")
     repairer_id, repairer = add_person("repairer")
-
-    # These characters take four bytes each, and twelve once they're escaped. They're all different,
-    # so that the database can't compress them.
-    def text(size):
-        return "".join(chr(0x20000 + n * 7919 % 40_000) for n in range(size))
 
     call(ADMIN, "/accounts", {"name": text(200), "role": "manager"})
     call(ADMIN, "/accounts", {"name": text(201), "role": "manager"}, status=400)
