@@ -88,6 +88,11 @@ fn Model.time_of(self, day: Int, hour: Hour) -> Int {
   if day == scene_day { @now() } else { day * 3 + Int(hour) }
 }
 
+// Once the clock has skipped, work with no time is in February 2028, whose days follow `scene_day`.
+fn Model.day_of_work(self, day: Int) -> Int {
+  if day == scene_day { day + @today } else { day }
+}
+
 fn Model.is_qualified_pass(self, entry: Entry) -> Bool {
   entry.finding is some(:passed)
     and @terms.any(term => entry.sweep == some(term.sweep) and term.days.has(entry.day))
@@ -134,10 +139,15 @@ fn Model.withdraw(edit self, named: Term, from: Int, all: Bool) -> List<Int> {
 }
 
 // These 365 days have no leap day, so they end on the eve of the inspection's anniversary.
-fn Model.has_run_out(self, basis: Entry) -> Bool { basis.day != scene_day and @today >= basis.day }
+fn Model.has_run_out(self, basis: Entry) -> Bool { basis.day < scene_day and @today >= basis.day }
 
 fn last_valid_day(basis: Entry) -> Text {
   if basis.day == scene_day { return "2028-02-28" }
+
+  // A term from February 2028 has a leap day, so it ends two days before the anniversary.
+  in_2028 = basis.day - scene_day
+  if in_2028 > 2 { return "2029-02-0{in_2028 - 2}" }
+  if in_2028 > 0 { return "2029-01-{29 + in_2028}" }
   if basis.day == 1 { "2028-01-31" } else { "2028-02-0{basis.day - 1}" }
 }
 
@@ -284,6 +294,7 @@ fn set_up(place: Place) -> Scene {
 }
 
 fn date(day: Int) -> Text {
+  if day > scene_day { return "2028-02-0{day - scene_day}" }
   if day == scene_day { "2027-03-01" } else { "2027-02-0{day}" }
 }
 
@@ -311,19 +322,20 @@ fn is_answered(reply: Reply, status: Int, refusal: Text?) -> Bool {
 fn Scene.send(self, step: Step, edit model: Model) {
   model.steps_taken += 1
   match step {
-    :inspect(flue, sweep, finding, day, hour) => {
+    :inspect(flue, sweep, finding, given, hour) => {
+      (day, time) = (model.day_of_work(given), model.time_of(given, hour))
       reply = @send_work(step, model.sent.size)
       model.sent.push(Sent { step, flue, field: "inspection", record: reply.json_at("inspection") })
       id = reply.int_at("inspection.id")
-      time = model.time_of(day, hour)
       model.entries.push(Entry { id, flue, finding, sweep, day, time })
       expect reply.status() == 201 and reply.text_at("standing") == model.standing(flue)
       expect reply.text_at("inspection.day") == date(day)
     }
-    :repair(flue, day, hour) => {
+    :repair(flue, given, hour) => {
+      (day, time) = (model.day_of_work(given), model.time_of(given, hour))
       reply = @send_work(step, model.sent.size)
       model.sent.push(Sent { step, flue, field: "repair", record: reply.json_at("repair") })
-      (id, time) = (reply.int_at("repair.id"), model.time_of(day, hour))
+      id = reply.int_at("repair.id")
       model.entries.push(Entry { id, flue, finding: none, sweep: none, day, time })
       expect reply.status() == 201 and reply.text_at("standing") == model.standing(flue)
       expect reply.text_at("repair.day") == date(day)
