@@ -2,7 +2,8 @@
 
 ## Open questions about the spec
 
-None.
+- Should entering a backdated move lift a suspension at once, if a qualified pass of the new flue, made after both the move and the danger, is already on record? Rule 11 says that no move ends a suspension, so it doesn't, just as entering a repair never clears a flue. The sweep needn't visit again, but has to enter that pass again, with its own time.
+- Should a backdated move take along a suspension that the appliance had at `moved_at`, but that was cleared or lifted on the old flue before the move was entered? It doesn't, so any sweep's later pass of the new flue is enough to certify it.
 
 ## Rules that must always hold
 
@@ -21,6 +22,7 @@ None.
 13. A moved appliance is `valid` only on an inspection of its present flue, made after its latest move.
 14. A move or a retirement ends the appliance's certificates, and an ended certificate is never valid again.
 15. A retired appliance stays retired, on the same flue and with the same manager, and is never suspended.
+16. No move is on record as made in the future, or before the appliance's previous move.
 
 ## Other rules
 
@@ -38,11 +40,13 @@ None.
 - Withdrawing all of a sweep's qualifications withdraws each as if it had been named, even one that has run out or has yet to begin. One that's recorded afterward counts as usual.
 - Every appliance on a suspended flue is suspended unless it's retired, even if it has no certificate, or was connected or moved there afterward.
 - When a flue is cleared, its certificates that haven't ended resume until their original last day. Clearing it issues no new ones.
-- A flue or an appliance is certified at most once on each inspection.
+- A flue or an appliance is certified at most once on each inspection, even if backdated moves away and back have ended that certificate.
 - An appliance may be certified on an inspection from before it was registered.
 - Each appliance has one flue and one manager, and a flue may serve several managers.
-- A move is dated when it's received. If a later inspection of either flue, or a later move of that appliance, got on record while it waited, it takes that time instead. So nothing that was on record before a move counts as made after it.
-- Whether a move takes a suspension along is settled by what's on record then. A danger, a qualification or a withdrawal that's entered afterward doesn't change that, whatever its date.
+- A move with no `moved_at` is dated when it's received. If a later inspection of either flue, or a later move of that appliance, got on record while it waited, it takes that time instead. So nothing that was on record before such a move counts as made after it. A `moved_at` that's given is kept exactly, or refused.
+- A move may be dated before the appliance was registered, or before the danger that suspended it.
+- Whether a move takes a suspension along is settled by how the appliance stands when the move is entered, whatever its `moved_at`. A danger, a qualification or a withdrawal that's entered afterward doesn't change that, whatever its date.
+- By rules 4 and 11, a pass only lifts that suspension if it was entered after the move, and made after the latest dangerous finding behind the suspension. That covers each suspended flue that the appliance has left since it was last free of one, as they stood when its moves were entered.
 - Until an appliance moves again, a late qualification can lift the suspension that it took along, and a withdrawal can bring that back.
 - A defect in its new flue doesn't call for another repair before a pass can lift that suspension.
 - A move or a handover with a bad field gets 400 even if the appliance is retired or on another flue, and `retired` comes before `wrong_flue`. An unknown `from_flue_id` is `wrong_flue`.
