@@ -60,26 +60,39 @@ pub fn standing(history: [Work], qualifications: [Qualification]) -> Standing {
   if is_after(last_repair, last_fault) { :awaiting_reinspection } else { :awaiting_repair }
 }
 
-// For each time at which an appliance brought a suspension to this flue, says if it's been lifted.
-// The move counts as the repair, so all that it takes is a later pass by a qualified sweep.
-pub fn are_lifted(moves: [Moment], history: [Work], qualifications: [Qualification]) -> List<Bool> {
-  claim result.size == moves.size
-  claim every at in 0..moves.size {
-    result[at] == is_passed_since(moves[at], history, qualifications, history.size)
+// A move that brought a suspension to this flue. `danger_at` is when the latest danger behind that
+// was found, and `entries_before` is how much of the flue's history was entered before the move.
+pub data Arrival { moved_at: Moment, danger_at: Moment?, entries_before: Int }
+
+// Says if each one's suspension has been lifted. The move counts as the repair, so it takes a later
+// pass by a qualified sweep. As for a flue, backdating can't make a pass count that was already on
+// record, or that was made before the danger.
+pub fn are_lifted(
+  arrivals: [Arrival],
+  history: [Work],
+  qualifications: [Qualification],
+) -> List<Bool> {
+  claim result.size == arrivals.size
+  claim every at in 0..arrivals.size {
+    result[at] == any pass in 0..history.size { lifts(arrivals[at], history, qualifications, pass) }
   }
 
-  var last_pass: Moment? = none
-  for at, work in history {
-    invariant every moved_at in moves {
-      is_after(last_pass, moved_at) == is_passed_since(moved_at, history, qualifications, at)
-    }
+  last_passes = last_passes_from(history, qualifications)
+  arrivals.map(arrival => {
+    is_after(last_passes[arrival.entries_before], later_of(arrival.danger_at, arrival.moved_at))
+  })
+}
 
-    if work.kind == :passed and is_qualified(work, qualifications) {
-      last_pass = later_of(last_pass, work.done_at)
-    }
+// For each place in the history, and its end, the time of the latest qualified pass from there on.
+fn last_passes_from(history: [Work], qualifications: [Qualification]) -> List<Moment?> {
+  var latest: List<Moment?> = List.filled(history.size + 1, none)
+  for at in reverse 0..history.size {
+    work = history[at]
+    counts = work.kind == :passed and is_qualified(work, qualifications)
+    latest[at] = if counts { later_of(latest[at + 1], work.done_at) } else { latest[at + 1] }
   }
 
-  moves.map(moved_at => is_after(last_pass, moved_at))
+  latest
 }
 
 fn later_of(latest: Moment?, moment: Moment) -> Moment {
@@ -159,19 +172,16 @@ spec fn is_all_cleared(history: [Work], qualifications: [Qualification], count: 
   }
 }
 
-spec fn is_passed_since(
-  moment: Moment,
-  history: [Work],
-  held: [Qualification],
-  count: Int,
-) -> Bool {
-  require 0 <= count <= history.size
+// The entry at `pass` is a qualified sweep's pass, entered after the move, and made after both the
+// move and the danger.
+spec fn lifts(arrival: Arrival, history: [Work], held: [Qualification], pass: Int) -> Bool {
+  require 0 <= pass < history.size
 
-  any pass in 0..count {
-    history[pass].kind == :passed
-      and moment < history[pass].done_at
-      and was_qualified(history[pass], held)
-  }
+  history[pass].kind == :passed
+    and was_qualified(history[pass], held)
+    and arrival.entries_before <= pass
+    and arrival.moved_at < history[pass].done_at
+    and if arrival.danger_at is some(found) { found < history[pass].done_at }
 }
 
 // ## For the loop's invariants

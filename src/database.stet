@@ -338,8 +338,7 @@ pub Migrations is db.Schema {
         create index appliance_by_move on appliance (move_id)
         """,
     ),
-    // Like standing_follows_history, this says in SQL what clearance.stet proves. It reaches the
-    // flue through the move, so that no write checks an appliance that has never been moved.
+    // carried_until_lifted has since taken this rule's place.
     db_rules.always(
       "carried_follows_history",
       "appliance",
@@ -358,5 +357,33 @@ pub Migrations is db.Schema {
       "index_inspection_by_time",
       "create index inspection_by_time on inspection (flue_id, inspected_at)",
     ),
+    // `danger_at` is when the latest danger behind a move's `carried_from` was found, and
+    // `last_inspection_id` is the new flue's last that was entered before the move. Older moves
+    // need neither, since they're dated no earlier than both. An older build would lift by
+    // `moved_at` alone, and the rule below would then refuse its inspections, so it mustn't start.
+    db.step(
+      "add_what_a_move_follows",
+      """
+        alter table move add column danger_at timestamptz,
+          add column last_inspection_id bigint references inspection
+        """,
+    ).block_rollback(),
+    // Like standing_follows_history, this says in SQL what clearance.stet proves. It reaches the
+    // flue through the move, so that no write checks an appliance that has never been moved.
+    db_rules.always(
+      "carried_until_lifted",
+      "appliance",
+      """
+        is_retired or carried_from is not distinct from (
+          select move.carried_from from move where move.id = appliance.move_id and not exists (
+            select 1 from inspection pass join qualification held on held.sweep_id = pass.sweep_id
+            where pass.flue_id = move.to_flue_id and pass.finding = 'passed'
+              and pass.inspected_at > greatest(move.moved_at, move.danger_at)
+              and (move.last_inspection_id is null or pass.id > move.last_inspection_id)
+              and pass.day between held.first_day and held.last_day
+              and (held.withdrawn_from is null or pass.day < held.withdrawn_from)))
+        """,
+    ),
+    db_rules.drop("carried_follows_history"),
   ]
 }

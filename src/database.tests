@@ -235,6 +235,43 @@ test "a database from before moves keeps every status, and its appliances can be
   })
 }
 
+test "a database from before dated moves keeps its moves' times, and every status" {
+  rows: Sql = """
+    insert into account (name, role)
+    values ('sam', 'sweep'), ('meg', 'manager'), ('rob', 'repairer');
+    insert into qualification (sweep_id, first_day, last_day) values (2, '2027-01-01', '2027-12-31');
+    insert into chimney (address, label) values ('1 Mill Lane', 'North');
+    insert into flue (chimney_id, label) values (1, 'A'), (1, 'B'), (1, 'C');
+    insert into appliance (flue_id, manager_id, label, owner)
+    values (1, 3, 'Boiler', 'Flat 1'), (1, 3, 'Stove', 'Flat 1');
+    with suspended as (update flue set standing = 'awaiting_repair' where id = 1)
+    insert into inspection (flue_id, sweep_id, finding, notes, inspected_at, day)
+    values (1, 2, 'dangerous', '', '2027-02-01T10:00:00Z', '2027-02-01');
+    with logged as (
+      insert into move
+        (appliance_id, from_flue_id, to_flue_id, repairer_id, description, moved_at, carried_from)
+      select id, 1, id + 1, 4, 'Reconnected', '2027-02-02T10:00:00Z', 1 from appliance returning *)
+    update appliance set flue_id = to_flue_id, move_id = logged.id, carried_from = 1
+    from logged where appliance_id = appliance.id;
+    with lifted as (update appliance set carried_from = null where id = 1)
+    insert into inspection (flue_id, sweep_id, finding, notes, inspected_at, day)
+    values (2, 2, 'passed', '', '2027-02-03T10:00:00Z', '2027-02-03');
+    insert into certificate (inspection_id, flue_id, appliance_id, move_id, valid_until)
+    select 2, 2, id, move_id, '2028-02-02' from appliance where id = 1
+    """
+  test_db.run(main.main, Migrations.steps[..42], settings: ["TZ=UTC"], inserts: [rows], () => {
+    (sue, carried) = (desk.add_person("sue", "sweep"), "suspended (1, reinspection)")
+    expect state_of(sue, 1) == "valid" and state_of(sue, 2) == carried
+    expect sue.client.get("/appliances/1/moves").text_at("items.0.moved_at")
+      == "2027-02-02T10:00:00.000Z"
+
+    _ = (desk.withdraw(1, "2027-02-03"), qualify(sue), desk.pass(sue, 3, "2027-02-02T10:00:00Z"))
+    expect state_of(sue, 1) == carried and state_of(sue, 2) == carried
+    _ = desk.pass(sue, 3, "2027-02-02T10:00:01Z")
+    expect state_of(sue, 2) == "uncertified"
+  })
+}
+
 fn certificate_breaks_rule(
   rule: Str,
   inspection: Int,
@@ -390,7 +427,7 @@ test "the database refuses a move that leaves a suspension behind, or a certific
 test "the database refuses to lift a carried suspension without a qualified pass, or to keep it" {
   with_server(() => {
     Building { a, b, boiler, sam, una, rob, .. } = add_building()
-    rule = "carried_follows_history"
+    rule = "carried_until_lifted"
     _ = (inspect(una, a, "dangerous"), desk.move(rob, boiler, a, b), desk.pass(una, b))
     expect breaks_rule(rule, "update appliance set carried_from = null")
     expect breaks_rule(rule, """

@@ -6,7 +6,7 @@ import sql { Row }
 import server/db { Tx }
 import server/row
 import ./access
-import ./clearance { Qualification, Standing, Work }
+import ./clearance { Arrival, Qualification, Standing, Work }
 
 // Call this before adding to a flue's history, so that its entries get their ids in the order in
 // which they're committed. It fails with 404 if there's no such flue.
@@ -27,6 +27,19 @@ pub fn last_inspected_at(edit tx: Tx, flue_ids: [Int]) -> Moment? {
   tx.one<Moment>("""
     select inspected_at from {access.all_inspections()} where flue_id = any({flue_ids})
     order by inspected_at desc limit 1
+    """)
+}
+
+pub fn last_danger_at(edit tx: Tx, flue_id: Int) -> Moment? {
+  tx.one<Moment>("""
+    select inspected_at from {access.all_inspections()}
+    where flue_id = {flue_id} and finding = 'dangerous' order by inspected_at desc limit 1
+    """)
+}
+
+pub fn last_inspection_id(edit tx: Tx, flue_id: Int) -> Int? {
+  tx.one<Int>("""
+    select id from {access.all_inspections()} where flue_id = {flue_id} order by id desc limit 1
     """)
 }
 
@@ -73,22 +86,29 @@ pub fn update_standings_under(edit tx: Tx, qualification_ids: [Int]) {
 }
 
 // An appliance's latest move, which took a suspension along.
-data Arrival is Row { appliance_id: Int, to_flue_id: Int, moved_at: Moment }
+data CarryingMove is Row {
+  appliance_id: Int,
+  to_flue_id: Int,
+  moved_at: Moment,
+  danger_at: Moment?,
+  last_inspection_id: Int?,
+}
 
 fn update_carried(edit tx: Tx, flue_ids: [Int], records: Records) {
-  arrivals = tx.all<Arrival>("""
-    select move.appliance_id, move.to_flue_id, move.moved_at
+  moves = tx.all<CarryingMove>("""
+    select move.appliance_id, move.to_flue_id, move.moved_at, move.danger_at,
+      move.last_inspection_id
     from {access.all_moves()} join {access.all_appliances()} on appliance.move_id = move.id
     where move.to_flue_id = any({flue_ids}) and move.carried_from is not null
       and not appliance.is_retired
     """)
-  if arrivals.is_empty() { return }
+  if moves.is_empty() { return }
 
   var lifted = List<Int>(), carrying = List<Int>()
-  for flue_id, here in arrivals.group_by(arrival => arrival.to_flue_id) {
-    moves = here.map(arrival => arrival.moved_at)
+  for flue_id, here in moves.group_by(move => move.to_flue_id) {
+    arrivals = here.map(move => records.arrival(move))
     history = records.history(flue_id)
-    for at, is_lifted in clearance.are_lifted(moves, history, records.qualifications) {
+    for at, is_lifted in clearance.are_lifted(arrivals, history, records.qualifications) {
       edit ids = if is_lifted { lifted } else { carrying }
       ids.push(here[at].appliance_id)
     }
@@ -105,15 +125,26 @@ fn update_carried(edit tx: Tx, flue_ids: [Int], records: Records) {
     """)
 }
 
-data WorkOnFlue is Row { flue_id: Int, work: Work }
+data WorkOnFlue is Row { id: Int, flue_id: Int, work: Work }
 
-// Some flues' histories, and the qualifications of the sweeps who inspected them.
-data Records { histories: Map<Int, List<Work>>, qualifications: List<Qualification> }
+// Some flues' histories, their entries' ids, and the qualifications of the sweeps who inspected
+// them.
+data Records {
+  histories: Map<Int, List<Work>>,
+  entry_ids: Map<Int, List<Int>>,
+  qualifications: List<Qualification>,
+}
 
 fn Records.history(self, flue_id: Int) -> [Work] { @histories.get(flue_id) else [] }
 
 fn Records.standing(self, flue_id: Int) -> Standing {
   clearance.standing(@history(flue_id), @qualifications)
+}
+
+fn Records.arrival(self, move: CarryingMove) -> Arrival {
+  ids: [Int] = @entry_ids.get(move.to_flue_id) else []
+  entries_before = ids.partition_point(id => move.last_inspection_id is some(last) and id <= last)
+  Arrival { moved_at: move.moved_at, danger_at: move.danger_at, entries_before }
 }
 
 // The flues are all read at once, since a transaction that made a trip to the database for each
@@ -132,7 +163,11 @@ fn read_records(edit tx: Tx, flue_ids: [Int]) -> Records {
       select sweep_id from {access.all_inspections()} where flue_id = any({flue_ids}))
     """)
 
-  var histories = Map<Int, List<Work>>()
-  for entry in entries { histories.get_or_insert(entry.flue_id, []).push(entry.work) }
-  Records { histories, qualifications }
+  var histories = Map<Int, List<Work>>(), entry_ids = Map<Int, List<Int>>()
+  for entry in entries {
+    histories.get_or_insert(entry.flue_id, []).push(entry.work)
+    entry_ids.get_or_insert(entry.flue_id, []).push(entry.id)
+  }
+
+  Records { histories, entry_ids, qualifications }
 }

@@ -35,11 +35,12 @@ fn list_moves(viewer: Viewer, edit tx: Tx, id: Int, paging: Paging) -> Page<Move
 }
 
 data NewMove is Json { from_flue_id: Int, to_flue_id: Int, description: Description }
-data Movable is Row { situation: Situation, last_moved_at: Moment? }
+data Movable is Row { situation: Situation, last_moved_at: Moment?, brought_danger_at: Moment? }
 
 fn find_movable(repairer: Repairer, edit tx: Tx, id: Int) -> Movable {
   error.found(tx.one<Movable>("""
-    select appliance.*, flue.standing, move.moved_at as last_moved_at
+    select appliance.*, flue.standing, move.moved_at as last_moved_at,
+      move.danger_at as brought_danger_at
     from {access.appliances_to_move(repairer)}
     join {access.flues_to_connect(repairer)} on flue.id = appliance.flue_id
     left join {access.moves_to_log(repairer)} on move.id = appliance.move_id
@@ -69,7 +70,7 @@ fn log_move(
 
   // Otherwise a danger could be answered while this runs, and the appliance still leave without it.
   flue_ids = history.lock_flues(edit tx, [from_flue_id, to_flue_id])
-  Movable { situation, last_moved_at } = find_movable(repairer, edit tx, id)
+  Movable { situation, last_moved_at, brought_danger_at } = find_movable(repairer, edit tx, id)
   destination = flue_ids.find_where(flue_id => flue_id != from_flue_id)
   _ = error.check_field("to_flue_id", destination, "must be the id of another flue")
   if situation.is_retired { fail appliances.retired() }
@@ -78,12 +79,16 @@ fn log_move(
   }
 
   carried_from = situation.taken_along()
+  danger_at = situation.danger_at(history.last_danger_at(edit tx, from_flue_id), brought_danger_at)
+  last_inspection_id = history.last_inspection_id(edit tx, to_flue_id)
   at = time_of_move(received, last_moved_at, history.last_inspected_at(edit tx, flue_ids))
   move = row.required(tx.execute_one<Move>("""
     insert into {access.moves_to_log(repairer)}
-      (appliance_id, from_flue_id, to_flue_id, repairer_id, description, moved_at, carried_from)
+      (appliance_id, from_flue_id, to_flue_id, repairer_id, description, moved_at, carried_from,
+        danger_at, last_inspection_id)
     values
-      ({id}, {from_flue_id}, {to_flue_id}, {repairer.id}, {description}, {at}, {carried_from})
+      ({id}, {from_flue_id}, {to_flue_id}, {repairer.id}, {description}, {at}, {carried_from},
+        {danger_at}, {last_inspection_id})
     returning *
     """))
   tx.must_change("""

@@ -61,6 +61,15 @@ pub fn Situation.suspension(self) -> Suspension? {
 // Returns the `carried_from` that a move would give it.
 pub fn Situation.taken_along(self) -> Int? { @suspension()?.flue_id }
 
+// Returns when the latest danger behind its suspension was found. `on_flue` is its present flue's
+// latest, and `brought` is what its last move took along.
+pub fn Situation.danger_at(self, on_flue: Moment?, brought: Moment?) -> Moment? {
+  carried = if @carried_from is none { none } else { brought }
+  if @standing == :clear { return carried }
+  found = on_flue else return carried
+  max(found, carried else found)
+}
+
 // No move by itself makes a suspended appliance fit to use, however sound the new flue is.
 pub proof fn moving_ends_no_suspension(
   before: Situation,
