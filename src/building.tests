@@ -1,6 +1,7 @@
 // The building that the tests of moving, retiring and handing over start from, and how they read
 // what a manager is told.
 import json
+import time
 import ./desk { Person, add_person, certify, connect_appliance }
 
 // Meg's boiler and Max's stove are on flue A, and Max's heater is on B. Sam has the first
@@ -45,6 +46,12 @@ pub fn add_building() -> Building {
   _ = certify(sam, old_pass_of_b, heater)
   rob = add_person("rob", "repairer")
   Building { a, b, c, boiler, stove, heater, meg, max, sam, una, rob }
+}
+
+// Returns 09:00 UTC, that many days before the scene starts.
+pub fn days_ago(days: Int) -> Text {
+  start = time.parse("2027-03-01T09:00:00Z") else panic("it's a time")
+  time.format(start - 24h * days)
 }
 
 // Returns its status and any suspension, as in "valid" or "suspended (1, repair)".

@@ -385,5 +385,15 @@ pub Migrations is db.Schema {
         """,
     ),
     db_rules.drop("carried_follows_history"),
+    // A move with no time may tie with the one that overtook it.
+    db_rules.on_insert(
+      "moved_in_order",
+      "move",
+      """
+        not exists (
+          select 1 from move
+          where appliance_id = new.appliance_id and id < new.id and moved_at > new.moved_at)
+        """,
+    ),
   ]
 }

@@ -366,6 +366,23 @@ test "the database gives an appliance another flue only by a repairer's move, wh
   })
 }
 
+test "the database refuses a move that's dated before the appliance's last" {
+  with_server(() => {
+    Building { a, b, c, rob, .. } = add_building()
+    expect desk.move(rob, 1, a, b, "2027-02-02T10:00:00Z").status() == 201
+    expect breaks_rule(
+      "moved_in_order",
+      """
+        with logged as (
+          insert into move
+            (appliance_id, from_flue_id, to_flue_id, repairer_id, description, moved_at)
+          values (1, {b}, {c}, {rob.id}, 'Reconnected', '2027-02-02T09:59:59Z') returning id)
+        update appliance set flue_id = {c}, move_id = (select id from logged) where id = 1
+        """,
+    )
+  })
+}
+
 test "the database refuses a certificate on another flue's inspection, or one from before a move" {
   with_server(() => {
     Building { a, b, boiler, rob, .. } = add_building()

@@ -96,14 +96,15 @@ pub fn certify(sweep: Person, inspection: Int, appliance: Int? = none) -> Reply 
   sweep.client.post("/inspections/{inspection}/certificates", body.finish())
 }
 
-pub fn move_body(from: Int, to: Int) -> Text {
-  flues = json.object().put("from_flue_id", from).put("to_flue_id", to)
-  flues.put("description", "Reconnected").finish()
+pub fn move_body(from: Int, to: Int, at: Str? = none) -> Text {
+  var body = json.object().put("from_flue_id", from).put("to_flue_id", to)
+  if at is some(moment) { body = body.put("moved_at", moment) }
+  body.put("description", "Reconnected").finish()
 }
 
-pub fn move(repairer: Person, appliance: Int, from: Int, to: Int) -> Reply {
+pub fn move(repairer: Person, appliance: Int, from: Int, to: Int, at: Str? = none) -> Reply {
   move_clock(1m)
-  repairer.client.post("/appliances/{appliance}/moves", move_body(from, to))
+  repairer.client.post("/appliances/{appliance}/moves", move_body(from, to, at))
 }
 
 pub fn hand_over(appliance: Int, manager: Person, owner: Str? = none, key: Str? = none) -> Reply {

@@ -9,6 +9,7 @@ import server/row_ids { Id }
 import server/verbs { Verbs }
 import ./access { Moves, Repairer, Viewer }
 import ./appliances
+import ./calendar
 import ./changes
 import ./fields { Description, Paging }
 import ./history
@@ -34,7 +35,13 @@ fn list_moves(viewer: Viewer, edit tx: Tx, id: Int, paging: Paging) -> Page<Move
   tx.page<Move>(access.moves(viewer).where("appliance_id = {id}"), "id", paging.page())
 }
 
-data NewMove is Json { from_flue_id: Int, to_flue_id: Int, description: Description }
+data NewMove is Json {
+  from_flue_id: Int,
+  to_flue_id: Int,
+  description: Description,
+  moved_at: Moment? = none,
+}
+
 data Movable is Row { situation: Situation, last_moved_at: Moment?, brought_danger_at: Moment? }
 
 fn find_movable(repairer: Repairer, edit tx: Tx, id: Int) -> Movable {
@@ -48,13 +55,34 @@ fn find_movable(repairer: Repairer, edit tx: Tx, id: Int) -> Movable {
     """))
 }
 
-// A request can be overtaken while it waits, or meet a copy whose clock is behind. Nothing that got
-// on record ahead of a move may seem to follow it.
-fn time_of_move(received: Moment, last_moved_at: Moment?, last_inspected_at: Moment?) -> Moment {
-  claim received <= result
-  claim if last_moved_at is some(moment) { moment <= result }
-  claim if last_inspected_at is some(moment) { moment <= result }
-  claim result == received or some(result) == last_moved_at or some(result) == last_inspected_at
+fn time_of_move(
+  given: Moment?,
+  received: Moment,
+  last_moved_at: Moment?,
+  last_inspected_at: Moment?,
+) -> Moment {
+  // A time that's given is kept, unless it's no later than the last move's.
+  claim fails == (given is some(moment) and last_moved_at is some(last) and moment <= last)
+  claim if succeeds and given is some(moment) { result == moment }
+
+  // No move comes before the last.
+  claim if succeeds and last_moved_at is some(moment) { moment <= result }
+
+  // A request can be overtaken while it waits, or meet a copy whose clock is behind. Nothing that
+  // got on record ahead of a move with no time may seem to follow it.
+  claim if succeeds and given is none {
+    received <= result
+      and (result == received or some(result) == last_moved_at or some(result) == last_inspected_at)
+      and if last_inspected_at is some(moment) { moment <= result }
+  }
+
+  if given is some(moment) {
+    if last_moved_at is some(last) and moment <= last {
+      fail error.conflict("it isn't later than the appliance's last move", code: "out_of_order")
+    }
+
+    return moment
+  }
 
   max(received, max(last_moved_at else received, last_inspected_at else received))
 }
@@ -66,13 +94,14 @@ fn log_move(
   id: Int,
   new: NewMove,
 ) -> Created<Move> {
-  NewMove { from_flue_id, to_flue_id, description } = new
+  NewMove { from_flue_id, to_flue_id, description, moved_at } = new
 
   // Otherwise a danger could be answered while this runs, and the appliance still leave without it.
   flue_ids = history.lock_flues(edit tx, [from_flue_id, to_flue_id])
   Movable { situation, last_moved_at, brought_danger_at } = find_movable(repairer, edit tx, id)
   destination = flue_ids.find_where(flue_id => flue_id != from_flue_id)
   _ = error.check_field("to_flue_id", destination, "must be the id of another flue")
+  given = moved_at.map(moment => calendar.time_of_work("moved_at", moment, received))
   if situation.is_retired { fail appliances.retired() }
   if situation.flue_id != from_flue_id {
     fail error.conflict("the appliance isn't on that flue", code: "wrong_flue")
@@ -81,7 +110,7 @@ fn log_move(
   carried_from = situation.taken_along()
   danger_at = situation.danger_at(history.last_danger_at(edit tx, from_flue_id), brought_danger_at)
   last_inspection_id = history.last_inspection_id(edit tx, to_flue_id)
-  at = time_of_move(received, last_moved_at, history.last_inspected_at(edit tx, flue_ids))
+  at = time_of_move(given, received, last_moved_at, history.last_inspected_at(edit tx, flue_ids))
   move = row.required(tx.execute_one<Move>("""
     insert into {access.moves_to_log(repairer)}
       (appliance_id, from_flue_id, to_flue_id, repairer_id, description, moved_at, carried_from,

@@ -1,8 +1,8 @@
 import keys
 import server/scenarios
 import ./building {
-  Building, add_building, certificate_of_b, certificate_of_boiler, certificate_status, ids_at,
-  old_pass_of_a, old_pass_of_b, state_of,
+  Building, add_building, certificate_of_b, certificate_of_boiler, certificate_status, days_ago,
+  ids_at, old_pass_of_a, old_pass_of_b, state_of,
 }
 import ./desk { certify, conflict, inspect, move, pass, with_server }
 
@@ -176,5 +176,112 @@ test "an appliance that moves on from a second suspended flue names that one" {
     _ = (inspect(sam, b, "dangerous"), move(rob, boiler, b, c))
     expect state_of(meg, boiler) == "suspended ({b}, reinspection)"
     expect desk.retire(boiler).status() == 200 and state_of(meg, boiler) == "retired"
+  })
+}
+
+// ## Moves that give their time
+
+test "a certificate can rest on a pass that was entered before the move, but made after it" {
+  with_server(() => {
+    Building { a, b, boiler, meg, sam, rob, .. } = add_building()
+    passed = pass(sam, b, days_ago(2))
+    moved = move(rob, boiler, a, b, "2027-02-26T11:00:00+02:00")
+    expect moved.status() == 201 and moved.text_at("moved_at") == "2027-02-26T09:00:00.000Z"
+    expect meg.client.get("/appliances/{boiler}/moves").json_at("items") == "[{moved.body}]"
+    expect state_of(meg, boiler) == "uncertified"
+    expect certificate_status(meg, certificate_of_boiler) == "ended"
+
+    expect certify(sam, passed, boiler).status() == 201 and state_of(meg, boiler) == "valid"
+    expect meg.client.get("/appliances/{boiler}").text_at("valid_until") == "2028-02-26"
+  })
+}
+
+test "a pass is before a move that's dated at the very same moment, or that gives no time" {
+  with_server(() => {
+    Building { a, b, boiler, sam, rob, .. } = add_building()
+    passed = pass(sam, b, days_ago(2))
+    expect move(rob, boiler, a, b, each(some(days_ago(2)), none)).status() == 201
+    expect conflict(certify(sam, passed, boiler)) == "before_move"
+  })
+}
+
+test "a move that's dated ahead, or whose time can't be read, gets 400 before any 409" {
+  with_server(() => {
+    Building { a, b, c, boiler, stove, meg, rob, .. } = add_building()
+    _ = desk.retire(stove)
+    for at in ["2027-03-01T10:04:00Z", "9999-12-31T23:59:59Z", "Monday", ""] {
+      for (appliance, from) in [(boiler, a), (boiler, c), (stove, a)] {
+        refused = move(rob, appliance, from, b, at)
+        expect refused.status() == 400 and refused.text_at("field") == "moved_at"
+      }
+    }
+
+    expect meg.client.get("/appliances/{boiler}").int_at("flue.id") == a
+    expect state_of(meg, boiler) == "valid" and ids_at(meg, "/appliances/{boiler}/moves").is_empty()
+  })
+}
+
+test "a move has to be later than the appliance's last, and that's the last refusal" {
+  with_server(() => {
+    Building { a, b, c, boiler, stove, meg, rob, .. } = add_building()
+    first = move(rob, boiler, a, b, days_ago(5))
+    for days in [6, 5] {
+      expect conflict(move(rob, boiler, b, c, days_ago(days))) == "out_of_order"
+    }
+
+    expect conflict(move(rob, boiler, a, c, days_ago(6))) == "wrong_flue"
+    expect move(rob, boiler, b, 99, days_ago(6)).text_at("field") == "to_flue_id"
+    expect move(rob, stove, a, b, days_ago(6)).status() == 201
+
+    second = move(rob, boiler, b, c, days_ago(4))
+    expect second.status() == 201
+    expect meg.client.get("/appliances/{boiler}/moves").json_at("items")
+      == "[{first.body},{second.body}]"
+
+    _ = desk.retire(boiler)
+    expect conflict(move(rob, boiler, c, a, days_ago(6))) == "retired"
+  })
+}
+
+test "a carried suspension is lifted by a qualified pass from after the time that the move gave" {
+  with_server(() => {
+    Building { a, b, boiler, meg, sam, una, rob, .. } = add_building()
+    carried = "suspended ({a}, reinspection)"
+    _ = (inspect(sam, a, "dangerous", days_ago(10)), move(rob, boiler, a, b, days_ago(5)))
+    expect state_of(meg, boiler) == carried
+    _ = pass(sam, b, days_ago(6))
+    expect state_of(meg, boiler) == carried
+    _ = pass(una, b, days_ago(4))
+    expect state_of(meg, boiler) == carried
+
+    passed = pass(sam, b, days_ago(3))
+    expect state_of(meg, boiler) == "uncertified"
+    expect certify(sam, passed, boiler).status() == 201 and state_of(meg, boiler) == "valid"
+    expect meg.client.get("/appliances/{boiler}").text_at("valid_until") == "2028-02-25"
+  })
+}
+
+test "a backdated move ends a certificate that was issued since, and its retry is done once" {
+  with_server(() => {
+    Building { a, b, boiler, meg, sam, rob, .. } = add_building()
+    renewed = certify(sam, pass(sam, a, days_ago(1)), boiler).int_at("id")
+    first = move(rob.with_key("m"), boiler, a, b, days_ago(3))
+    for id in [certificate_of_boiler, renewed] { expect certificate_status(meg, id) == "ended" }
+    expect state_of(meg, boiler) == "uncertified"
+
+    again = move(rob.with_key("m"), boiler, a, b, days_ago(3))
+    expect again.status() == 201 and again.body == first.body
+    expect ids_at(meg, "/appliances/{boiler}/moves") == [first.int_at("id")]
+  })
+}
+
+test "backdated moves away and back neither revive a certificate nor free its inspection" {
+  with_server(() => {
+    Building { a, b, boiler, meg, sam, rob, .. } = add_building()
+    expect move(rob, boiler, a, b, "0001-01-01T00:00:00Z").status() == 201
+    expect move(rob, boiler, b, a, days_ago(40)).status() == 201
+    expect conflict(certify(sam, old_pass_of_a, boiler)) == "already_certified"
+    expect certificate_status(meg, certificate_of_boiler) == "ended"
+    expect state_of(meg, boiler) == "uncertified"
   })
 }
