@@ -8,7 +8,7 @@ import server/db
 import server/request_search
 import server/scenarios { Reply, checkpoint, wait }
 import server/test_db
-import ./building { Building, add_building, state_of }
+import ./building { Building, add_building, days_ago, state_of }
 import ./desk { Person, Site, add_person, add_site, admin, inspect, qualify, repair, with_server }
 
 with scenarios
@@ -156,8 +156,8 @@ fn race(first: fn() -> Reply, second: fn() -> Reply) -> List<Reply> {
 }
 
 // Unlike `desk.move`, this leaves the clock alone.
-fn move_boiler(site: Building, to: Int) -> Reply {
-  site.rob.client.post("/appliances/{site.boiler}/moves", desk.move_body(site.a, to))
+fn move_boiler(site: Building, to: Int, at: Str? = none) -> Reply {
+  site.rob.client.post("/appliances/{site.boiler}/moves", desk.move_body(site.a, to, at))
 }
 
 test "of two moves from the same flue at once, one is refused" {
@@ -196,6 +196,35 @@ test "a pass that races a move lifts its suspension just when it's dated after i
     passed_at = json.decode<Moment>(replies[1].json_at("inspection.inspected_at"))
     expect state_of(site.meg, site.boiler)
       == if moved_at < passed_at { "uncertified" } else { "suspended (1, reinspection)" }
+  })
+}
+
+test "a backdated move that races the one before it never gets on record out of order" {
+  with_server(() => {
+    site = add_building()
+    path = "/appliances/{site.boiler}/moves"
+    replies = race(
+      () => move_boiler(site, site.b, days_ago(5)),
+      () => site.rob.client.post(path, desk.move_body(site.b, site.c, days_ago(6))),
+    )
+    expect replies[0].status() == 201 and desk.conflict(replies[1]) is "wrong_flue" | "out_of_order"
+    expect building.ids_at(site.meg, path).size == 1
+  })
+}
+
+test "a pass that races a backdated move lifts its suspension just when it's entered after it" {
+  with_server(() => {
+    site = add_building()
+    _ = inspect(site.sam, site.a, "dangerous", days_ago(10))
+    replies = race(
+      () => move_boiler(site, site.b, days_ago(5)),
+      () => site.sam.client.post("/flues/{site.b}/inspections", `{"finding":"passed"}`),
+    )
+    expect replies.map(reply => reply.status()) == [201, 201]
+    followed = test_db.rows("select last_inspection_id from move")
+    is_move_first = followed == [[some("{building.old_pass_of_b}")]]
+    expect state_of(site.meg, site.boiler)
+      == if is_move_first { "uncertified" } else { "suspended (1, reinspection)" }
   })
 }
 
@@ -254,7 +283,8 @@ fn set_up_building(name: Str) -> Customer {
   _ = (inspect(sweep, flue, "dangerous"), repair(repairer, flue), desk.pass(sweep, flue))
   _ = desk.connect_appliance(flue, manager, owner: name)
   spare_flue = desk.add_flue(desk.add_chimney("{name} Lodge"), "{name}'s spare flue")
-  _ = (desk.move(repairer, boiler, flue, spare_flue), desk.move(repairer, boiler, spare_flue, flue))
+  _ = desk.move(repairer, boiler, flue, spare_flue, days_ago(1))
+  _ = desk.move(repairer, boiler, spare_flue, flue)
   _ = desk.certify(sweep, desk.pass(sweep, flue), boiler)
   _ = desk.hand_over(boiler, manager, owner: "{name}'s heir")
   _ = desk.retire(desk.connect_appliance(flue, manager, owner: name))

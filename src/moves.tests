@@ -285,3 +285,60 @@ test "backdated moves away and back neither revive a certificate nor free its in
     expect state_of(meg, boiler) == "uncertified"
   })
 }
+
+test "entering a move lifts no suspension, though a later pass does once it's entered again" {
+  with_server(() => {
+    Building { a, b, boiler, meg, sam, una, rob, .. } = add_building()
+    carried = "suspended ({a}, reinspection)"
+    _ = inspect(sam, a, "dangerous", days_ago(10))
+    passed = pass(sam, b, days_ago(2))
+    expect move(rob, boiler, a, b, days_ago(each(3, 40))).status() == 201
+    expect state_of(meg, boiler) == carried
+    expect conflict(certify(sam, passed, boiler)) == "appliance_suspended"
+
+    // Each of these has the desk work the suspension out afresh.
+    _ = (desk.repair(rob, b), pass(una, b, days_ago(2)), desk.qualify(sam))
+    expect state_of(meg, boiler) == carried
+
+    expect certify(sam, pass(sam, b, days_ago(2)), boiler).status() == 201
+    expect state_of(meg, boiler) == "valid"
+  })
+}
+
+test "a pass from before the latest danger lifts nothing, however early the move is dated" {
+  with_server(() => {
+    Building { a, b, boiler, meg, sam, rob, .. } = add_building()
+    for days in [2, 10] { _ = inspect(sam, a, "dangerous", days_ago(days)) }
+    expect move(rob, boiler, a, b, days_ago(each(5, 40))).status() == 201
+    for days in [3, 2] {
+      expect conflict(certify(sam, pass(sam, b, days_ago(days)), boiler)) == "appliance_suspended"
+      expect state_of(meg, boiler) == "suspended ({a}, reinspection)"
+    }
+
+    // A danger that's entered after the move doesn't reach the appliance.
+    _ = (inspect(sam, a, "dangerous"), pass(sam, b, days_ago(1)))
+    expect state_of(meg, boiler) == "uncertified"
+  })
+}
+
+test "nor does it after a further move, even from a flue that has an earlier danger" {
+  is_b_dangerous = each(false, true)
+  with_server(() => {
+    Building { a, b, c, boiler, meg, sam, rob, .. } = add_building()
+    _ = (inspect(sam, a, "dangerous", days_ago(2)), move(rob, boiler, a, b, days_ago(6)))
+    if is_b_dangerous { _ = inspect(sam, b, "dangerous", days_ago(10)) }
+    _ = (move(rob, boiler, b, c, days_ago(5)), pass(sam, c, days_ago(3)))
+    expect state_of(meg, boiler) == "suspended ({if is_b_dangerous { b } else { a }}, reinspection)"
+    _ = pass(sam, c, days_ago(1))
+    expect state_of(meg, boiler) == "uncertified"
+  })
+}
+
+test "a backdated move takes along no suspension that was cleared before it was entered" {
+  with_server(() => {
+    Building { a, b, boiler, meg, sam, rob, .. } = add_building()
+    _ = (inspect(sam, a, "dangerous", days_ago(10)), desk.repair(rob, a), pass(sam, a))
+    expect move(rob, boiler, a, b, days_ago(5)).status() == 201
+    expect state_of(meg, boiler) == "uncertified"
+  })
+}
