@@ -41,6 +41,7 @@ type Step =
   | certify(back: Back, appliance: Appliance?)
   | pass_now(flue: Which, sweep: Which)
   | move(appliance: Appliance, to: Which)
+  | move_on(appliance: Appliance, to: Which, day: Day, hour: Hour)
   | retire(appliance: Appliance)
   | hand_over(appliance: Appliance, manager: Which)
   | skip_to_next_year(day: Day, is_evening: Bool)
@@ -49,13 +50,16 @@ type Steps = List<Step> where it.size <= 20
 
 // ## The model
 
-// `brought` is the id of the flue that its suspension named just before its latest move.
+// `brought` is the id of the flue that its suspension named just before its latest move, and
+// `dangers` are the times of the findings behind that. `entries_before` were on record by then.
 data Installed {
   flue: Int,
   manager: Int,
   is_retired: Bool = false,
   move_time: Int = 0,
   brought: Int? = none,
+  dangers: List<Int> = [],
+  entries_before: Int = 0,
 }
 
 // These are in the order of their ids. The managers share the first flue.
@@ -151,15 +155,21 @@ fn last_valid_day(basis: Entry) -> Text {
   if basis.day == 1 { "2028-01-31" } else { "2028-02-0{basis.day - 1}" }
 }
 
+fn Model.is_lifted(self, one: Installed) -> Bool {
+  @entries[one.entries_before..].any(entry => {
+    is_later = entry.time > one.move_time and one.dangers.all(found => entry.time > found)
+    entry.flue == one.flue and is_later and @is_qualified_pass(entry)
+  })
+}
+
 fn Model.suspension(self, appliance: Int) -> Suspension? {
-  Installed { flue, is_retired, move_time, brought, .. } = @appliances[appliance]
+  Installed { flue, is_retired, brought, .. } = @appliances[appliance]
   if is_retired { return none }
   if @standing(flue).strip_prefix("awaiting_") is some(next) {
     return Suspension { flue_id: flue + 1, next }
   }
 
-  since = @entries.filter(entry => entry.flue == flue and entry.time > move_time)
-  if since.any(entry => @is_qualified_pass(entry)) { return none }
+  if @is_lifted(@appliances[appliance]) { return none }
   Suspension { flue_id: try brought, next: "reinspection" }
 }
 
@@ -170,12 +180,32 @@ fn Model.end_certificates(edit self, appliance: Int) {
 }
 
 // Returns the code of any refusal.
-fn Model.move(edit self, appliance: Int, to: Int) -> Text? {
+fn Model.move(edit self, appliance: Int, to: Int, move_time: Int) -> Text? {
   before = @appliances[appliance]
   if before.is_retired { return "retired" }
   if before.flue == to { return "wrong_flue" }
-  brought = @suspension(appliance)?.flue_id
-  @appliances[appliance] = Installed { ..before, flue: to, move_time: @now(), brought }
+  if move_time <= before.move_time { return "out_of_order" }
+
+  var dangers = List<Int>()
+  if not @is_lifted(before) { dangers += before.dangers }
+  if @standing(before.flue) != "clear" {
+    for entry in @entries {
+      if entry.flue == before.flue and entry.finding is some(:dangerous) {
+        dangers.push(entry.time)
+      }
+    }
+  }
+
+  (brought, entries_before) = (@suspension(appliance)?.flue_id, @entries.size)
+  @appliances[appliance] = Installed {
+    ..before,
+    flue: to,
+    move_time,
+    brought,
+    dangers,
+    entries_before,
+  }
+
   @end_certificates(appliance)
   none
 }
@@ -359,9 +389,10 @@ fn Scene.send(self, step: Step, edit model: Model) {
       if inspections.reversed().get(back) is some(basis) { @certify(basis, appliance, edit model) }
     }
     :pass_now(flue, sweep) => @send(:inspect(flue, sweep, :passed, scene_day, :noon), edit model)
-    :move(at, to) => {
-      reply = desk.move(@repairer, at + 1, from: 2 - to, to: to + 1)
-      refusal = model.move(at, to)
+    :move(at, to) => @send(:move_on(at, to, scene_day, :noon), edit model)
+    :move_on(at, to, day, hour) => {
+      reply = desk.move(@repairer, at + 1, from: 2 - to, to: to + 1, at: @moment(day, hour))
+      refusal = model.move(at, to, model.time_of(day, hour))
       expect is_answered(reply, 201, refusal)
     }
     :retire(at) => {
@@ -491,6 +522,26 @@ test "it agrees on from a suspended appliance's move" (head_start: HeadStart, st
     :qualify(1, scene_day, scene_day),
   ]
   agrees_with_model(:seattle, remedy[..3 + head_start] + steps)
+}
+
+test "it agrees on from moves that are dated before the danger" (
+  head_start: HeadStart,
+  steps: Steps,
+) {
+  set_time_limit(5m)
+  paperwork: List<Step> = [
+    :qualify(0, 1, scene_day),
+    :inspect(0, 1, :dangerous, 4, :noon),
+    :inspect(1, 0, :passed, 5, :noon),
+    :move_on(0, 1, 2, :last),
+    :inspect(1, 0, :passed, 4, :noon),
+    :move_on(2, 0, 1, :noon),
+    :move_on(2, 1, 3, :first),
+    :inspect(1, 0, :passed, 5, :noon),
+    :move_on(1, 1, 4, :last),
+    :certify(1, 0),
+  ]
+  agrees_with_model(:tokyo, paperwork[..3 + head_start] + steps)
 }
 
 test "work on one day goes by its time, and a qualification by the local day" {
