@@ -272,7 +272,7 @@ test "whatever fails, a danger and its suspension are saved together, and once" 
 }
 
 // A manager's building, whose flue has been certified, found dangerous, repaired and cleared.
-fn set_up_building(name: Str) -> Customer {
+fn set_up_building(name: Str, first_moved_at: Str?) -> Customer {
   manager = add_person(name, "manager")
   (sweep, repairer) = (add_person("sam", "sweep"), add_person("rob", "repairer"))
   flue = desk.add_flue(desk.add_chimney("{name} House"), "{name}'s flue")
@@ -283,7 +283,7 @@ fn set_up_building(name: Str) -> Customer {
   _ = (inspect(sweep, flue, "dangerous"), repair(repairer, flue), desk.pass(sweep, flue))
   _ = desk.connect_appliance(flue, manager, owner: name)
   spare_flue = desk.add_flue(desk.add_chimney("{name} Lodge"), "{name}'s spare flue")
-  _ = desk.move(repairer, boiler, flue, spare_flue, days_ago(1))
+  _ = desk.move(repairer, boiler, flue, spare_flue, first_moved_at)
   _ = desk.move(repairer, boiler, spare_flue, flue)
   _ = desk.certify(sweep, desk.pass(sweep, flue), boiler)
   _ = desk.hand_over(boiler, manager, owner: "{name}'s heir")
@@ -310,15 +310,16 @@ fn set_up_building(name: Str) -> Customer {
   }
 }
 
-// This finds each route by itself, including any that's added later.
+// This finds each route by itself, including any that's added later. Its moves give no time,
+// since one that does only works once, and so couldn't be tried against `never_changes`.
 test "each route keeps managers apart, and each role to its own records" {
   set_time_limit(10m)
-  access_test.run(with_server, set_up_building, read_rows: test_db.rows)
+  access_test.run(with_server, name => set_up_building(name, none), read_rows: test_db.rows)
 }
 
 // The search sends its requests as a customer's people, so here those are everyone.
 fn set_up_everyone(name: Str) -> Customer {
-  building = set_up_building(name)
+  building = set_up_building(name, days_ago(1))
   Customer { people: building.staff + building.people }
 }
 

@@ -76,6 +76,7 @@ test "a move takes a repairer, the appliance's flue and another, and a retry end
     Building { a, b, c, boiler, meg, sam, rob, .. } = add_building()
     for person in [desk.add_person("ada", "admin"), sam, meg] {
       expect move(person, boiler, a, b).status() == 403
+      expect move(person, boiler, a, b, days_ago(1)).status() == 403
     }
 
     for from in [b, 99] { expect conflict(move(rob, boiler, from, c)) == "wrong_flue" }
