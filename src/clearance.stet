@@ -85,8 +85,16 @@ pub fn are_lifted(
 
 // For each place in the history, and its end, the time of the latest qualified pass from there on.
 fn last_passes_from(history: [Work], qualifications: [Qualification]) -> List<Moment?> {
+  claim result.size == history.size + 1
+  claim every from in 0..result.size { is_latest_pass(result[from], history, qualifications, from) }
+
   var latest: List<Moment?> = List.filled(history.size + 1, none)
   for at in reverse 0..history.size {
+    invariant latest.size == history.size + 1
+    invariant every from in at..latest.size {
+      is_latest_pass(latest[from], history, qualifications, from)
+    }
+
     work = history[at]
     counts = work.kind == :passed and is_qualified(work, qualifications)
     latest[at] = if counts { later_of(latest[at + 1], work.done_at) } else { latest[at + 1] }
@@ -184,7 +192,7 @@ spec fn lifts(arrival: Arrival, history: [Work], held: [Qualification], pass: In
     and if arrival.danger_at is some(found) { found < history[pass].done_at }
 }
 
-// ## For the loop's invariants
+// ## For the loops' invariants
 
 spec fn is_latest_fault(latest: Moment?, history: [Work], count: Int) -> Bool {
   require 0 <= count <= history.size
@@ -203,6 +211,23 @@ spec fn is_latest_repair(latest: Moment?, history: [Work], count: Int) -> Bool {
   (any i in 0..count { history[i].kind == :repair and history[i].done_at == moment })
     and every i in 0..count {
       if history[i].kind == :repair { history[i].done_at <= moment }
+    }
+}
+
+spec fn is_qualified_pass(work: Work, held: [Qualification]) -> Bool {
+  work.kind == :passed and was_qualified(work, held)
+}
+
+spec fn is_latest_pass(latest: Moment?, history: [Work], held: [Qualification], from: Int) -> Bool {
+  require 0 <= from <= history.size
+
+  moment = latest
+    else return every i in from..history.size { not is_qualified_pass(history[i], held) }
+  (any i in from..history.size {
+    is_qualified_pass(history[i], held) and history[i].done_at == moment
+  })
+    and every i in from..history.size {
+      if is_qualified_pass(history[i], held) { history[i].done_at <= moment }
     }
 }
 
@@ -241,6 +266,28 @@ pub proof fn new_danger_suspends(history: [Work], held: [Qualification]) {
   claim if history.last() is some(work) and work.kind == :dangerous {
     standing(history, held) != :clear
   }
+}
+
+// Entering a move never lifts the suspension that it takes along, whatever its date.
+pub proof fn entering_a_move_lifts_nothing(
+  arrival: Arrival,
+  history: [Work],
+  held: [Qualification],
+) {
+  require arrival.entries_before == history.size
+
+  claim if are_lifted([arrival], history, held) returns lifted { not lifted[0] }
+}
+
+// Nor does any work from before the danger, however the move is dated and whenever it's entered.
+pub proof fn work_before_the_danger_lifts_nothing(
+  arrival: Arrival,
+  history: [Work],
+  held: [Qualification],
+) {
+  require arrival.danger_at is some(found) and every work in history { work.done_at <= found }
+
+  claim if are_lifted([arrival], history, held) returns lifted { not lifted[0] }
 }
 
 // Taking days away from any sweeps, as a withdrawal does, never clears a flue.

@@ -94,6 +94,11 @@ fn log_move(
   id: Int,
   new: NewMove,
 ) -> Created<Move> {
+  // No time that's dated ahead gets as far as dating a move.
+  claim before time_of_move(asked, _, _, _) {
+    asked == new.moved_at and if asked is some(moment) { moment <= received }
+  }
+
   NewMove { from_flue_id, to_flue_id, description, moved_at } = new
 
   // Otherwise a danger could be answered while this runs, and the appliance still leave without it.

@@ -64,6 +64,16 @@ pub fn Situation.taken_along(self) -> Int? { @suspension()?.flue_id }
 // Returns when the latest danger behind its suspension was found. `on_flue` is its present flue's
 // latest, and `brought` is what its last move took along.
 pub fn Situation.danger_at(self, on_flue: Moment?, brought: Moment?) -> Moment? {
+  // It forgets no danger that still suspends the appliance, and keeps no other.
+  claim if @standing != :clear and on_flue is some(found) { result is some(at) and found <= at }
+  claim if @carried_from is not none and brought is some(found) {
+    result is some(at) and found <= at
+  }
+
+  claim result is none
+    or (@standing != :clear and result == on_flue)
+    or (@carried_from is not none and result == brought)
+
   carried = if @carried_from is none { none } else { brought }
   if @standing == :clear { return carried }
   found = on_flue else return carried
