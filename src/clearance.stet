@@ -90,7 +90,7 @@ fn last_passes_from(history: [Work], qualifications: [Qualification]) -> List<Mo
 
   var latest: List<Moment?> = List.filled(history.size + 1, none)
   for at in reverse 0..history.size {
-    invariant latest.size == history.size + 1
+    // The list is right from here to its end.
     invariant every from in at..latest.size {
       is_latest_pass(latest[from], history, qualifications, from)
     }
