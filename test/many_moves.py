@@ -50,12 +50,20 @@ with server():
         timed("inspecting a crowded flue", lambda: call(sweep, "/flues/2/inspections", {"finding": finding}))
     assert suspended() == 2000
 
-    def move(ends, description=text(10_000), status=None):
-        body = {"from_flue_id": ends[0], "to_flue_id": ends[1], "description": description}
+    def move(ends, description=text(10_000), status=None, **more):
+        body = {"from_flue_id": ends[0], "to_flue_id": ends[1], "description": description, **more}
         return call(repairer, "/appliances/1/moves", body, status=status)
 
     move((2, 3), "a" * 10_001, status=400)
-    moves = timed("100 moves", lambda: [move(ends) for ends in [(2, 3), (3, 2)] * 50])
+    trips = [(2, 3), (3, 2)] * 50
+    moves = timed("100 dated moves", lambda: [
+        move(ends, moved_at=f"2020-01-02T12:00:00.{n:06}Z") for n, ends in enumerate(trips)])
+
+    # Times are kept to the microsecond, so this one would tie with the last.
+    tied = move((2, 3), moved_at="2020-01-02T12:00:00.000099400Z", status=409)
+    assert tied["code"] == "out_of_order"
+    moves += timed("100 moves", lambda: [move(ends) for ends in trips])
+    assert move((2, 3), moved_at=moves[-1]["moved_at"], status=409)["code"] == "out_of_order"
     listed = timed("the largest page", lambda: every_item(manager, "/appliances/1/moves?limit=100"))
     assert listed[0]["from_flue_id"] == 1 and listed[1:] == moves
 
