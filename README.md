@@ -11,7 +11,7 @@ Postgres 14 or later has to be installed. This builds the server and runs it on 
 
 `stet release` builds one for production, which needs `DATABASE_URL` too. Several copies can share a database. Give them all the same `TZ`, such as Europe/Berlin, since that decides which day work was done on. `HOST`, `PORT` and `HOSTS` say where it listens, and which names it answers to.
 
-Stop every copy from before moves and retirements when you upgrade, since it would show an ended certificate as valid. Such a build won't start on the upgraded database.
+Stop every copy from before a move could give its time when you upgrade, since it has the old rule for lifting a suspension, and may fail to record an inspection. Such a build won't start on the upgraded database.
 
 In another shell that has the same `ADMIN_TOKEN`, on an empty database:
 
@@ -56,7 +56,7 @@ Each takes a bearer token. *Workers* are sweeps, repairers and administrators. *
 | `GET /flues/:id/inspections`, `/flues/:id/repairs` | workers | |
 | `POST /inspections/:id/certificates` | the sweep who made it | `appliance_id?`. Without one, it certifies the flue |
 | `GET /appliances`, `/appliances/:id` | viewers | `suspended?` and `retired?` (`true` or `false`), `flue_id?` |
-| `POST /appliances/:id/moves` | repairer | `from_flue_id`, `to_flue_id`, `description` |
+| `POST /appliances/:id/moves` | repairer | `from_flue_id`, `to_flue_id`, `description`, `moved_at?` |
 | `GET /appliances/:id/moves` | viewers | Oldest first |
 | `POST /appliances/:id/retirement` | admin | |
 | `POST /appliances/:id/handover` | admin | `manager_id`, `owner?` |
@@ -67,11 +67,13 @@ Each takes a bearer token. *Workers* are sweeps, repairers and administrators. *
 - An appliance's or a certificate's `status` is `valid`, `suspended` or `expired`. An appliance may also be `uncertified` or `retired`, and a certificate `ended`. A certificate lasts 365 days, counting the day of its inspection.
 - An appliance's `suspension` is null unless it's suspended, and then has `flue_id` and `next` (`repair` or `reinspection`). They're its present flue's if that's suspended. Otherwise they're the flue that `suspension` named just before its latest move, and `reinspection`, which has to be of its present flue.
 - A move gets 409 `wrong_flue` unless the appliance is on `from_flue_id`. It ends the appliance's certificates for good, and a new one gets 409 `before_move` unless its inspection was made after the latest move.
+- A move's `moved_at` is the time that `before_move` goes by, so the inspection may have been entered first. It has to be later than the appliance's previous move, or gets 409 `out_of_order`, after any other refusal. Certificates that were issued since `moved_at` end too.
 - A suspended appliance takes its suspension along when it's moved, until a qualified sweep passes its present flue after its latest move. Until then, certifying it gets 409 `appliance_suspended`.
+- That pass also has to be made after the danger, and entered after the move. So if a suspended appliance's move is entered late, and its new flue's pass is already on record, the sweep enters that pass again with the same `inspected_at`.
 - Retiring an appliance ends its certificates too. It's then listed only with `retired=true`, and moving, handing over, certifying or retiring it gets 409 `retired`.
 - A retirement or a handover replies with the appliance. Its retry shows that as it is now.
 - Times are RFC 3339. Work that's sent with no time counts as done when the desk receives it, so give the time when you enter it late.
-- A `dangerous` or `defective` finding that's dated ahead, by any amount, is recorded as if it had given no time. A pass or a repair that's dated ahead gets 400, and so does a time that can't be read.
+- A `dangerous` or `defective` finding that's dated ahead, by any amount, is recorded as if it had given no time. A pass, a repair or a move that's dated ahead gets 400, and so does a time that can't be read.
 - To strike a sweep off, send a withdrawal with `"all": true`, which withdraws every qualification that they have on record. Without it, just the named one is withdrawn, which is how a mistaken entry is corrected.
 - The reply to a withdrawal is the named qualification, with `others`. Those are the ids, lowest first, of that sweep's other qualifications that still count on some day on or after the `from` that was sent.
 - A list has up to 100 `items`. If it has a `next`, pass that as `after` to get more.
@@ -89,18 +91,18 @@ A *fault* is a `defective` or a `dangerous` finding.
 - A dangerous finding that has just been entered always suspends the flue, whatever its date.
 - Entering a repair or a fault never clears the flue, and nor does taking days off a qualification.
 - If all of a sweep's qualifications are withdrawn from a day, a flue that has had a danger is only clear by a later pass of someone else's, or by one from before that day.
-- A suspension that an appliance brought to the flue is lifted just when there's a pass from after the move, by a sweep who was qualified on that day.
+- A suspension that an appliance brought to the flue is lifted just when there's a pass that was entered after the move, and made after both the move and the danger, by a sweep who was qualified on that day. So neither entering a move nor work from before the danger lifts one. Finding the danger, and which entries came before the move, is only tested.
 
 **Proved,** for any qualification:
 - The rule that picks a withdrawal's `others` takes it just when it still counts on some day on or after `from`. Finding the sweep's qualifications, and their order, are only tested.
 
 **Proved,** for any time that can be read:
 - The rule that dates an inspection refuses no fault, and refuses a pass just when it's dated ahead. It keeps a time that has already come, and otherwise gives the time when the request was received. The rule that dates a repair never gives a later one than that.
-- The rule that dates a move gives the latest of its receipt, the appliance's last move and the two flues' last inspection. Finding those is only tested.
+- The route passes the rule that dates a move the `moved_at` that was sent, and never one that's later than its receipt. That rule keeps it, and refuses it just when it's no later than the appliance's last move. With no `moved_at`, it gives the latest of its receipt, the appliance's last move and the two flues' last inspection. Finding those is only tested.
 
 **Proved,** for any standing of a flue:
 - An appliance has a `suspension` just when it isn't retired, and its flue isn't clear or it carries one. Its present flue's comes first.
-- The rule for what a move takes along leaves a suspended appliance suspended, on any flue.
+- The rule for what a move takes along leaves a suspended appliance suspended, on any flue. The danger that it takes along is the later of its flue's, if that's suspended, and of one that it still carries.
 - The rule for issuing allows a certificate just when the inspection passed and is the latest, the flue is clear, and the 365 days haven't run out. No route issues one unless it has found all of that, of the caller's own inspection. The statement that finds it is only tested.
 - Nor does any route certify an appliance unless it has found that it isn't retired, carries no suspension, and was last moved before the inspection, if at all. The statement that finds it on the inspected flue is only tested.
 
@@ -118,10 +120,10 @@ A proof can't see inside SQL. So it's only tested that the statements find all o
 
 **Checked by the database at every commit:**
 - Each flue's stored standing is the one that its own history and the qualifications give it. That's the proved rule again, in SQL. That the two agree is tested, on every history of up to four entries over three days, and on generated ones.
-- An appliance that isn't retired carries a suspension just when its latest move took one along, and no pass has lifted it. That's a proved rule again too.
+- An appliance that isn't retired carries a suspension just when its latest move took one along, and no pass has lifted it. That's a proved rule again too. It takes on trust which danger and which inspections the move says came before it.
 - A new certificate rests on the latest inspection of a clear flue, which passed. It lasts 365 days, and it's never changed afterward. Any appliance that it names is on that flue, isn't retired, carries no suspension, and hasn't been moved since the inspection.
 - An inspection is in a sweep's name, and a repair or a move in a repairer's. None is changed or removed.
-- An appliance's flue changes only by a move from the flue that it's on, which takes along any suspension. A retired appliance never changes.
+- An appliance's flue changes only by a move from the flue that it's on, which takes along any suspension. No new move is dated before the appliance's last. A retired appliance never changes.
 
 **Only tested:**
 - That work is saved with the time that its rule gave it, and with that time's local day. The rule for a flue's standing and the database both take those on trust.
@@ -130,5 +132,5 @@ A proof can't see inside SQL. So it's only tested that the statements find all o
 - That no reply to a manager changes when a neighbor's appliance is added, certified, moved, or suspended through another flue. But ids are given out in order, so gaps in them show how many other records there are.
 - That a withdrawal with `all` reaches each of that sweep's qualifications, and nobody else's. The model checks it too.
 - That the retry of an inspection or a repair is told the standing as it is now. Every generated history ends with a retry of all its work.
-- That a database from before moves opens with every status as it was.
+- That a database from before moves, or from before they could give their time, opens with every status as it was.
 - Races, retries and crashes, and that a withdrawal which reaches 2,000 flues, of one qualification or of all, gets through while sweeps are working. The scripts in test/ run two copies at once, a register of 20,000 flues, and 4,000 carried suspensions.
