@@ -83,28 +83,35 @@ Each takes a bearer token. *Workers* are sweeps, repairers and administrators. *
 
 ## What's proved, and what's only tested
 
-A *fault* is a `defective` or a `dangerous` finding.
+A *fault* is a `defective` or a `dangerous` finding. A *qualified pass* is a pass by a sweep who was qualified on that day.
+
+A proof can't see inside SQL. So finding the rows that a rule is given, and saving its answer, are only tested, apart from the database's own checks below.
 
 **Proved,** for any history of a flue and any qualifications:
-- The flue is clear just when a clearance was entered after each dangerous finding. A clearance is a pass by a sweep who was qualified on that day. Of the work that was on record when it was entered, some repair has to be later than every fault, and the pass later than every repair.
+- The flue is clear just when a clearance was entered after each dangerous finding. A clearance is a qualified pass that was made after every repair, where some repair was done after every fault. Only work that was entered before the pass counts for this.
 - Otherwise, reinspection comes next if a repair was done after the latest fault, and repair comes next if not.
 - A dangerous finding that has just been entered always suspends the flue, whatever its date.
 - Entering a repair or a fault never clears the flue, and nor does taking days off a qualification.
 - If all of a sweep's qualifications are withdrawn from a day, a flue that has had a danger is only clear by a later pass of someone else's, or by one from before that day.
-- A suspension that an appliance brought to the flue is lifted just when there's a pass that was entered after the move, and made after both the move and the danger, by a sweep who was qualified on that day. So neither entering a move nor work from before the danger lifts one. Finding the danger, and which entries came before the move, is only tested.
+- A suspension that an appliance brought to the flue is lifted just when a qualified pass was entered after the move, and made after both the move and the danger.
 
 **Proved,** for any qualification:
-- The rule that picks a withdrawal's `others` takes it just when it still counts on some day on or after `from`. Finding the sweep's qualifications, and their order, are only tested.
+- The rule that picks a withdrawal's `others` takes it just when it still counts on some day on or after `from`. The list in the reply is only tested.
 
 **Proved,** for any time that can be read:
-- The rule that dates an inspection refuses no fault, and refuses a pass just when it's dated ahead. It keeps a time that has already come, and otherwise gives the time when the request was received. The rule that dates a repair never gives a later one than that.
-- The route passes the rule that dates a move the `moved_at` that was sent, and never one that's later than its receipt. That rule keeps it, and refuses it just when it's no later than the appliance's last move. With no `moved_at`, it gives the latest of its receipt, the appliance's last move and the two flues' last inspection. Finding those is only tested.
+- An inspection keeps a time that has already come, and is otherwise dated when it's received. No fault is refused for being dated ahead, and every such pass is.
+- A repair is never dated later than it's received. That it keeps the time that it gives is only tested.
+- A move keeps the `moved_at` that it gives, and is refused if that's ahead, or no later than the appliance's last move.
+- A move with no `moved_at` gets the latest of three times: its receipt, the appliance's last move, and the last inspection of either flue.
+
+That work with a good time is accepted is only tested. An inspection or a repair from before the year 1 gets 400, even if it's a danger.
 
 **Proved,** for any standing of a flue:
 - An appliance has a `suspension` just when it isn't retired, and its flue isn't clear or it carries one. Its present flue's comes first.
-- The rule for what a move takes along leaves a suspended appliance suspended, on any flue. The danger that it takes along is the later of its flue's, if that's suspended, and of one that it still carries.
-- The rule for issuing allows a certificate just when the inspection passed and is the latest, the flue is clear, and the 365 days haven't run out. No route issues one unless it has found all of that, of the caller's own inspection. The statement that finds it is only tested.
-- Nor does any route certify an appliance unless it has found that it isn't retired, carries no suspension, and was last moved before the inspection, if at all. The statement that finds it on the inspected flue is only tested.
+- The rule for what a move takes along keeps an appliance suspended, on any flue, if it's suspended when the move is entered. This doesn't cover a suspension that it had at `moved_at`, but that has ended since.
+- The danger that a pass then has to follow is the latest of those that were suspending it, through its flue or an earlier move.
+- The rule for issuing allows a certificate just when the inspection passed and is the latest, the flue is clear, and the 365 days haven't run out. No route issues one unless it has found all of that, of the caller's own inspection.
+- Nor does any route certify an appliance unless it has found that it isn't retired, carries no suspension, and was last moved before the inspection, if at all. That a certificate is issued when all this holds is only tested.
 
 **Proved,** for any caller who has signed in:
 - They're let in as a sweep, a repairer, a worker or a viewer just when they have such a role, and a manager is held to their own account. Finding a token's account, letting in an administrator, and which role each route asks for are only tested.
@@ -114,9 +121,7 @@ A *fault* is a `defective` or a `dangerous` finding.
 - Each appliance comes with its flue and its `suspension`.
 - A list of appliances leads on to its next page. For certificates, that's only tested.
 
-A proof can't see inside SQL. So it's only tested that the statements find all of a manager's suspended appliances, each with the right flue.
-
-**Checked on every call:** a manager is sent only their own appliances, and no certificate of anyone else's appliance. A row that isn't theirs gets a 500. It's proved that those four routes make this check, and the compiler keeps other routes from using their statements for a manager.
+**Checked on every call:** a manager is sent only their own appliances, and no certificate of anyone else's appliance. A row that isn't theirs gets a 500. It's proved that the four routes that list or show appliances and certificates make this check, and the compiler keeps other routes from using their statements for a manager.
 
 **Checked by the database at every commit:**
 - Each flue's stored standing is the one that its own history and the qualifications give it. That's the proved rule again, in SQL. That the two agree is tested, on every history of up to four entries over three days, and on generated ones.
@@ -126,7 +131,8 @@ A proof can't see inside SQL. So it's only tested that the statements find all o
 - An appliance's flue changes only by a move from the flue that it's on, which takes along any suspension. No new move is dated before the appliance's last. A retired appliance never changes.
 
 **Only tested:**
-- That work is saved with the time that its rule gave it, and with that time's local day. The rule for a flue's standing and the database both take those on trust.
+- That all of a manager's suspended appliances are found, each with the right flue.
+- That an inspection, a repair or a move is saved with the time that its rule gave it, and the first two with that time's local day. The other rules and the database take those on trust.
 - Whether a reply says `valid`, `expired` or `uncertified`, the lists' filters, which flues' own certificates a manager sees, and tokens. Generated work, qualifications, certificates, moves, retirements and handovers are compared with a plain model, for two managers in three time zones.
 - Which certificates have ended, whose moves a manager sees, handovers, and the order of refusals.
 - That no reply to a manager changes when a neighbor's appliance is added, certified, moved, or suspended through another flue. But ids are given out in order, so gaps in them show how many other records there are.
