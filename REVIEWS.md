@@ -1,5 +1,35 @@
 # Reviews
 
+## 2027-01-07, at 7284ec2 (the same code, where the review below didn't look)
+
+One minor bug, which is slowness, and four more gaps for the owner. No status was wrong and nothing was lost. The code hasn't changed, so the bug and the gaps below this review still stand.
+
+### Tried
+
+All on the running program:
+- A database that fails. About 1,000 connections were cut, 433 of them just after a commit, while callers retried every kind of write. Each record was saved exactly once. With the database down or stalled, callers got 503, and the desk recovered by itself.
+- Dumping the database and restoring it. Every appliance read the same, and tokens and keys still worked.
+- Ten years of records: 20,000 flues, 60,000 appliances, 800,000 certificates, 200 managers and 20 sweeps. Striking a sweep off took under 4 s, with 20 callers writing through a second copy, and no write failed.
+- Races, mostly across two copies, 210 times each: a pass against a withdrawal or a late qualification, a move against a withdrawal, a certificate against a retirement and a handover, and two new tokens for one account.
+- Midnight passing while it ran, on the last day of a certificate and of a qualification. Local days in nine time zones, a misspelled `TZ`, a leap second, and times less than a microsecond apart.
+- Odd dates for qualifications, repeated and unknown fields, another caller's or list's `after`, and a key that's used again with another body, route, account or token.
+
+### Bug
+
+1. **Minor: a large manager takes minutes to list their certificates.**
+   - Input: the ten years above, in which each flue and appliance is certified yearly. A manager who has 20,000 of the appliances reads `GET /certificates` to its end, following `next`. test/large.py gives one manager 60,000.
+   - Right answer: their 266,640 certificates in about 10 s. An administrator reads all 800,000 from the same route in 30 s, at 4 ms a page.
+   - What it did: took 327 s, with nothing else running and the database freshly analyzed. The list was in order and had the right count. With 2,000 appliances it took 19 s for 26,777 certificates, and with 200 it took 1.4 s. `GET /appliances`, and filtering by flue or appliance, stayed fast.
+
+### For the owner to decide
+
+Each was seen, and could leave an unsafe boiler in use. None is against README.md or NOTES.md.
+
+1. **A mistyped year in a danger lets an old repair clear it.** A flue was repaired in June 2026. A danger that's found on 2027-01-06 is entered as 2026-01-06. The manager is told that reinspection comes next, and a qualified pass clears the flue with no new repair. Even entering last June's pass again makes the boiler `valid`. Should there be a limit on how far back a danger goes, or a warning when it's older than the flue's last repair?
+2. **A sweep who's struck off can still certify.** After all his qualifications are withdrawn, he passes a flue that was just found `defective` and hasn't been repaired, and certifies its boiler: `valid` for a year. NOTES.md lets any sweep certify. The only way to stop him is to give his account a new token and keep it from him, which README.md doesn't suggest.
+3. **A copy with the wrong `TZ` starts, and can clear a flue that the others wouldn't.** A sweep is struck off from 2027-01-05. His pass at 00:30 that day, Berlin time, leaves the flue suspended on a copy in Europe/Berlin, and clears it on one in UTC. README.md asks for the same `TZ`, but nothing checks it, and an inspection's day can't be corrected.
+4. **A retirement ignores its body, and can't be undone.** One with `{"retired_at": "2027-03-01T00:00:00Z"}` gets 200 and retires the appliance today. So does a handover's body that's sent to that path by mistake. Both retired a suspended boiler, which takes it off its manager's list for good. A handover with an unknown field gets 400. Should a retirement?
+
 ## 2027-01-06, at c27ad4d (a move can give its time)
 
 One minor bug, and some gaps for the owner. Below, a boiler starts on flue A, Sam is a qualified sweep and Una isn't qualified. Steps are in the order entered, and (-5) means dated 5 days ago.
