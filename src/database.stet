@@ -395,5 +395,17 @@ pub Migrations is db.Schema {
           where appliance_id = new.appliance_id and id < new.id and moved_at > new.moved_at)
         """,
     ),
+    db.step("index_move_by_origin", "create index move_by_origin on move (from_flue_id, moved_at)"),
+    // standing_follows_history sees to the appliances that are still on the flue.
+    db_rules.on_insert(
+      "danger_suspends_those_that_left",
+      "inspection",
+      """
+        new.finding <> 'dangerous' or not exists (
+          select 1 from move join appliance on appliance.id = move.appliance_id
+          where move.from_flue_id = new.flue_id and move.moved_at >= new.inspected_at
+            and not appliance.is_retired and appliance.carried_from is null)
+        """,
+    ),
   ]
 }

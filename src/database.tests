@@ -457,3 +457,18 @@ test "the database refuses to lift a carried suspension without a qualified pass
     expect breaks_rule(rule, "update qualification set withdrawn_from = first_day")
   })
 }
+
+test "the database refuses a danger that misses an appliance which was on the flue" {
+  with_server(() => {
+    Building { a, b, boiler, sam, rob, .. } = add_building()
+    _ = desk.move(rob, boiler, a, b, "2027-02-06T10:00:00Z")
+    expect breaks_rule(
+      "danger_suspends_those_that_left",
+      """
+        with suspended as (update flue set standing = 'awaiting_repair' where id = {a})
+        insert into inspection (flue_id, sweep_id, finding, notes, inspected_at, day)
+        values ({a}, {sam.id}, 'dangerous', '', '2027-02-06T10:00:00Z', '2027-02-06')
+        """,
+    )
+  })
+}

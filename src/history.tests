@@ -50,16 +50,19 @@ type Steps = List<Step> where it.size <= 20
 
 // ## The model
 
-// `brought` is the id of the flue that its suspension named just before its latest move, and
-// `dangers` are the times of the findings behind that. `entries_before` were on record by then.
+// A suspension through that flue. `dangers` are the times of the findings behind it, and
+// `entries_before` were on record when the appliance got it.
+data Brought { flue_id: Int, dangers: List<Int>, entries_before: Int }
+data Departure { flue: Int, time: Int }
+
+// `brought` has what its latest move took along, and then each danger that has reached it since.
 data Installed {
   flue: Int,
   manager: Int,
   is_retired: Bool = false,
   move_time: Int = 0,
-  brought: Int? = none,
-  dangers: List<Int> = [],
-  entries_before: Int = 0,
+  departures: List<Departure> = [],
+  brought: List<Brought> = [],
 }
 
 // These are in the order of their ids. The managers share the first flue.
@@ -155,22 +158,35 @@ fn last_valid_day(basis: Entry) -> Text {
   if basis.day == 1 { "2028-01-31" } else { "2028-02-0{basis.day - 1}" }
 }
 
-fn Model.is_lifted(self, one: Installed) -> Bool {
-  @entries[one.entries_before..].any(entry => {
-    is_later = entry.time > one.move_time and one.dangers.all(found => entry.time > found)
+fn Model.is_lifted(self, one: Installed, brought: Brought) -> Bool {
+  @entries[brought.entries_before..].any(entry => {
+    is_later = entry.time > one.move_time and brought.dangers.all(found => entry.time > found)
     entry.flue == one.flue and is_later and @is_qualified_pass(entry)
   })
 }
 
+fn Model.carried(self, one: Installed) -> List<Brought> {
+  one.brought.filter(brought => not @is_lifted(one, brought))
+}
+
+fn Model.reach_those_that_left(edit self, flue: Int, found: Int) {
+  reached = Brought { flue_id: flue + 1, dangers: [found], entries_before: @entries.size }
+  for edit one in @appliances {
+    if one.departures.any(left => left.flue == flue and left.time >= found) {
+      one.brought.push(reached)
+    }
+  }
+}
+
 fn Model.suspension(self, appliance: Int) -> Suspension? {
-  Installed { flue, is_retired, brought, .. } = @appliances[appliance]
+  Installed { flue, is_retired, .. } = @appliances[appliance]
   if is_retired { return none }
   if @standing(flue).strip_prefix("awaiting_") is some(next) {
     return Suspension { flue_id: flue + 1, next }
   }
 
-  if @is_lifted(@appliances[appliance]) { return none }
-  Suspension { flue_id: try brought, next: "reinspection" }
+  carried = @carried(@appliances[appliance])
+  Suspension { flue_id: try carried.last()?.flue_id, next: "reinspection" }
 }
 
 fn Model.end_certificates(edit self, appliance: Int) {
@@ -186,8 +202,7 @@ fn Model.move(edit self, appliance: Int, to: Int, move_time: Int) -> Text? {
   if before.flue == to { return "wrong_flue" }
   if move_time <= before.move_time { return "out_of_order" }
 
-  var dangers = List<Int>()
-  if not @is_lifted(before) { dangers += before.dangers }
+  var dangers = @carried(before).flat_map(brought => brought.dangers)
   if @standing(before.flue) != "clear" {
     for entry in @entries {
       if entry.flue == before.flue and entry.finding is some(:dangerous) {
@@ -196,16 +211,13 @@ fn Model.move(edit self, appliance: Int, to: Int, move_time: Int) -> Text? {
     }
   }
 
-  (brought, entries_before) = (@suspension(appliance)?.flue_id, @entries.size)
-  @appliances[appliance] = Installed {
-    ..before,
-    flue: to,
-    move_time,
-    brought,
-    dangers,
-    entries_before,
+  var brought = List<Brought>()
+  if @suspension(appliance) is some(named) {
+    brought.push(Brought { flue_id: named.flue_id, dangers, entries_before: @entries.size })
   }
 
+  departures = before.departures + [Departure { flue: before.flue, time: move_time }]
+  @appliances[appliance] = Installed { ..before, flue: to, move_time, departures, brought }
   @end_certificates(appliance)
   none
 }
@@ -358,6 +370,7 @@ fn Scene.send(self, step: Step, edit model: Model) {
       model.sent.push(Sent { step, flue, field: "inspection", record: reply.json_at("inspection") })
       id = reply.int_at("inspection.id")
       model.entries.push(Entry { id, flue, finding, sweep, day, time })
+      if finding is :dangerous { model.reach_those_that_left(flue, time) }
       expect reply.status() == 201 and reply.text_at("standing") == model.standing(flue)
       expect reply.text_at("inspection.day") == date(day)
     }
@@ -542,6 +555,44 @@ test "it agrees on from moves that are dated before the danger" (
     :certify(1, 0),
   ]
   agrees_with_model(:tokyo, paperwork[..3 + head_start] + steps)
+}
+
+// Few of all the steps bear on one appliance's suspension, so these are drawn from those that do.
+type Paper =
+  | danger(flue: Which, day: Day)
+  | repair(flue: Which, day: Day)
+  | pass(flue: Which, sweep: Which, day: Day)
+  | move(to: Which, day: Day)
+  | qualify(first: Day)
+  | withdraw(from: Day)
+
+type Papers = List<Paper> where it.size <= 20
+
+fn Paper.step(self) -> Step {
+  match self {
+    :danger(flue, day) => :inspect(flue, 0, :dangerous, day, :noon)
+    :repair(flue, day) => :repair(flue, day, :noon)
+    :pass(flue, sweep, day) => :inspect(flue, sweep, :passed, day, :noon)
+    :move(to, day) => :move_on(0, to, day, :noon)
+    :qualify(first) => :qualify(1, first, scene_day)
+    :withdraw(from) => :withdraw_latest(from, false)
+  }
+}
+
+test "it agrees on from dangers that are entered late" (head_start: HeadStart, papers: Papers) {
+  set_time_limit(5m)
+  late: List<Step> = [
+    :qualify(0, 1, scene_day),
+    :move_on(0, 1, 2, :noon),
+    :inspect(1, 0, :passed, 3, :noon),
+    :inspect(0, 1, :dangerous, 2, :noon),
+    :inspect(1, 1, :dangerous, 5, :noon),
+    :move_on(0, 0, 3, :noon),
+    :inspect(1, 1, :dangerous, 1, :noon),
+    :repair(0, 3, :noon),
+    :inspect(0, 0, :passed, 4, :noon),
+  ]
+  agrees_with_model(:london, late[..2 + head_start] + papers.map(paper => paper.step()))
 }
 
 test "work on one day goes by its time, and a qualification by the local day" {
