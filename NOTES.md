@@ -18,15 +18,16 @@
 9. No reply to an inspection or a repair, first or retried, calls a suspended flue `clear`.
 10. Once all of a sweep's qualifications are withdrawn from a day, no pass of theirs on that day or later clears a flue, unless a new qualification covers it.
 11. No move or handover ends an appliance's suspension, or hides it from its present manager.
-12. A suspension that an appliance took along is lifted only by a pass of its present flue, made after its latest move, by a sweep who was qualified on that day.
+12. A suspension that an appliance carries is lifted only by a pass of its present flue, made after its latest move, by a sweep who was qualified on that day.
 13. A moved appliance is `valid` only on an inspection of its present flue, made after its latest move.
 14. A move or a retirement ends the appliance's certificates, and an ended certificate is never valid again.
 15. A retired appliance stays retired, on the same flue and with the same manager, and is never suspended.
 16. No move is on record as made in the future, or before the appliance's previous move.
+17. A dangerous finding suspends every appliance that was on its flue when it was found and isn't retired, even one whose move was entered first.
 
 ## Other rules
 
-- Any sweep may inspect, find a danger and certify. Only clearing a flue, or lifting a suspension that an appliance took along, takes a qualification.
+- Any sweep may inspect, find a danger and certify. Only clearing a flue, or lifting a suspension that an appliance carries, takes a qualification.
 - A `defective` finding suspends nothing and leaves certificates as they are, but no new one can rest on it or on an earlier inspection.
 - A defect at reinspection calls for another repair.
 - Work may be entered late, and its own time decides the order. But a reinspection can only clear what was on record when it was entered. So a dangerous finding that's entered late still suspends the flue, and entering a repair never clears one.
@@ -45,10 +46,12 @@
 - Each appliance has one flue and one manager, and a flue may serve several managers.
 - A move with no `moved_at` is dated when it's received. If a later inspection of either flue, or a later move of that appliance, got on record while it waited, it takes that time instead. So nothing that was on record before such a move counts as made after it. A `moved_at` that's given is kept exactly, or refused.
 - A move may be dated before the appliance was registered, or before the danger that suspended it.
-- Whether a move takes a suspension along is settled by how the appliance stands when the move is entered, whatever its `moved_at`. A danger, a qualification or a withdrawal that's entered afterward doesn't change that, whatever its date.
+- Whether a move takes a suspension along is settled by how the appliance stands when the move is entered, whatever its `moved_at`. A qualification or a withdrawal that's entered afterward doesn't change that, whatever its date.
 - By rules 4 and 11, a pass only lifts that suspension if it was entered after the move, and made after the latest dangerous finding behind the suspension. That covers each suspended flue that the appliance has left since it was last free of one, as they stood when its moves were entered.
-- Until an appliance moves again, a late qualification can lift the suspension that it took along, and a withdrawal can bring that back.
-- A defect in its new flue doesn't call for another repair before a pass can lift that suspension.
+- A late danger reaches an appliance that left its flue at or after its time, even one that only came to that flue later, or is back on it.
+- Its suspension is added to any that the appliance already carries, and each has to be lifted. `suspension` names the last that was entered, of those that haven't been.
+- Until an appliance moves again, a late qualification can lift a suspension that it carries, and a withdrawal can bring that back.
+- A defect in its new flue doesn't call for another repair before a pass can lift such a suspension.
 - A move or a handover with a bad field gets 400 even if the appliance is retired or on another flue, and `retired` comes before `wrong_flue`. An unknown `from_flue_id` is `wrong_flue`.
 - A chimney's label is unique at its address, and a flue's in its chimney, by exact spelling.
 - Names and labels have up to 200 characters, and notes and descriptions up to 10,000.

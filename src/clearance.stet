@@ -61,7 +61,8 @@ pub fn standing(history: [Work], qualifications: [Qualification]) -> Standing {
 }
 
 // A move that brought a suspension to this flue. `danger_at` is when the latest danger behind that
-// was found, and `entries_before` is how much of the flue's history was entered before the move.
+// was found, and `entries_before` is how much of the flue's history was entered before the move, or
+// before the danger if that was entered later.
 pub data Arrival { moved_at: Moment, danger_at: Moment?, entries_before: Int }
 
 // Says if each one's suspension has been lifted. The move counts as the repair, so it takes a later

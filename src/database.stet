@@ -368,8 +368,7 @@ pub Migrations is db.Schema {
           add column last_inspection_id bigint references inspection
         """,
     ).block_rollback(),
-    // Like standing_follows_history, this says in SQL what clearance.stet proves. It reaches the
-    // flue through the move, so that no write checks an appliance that has never been moved.
+    // carried_until_each_is_lifted has since taken this rule's place.
     db_rules.always(
       "carried_until_lifted",
       "appliance",
@@ -407,5 +406,47 @@ pub Migrations is db.Schema {
             and not appliance.is_retired and appliance.carried_from is null)
         """,
     ),
+    // `late_danger_id` is the last danger that was entered after an appliance's latest move, and
+    // that it had been exposed to. Any pass that lifts its suspension would lift an earlier one's.
+    // An older build would miss these, so it mustn't start.
+    db.step(
+      "add_late_danger",
+      """
+        alter table appliance add column late_danger_id bigint references inspection;
+        create index appliance_by_late_danger on appliance (late_danger_id)
+          where late_danger_id is not null
+        """,
+    ).block_rollback(),
+    db_rules.on_update(
+      "late_danger_lasts_until_a_move",
+      "appliance",
+      """
+        case when new.move_id is distinct from old.move_id then new.late_danger_id is null
+        else coalesce(new.late_danger_id, 0) >= coalesce(old.late_danger_id, 0) end
+        """,
+    ),
+    // Like standing_follows_history, this says in SQL what clearance.stet proves. It reaches the
+    // flue through the move, so that no write checks an appliance that has never been moved.
+    db_rules.always(
+      "carried_until_each_is_lifted",
+      "appliance",
+      """
+        is_retired or carried_from is not distinct from (
+          select brought.flue_id from move, lateral (values
+              (1, move.carried_from, move.danger_at, move.last_inspection_id),
+              (2, (select flue_id from inspection where id = appliance.late_danger_id),
+                null, appliance.late_danger_id)
+            ) brought (place, flue_id, danger_at, last_id)
+          where move.id = appliance.move_id and brought.flue_id is not null and not exists (
+            select 1 from inspection pass join qualification held on held.sweep_id = pass.sweep_id
+            where pass.flue_id = move.to_flue_id and pass.finding = 'passed'
+              and pass.inspected_at > greatest(move.moved_at, brought.danger_at)
+              and (brought.last_id is null or pass.id > brought.last_id)
+              and pass.day between held.first_day and held.last_day
+              and (held.withdrawn_from is null or pass.day < held.withdrawn_from))
+          order by brought.place desc limit 1)
+        """,
+    ),
+    db_rules.drop("carried_until_lifted"),
   ]
 }

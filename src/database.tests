@@ -444,7 +444,7 @@ test "the database refuses a move that leaves a suspension behind, or a certific
 test "the database refuses to lift a carried suspension without a qualified pass, or to keep it" {
   with_server(() => {
     Building { a, b, boiler, sam, una, rob, .. } = add_building()
-    rule = "carried_until_lifted"
+    rule = "carried_until_each_is_lifted"
     _ = (inspect(una, a, "dangerous"), desk.move(rob, boiler, a, b), desk.pass(una, b))
     expect breaks_rule(rule, "update appliance set carried_from = null")
     expect breaks_rule(rule, """
@@ -470,5 +470,23 @@ test "the database refuses a danger that misses an appliance which was on the fl
         values ({a}, {sam.id}, 'dangerous', '', '2027-02-06T10:00:00Z', '2027-02-06')
         """,
     )
+  })
+}
+
+test "the database refuses to lift a late danger's suspension by an old pass, or to forget it" {
+  with_server(() => {
+    Building { a, b, boiler, sam, rob, .. } = add_building()
+    rule = "carried_until_each_is_lifted"
+    _ = (desk.move(rob, boiler, a, b), desk.pass(sam, b))
+    _ = inspect(sam, a, "dangerous", "2027-02-01T10:00:00Z")
+    expect breaks_rule(rule, "update appliance set carried_from = null")
+    expect breaks_rule(
+      "late_danger_lasts_until_a_move",
+      "update appliance set carried_from = null, late_danger_id = null",
+    )
+
+    _ = desk.pass(sam, b)
+    expect breaks_rule(rule, "update appliance set carried_from = {a} where id = {boiler}")
+    expect breaks_rule(rule, "update qualification set withdrawn_from = first_day")
   })
 }

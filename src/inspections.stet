@@ -74,5 +74,9 @@ fn record_inspection(
     values ({id}, {sweep.id}, {new.finding}, {new.notes}, {at}, {calendar.day_of(at)})
     returning *
     """))
+  if new.finding == :dangerous {
+    history.suspend_those_that_left(edit tx, inspection.id.value, id, at)
+  }
+
   Created(Recorded { inspection, standing: history.update_standing(edit tx, id) })
 }

@@ -160,6 +160,12 @@ fn move_boiler(site: Building, to: Int, at: Str? = none) -> Reply {
   site.rob.client.post("/appliances/{site.boiler}/moves", desk.move_body(site.a, to, at))
 }
 
+// And so does this, unlike `desk.inspect`.
+fn send_finding(sweep: Person, flue: Int, finding: Str, at: Str) -> Reply {
+  body = json.object().put("finding", finding).put("inspected_at", at).finish()
+  sweep.client.post("/flues/{flue}/inspections", body)
+}
+
 test "of two moves from the same flue at once, one is refused" {
   with_server(() => {
     site = add_building()
@@ -225,6 +231,37 @@ test "a pass that races a backdated move lifts its suspension just when it's ent
     is_move_first = followed == [[some("{building.old_pass_of_b}")]]
     expect state_of(site.meg, site.boiler)
       == if is_move_first { "uncertified" } else { "suspended (1, reinspection)" }
+  })
+}
+
+test "a danger that races a move suspends the boiler, whichever flue that's from" {
+  set_time_limit(5m)
+  has_left = each(false, true)
+  with_server(() => {
+    site = add_building()
+    Building { a, b, c, boiler, sam, rob, .. } = site
+    if has_left { _ = move_boiler(site, b, days_ago(8)) }
+    move = desk.move_body(if has_left { b } else { a }, c, days_ago(5))
+    replies = race(
+      () => rob.client.post("/appliances/{boiler}/moves", move),
+      () => send_finding(sam, a, "dangerous", days_ago(10)),
+    )
+    expect replies.map(reply => reply.status()) == [201, 201]
+    expect state_of(site.meg, boiler) == "suspended ({a}, reinspection)"
+  })
+}
+
+test "a pass that races a late danger lifts its suspension just when it's entered after it" {
+  with_server(() => {
+    site = add_building()
+    _ = move_boiler(site, site.b, days_ago(5))
+    replies = race(
+      () => send_finding(site.sam, site.a, "dangerous", days_ago(10)),
+      () => send_finding(site.sam, site.b, "passed", days_ago(1)),
+    )
+    ids = replies.map(reply => reply.int_at("inspection.id"))
+    expect state_of(site.meg, site.boiler)
+      == if ids[0] < ids[1] { "uncertified" } else { "suspended (1, reinspection)" }
   })
 }
 

@@ -127,7 +127,9 @@ fn log_move(
     """))
   tx.must_change("""
     update {access.appliances_to_move(repairer)}
-    set flue_id = {to_flue_id}, move_id = {move.id}, carried_from = {carried_from} where id = {id}
+    set flue_id = {to_flue_id}, move_id = {move.id}, carried_from = {carried_from},
+      late_danger_id = null
+    where id = {id}
     """)
   Created(move)
 }

@@ -316,7 +316,7 @@ test "a pass from before the latest danger lifts nothing, however early the move
       expect state_of(meg, boiler) == "suspended ({a}, reinspection)"
     }
 
-    // A danger that's entered after the move doesn't reach the appliance.
+    // A danger that's found after the move, and entered after it, doesn't reach the appliance.
     _ = (inspect(sam, a, "dangerous"), pass(sam, b, days_ago(1)))
     expect state_of(meg, boiler) == "uncertified"
   })

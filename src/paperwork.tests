@@ -84,6 +84,8 @@ test "it doesn't take the place of a suspension that the boiler took along" {
     expect state_of(meg, boiler) == "uncertified"
     _ = desk.withdraw(held, "2027-01-01")
     expect state_of(meg, boiler) == carrying(b)
+    _ = desk.withdraw(1, "2027-01-01")
+    expect state_of(meg, boiler) == carrying(a)
   })
 }
 

@@ -34,7 +34,7 @@ pub data Suspension { flue_id: Int, next: Next }
 pub Suspension is Json
 
 // What decides whether an appliance is suspended. `standing` is its present flue's. While it
-// carries a suspension that it took along in a move, `carried_from` is the flue that it came from.
+// carries a suspension from a flue that it has left, `carried_from` is that flue.
 pub data Situation { flue_id: Int, standing: Standing, carried_from: Int?, is_retired: Bool }
 pub Situation is Row
 
