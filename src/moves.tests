@@ -334,12 +334,3 @@ test "nor does it after a further move, even from a flue that has an earlier dan
     expect state_of(meg, boiler) == "uncertified"
   })
 }
-
-test "a backdated move takes along no suspension that was cleared before it was entered" {
-  with_server(() => {
-    Building { a, b, boiler, meg, sam, rob, .. } = add_building()
-    _ = (inspect(sam, a, "dangerous", days_ago(10)), desk.repair(rob, a), pass(sam, a))
-    expect move(rob, boiler, a, b, days_ago(5)).status() == 201
-    expect state_of(meg, boiler) == "uncertified"
-  })
-}

@@ -104,3 +104,87 @@ test "it's still carried when the present flue is cleared by an earlier pass, or
     expect state_of(meg, boiler) == "uncertified"
   })
 }
+
+// ## Moves that are entered late
+
+// A was found dangerous, repaired and passed. Returns Una's later pass of B.
+fn clear_a_and_pass_b(site: Building) -> Int {
+  Building { a, b, sam, una, rob, .. } = site
+  _ = (inspect(sam, a, "dangerous", days_ago(10)), desk.repair(rob, a, days_ago(4)))
+  _ = pass(sam, a, days_ago(3))
+  pass(una, b, days_ago(2))
+}
+
+test "a late move takes along a suspension that was cleared after the boiler left" {
+  with_server(() => {
+    site = add_building()
+    Building { a, b, boiler, stove, meg, max, sam, una, rob, .. } = site
+    passed = clear_a_and_pass_b(site)
+    expect move(rob, boiler, a, b, days_ago(each(10, 5, 4))).status() == 201
+    expect state_of(meg, boiler) == carrying(a)
+    expect desk.standing(a) == "clear" and state_of(max, stove) == "valid"
+    expect conflict(certify(una, passed, boiler)) == "appliance_suspended"
+
+    _ = pass(sam, b, days_ago(1))
+    expect state_of(meg, boiler) == "uncertified"
+  })
+}
+
+test "it takes none along from the very moment of the pass, or from before the danger" {
+  with_server(() => {
+    site = add_building()
+    Building { a, b, boiler, meg, una, rob, .. } = site
+    passed = clear_a_and_pass_b(site)
+    expect move(rob, boiler, a, b, days_ago(each(3, 11))).status() == 201
+    expect state_of(meg, boiler) == "uncertified"
+    expect certify(una, passed, boiler).status() == 201
+    expect state_of(meg, boiler) == "valid" and valid_until(meg, boiler) == "2028-02-26"
+  })
+}
+
+test "it takes along one that the boiler had brought, unless that was lifted before it left" {
+  (is_danger_late, left) = (each(false, true), each(6, 3, 2))
+  with_server(() => {
+    Building { a, b, c, boiler, meg, sam, una, rob, .. } = add_building()
+    if not is_danger_late { _ = inspect(sam, a, "dangerous", days_ago(10)) }
+    _ = move(rob, boiler, a, b, days_ago(8))
+    if is_danger_late { _ = inspect(sam, a, "dangerous", days_ago(10)) }
+    _ = pass(sam, b, days_ago(3))
+    passed = pass(una, c, days_ago(5))
+    expect state_of(meg, boiler) == "uncertified"
+
+    expect move(rob, boiler, b, c, days_ago(left)).status() == 201
+    if left == 6 {
+      expect state_of(meg, boiler) == carrying(a)
+      expect conflict(certify(una, passed, boiler)) == "appliance_suspended"
+    } else {
+      expect state_of(meg, boiler) == "uncertified"
+    }
+  })
+}
+
+test "a pass of the flue that it had left doesn't let work from before the danger count" {
+  is_b_dangerous = each(false, true)
+  with_server(() => {
+    Building { a, b, c, boiler, meg, sam, rob, .. } = add_building()
+    _ = (inspect(sam, a, "dangerous", days_ago(3)), move(rob, boiler, a, b, days_ago(8)))
+    _ = pass(sam, b, days_ago(2))
+    if is_b_dangerous { _ = inspect(sam, b, "dangerous", days_ago(10)) }
+    _ = (move(rob, boiler, b, c, days_ago(6)), pass(sam, c, days_ago(5)))
+    expect state_of(meg, boiler) == carrying(if is_b_dangerous { b } else { a })
+    _ = pass(sam, c, days_ago(2))
+    expect state_of(meg, boiler) == "uncertified"
+  })
+}
+
+test "a danger that came and went after the boiler left doesn't hold back its pass" {
+  with_server(() => {
+    Building { a, b, boiler, meg, sam, rob, .. } = add_building()
+    for days in [10, 4] { _ = inspect(sam, a, "dangerous", days_ago(days)) }
+    _ = (desk.repair(rob, a, days_ago(3)), pass(sam, a, days_ago(2)))
+    _ = move(rob, boiler, a, b, days_ago(6))
+    expect state_of(meg, boiler) == carrying(a)
+    _ = pass(sam, b, days_ago(5))
+    expect state_of(meg, boiler) == "uncertified"
+  })
+}
