@@ -448,5 +448,26 @@ pub Migrations is db.Schema {
         """,
     ),
     db_rules.drop("carried_until_lifted"),
+    // This goes by dates alone, whatever the order of the paperwork. `since` is the later of the
+    // last danger before the appliance left, and its arrival if it brought a suspension.
+    db_rules.on_update(
+      "leaves_free_only_after_a_pass",
+      "appliance",
+      """
+        new.move_id is not distinct from old.move_id or new.carried_from is not null or exists (
+          select 1 from move departure, lateral (
+            select greatest(
+              (select max(inspected_at) from inspection where flue_id = old.flue_id
+                and finding = 'dangerous' and inspected_at <= departure.moved_at),
+              (select moved_at from move where id = old.move_id
+                and (carried_from is not null or old.late_danger_id is not null))) as since) unsafe
+          where departure.id = new.move_id and (unsafe.since is null or exists (
+            select 1 from inspection pass join qualification held on held.sweep_id = pass.sweep_id
+            where pass.flue_id = old.flue_id and pass.finding = 'passed'
+              and pass.inspected_at > unsafe.since and pass.inspected_at <= departure.moved_at
+              and pass.day between held.first_day and held.last_day
+              and (held.withdrawn_from is null or pass.day < held.withdrawn_from))))
+        """,
+    ),
   ]
 }

@@ -4,7 +4,7 @@ import sql
 import time { Date }
 import server/scenarios
 import server/test_db
-import ./building { Building, add_building, certificate_status, old_pass_of_b, state_of }
+import ./building { Building, add_building, certificate_status, days_ago, old_pass_of_b, state_of }
 import ./clearance { Kind, Qualification, Standing, Work }
 import ./main
 import ./desk { Person, Site, add_site, inspect, qualify, repair, with_server }
@@ -334,13 +334,14 @@ test "the database refuses work in the name of someone in another role" {
   })
 }
 
-// Moves the first appliance as the route would.
-fn move_breaks_rule(rule: Str, mover: Person, from: Int, to: Int) -> Bool {
+// Moves the first appliance as the route would, but records no suspension.
+fn move_breaks_rule(rule: Str, mover: Person, from: Int, to: Int, age: Duration = 0s) -> Bool {
   breaks_rule(rule, """
     with logged as (
       insert into move (appliance_id, from_flue_id, to_flue_id, repairer_id, description, moved_at)
-      values (1, {from}, {to}, {mover.id}, 'Reconnected', now()) returning id)
-    update appliance set flue_id = {to}, move_id = (select id from logged) where id = 1
+      values (1, {from}, {to}, {mover.id}, 'Reconnected', now() - {age}) returning id)
+    update appliance set flue_id = {to}, move_id = (select id from logged), late_danger_id = null
+    where id = 1
     """)
 }
 
@@ -488,5 +489,19 @@ test "the database refuses to lift a late danger's suspension by an old pass, or
     _ = desk.pass(sam, b)
     expect breaks_rule(rule, "update appliance set carried_from = {a} where id = {boiler}")
     expect breaks_rule(rule, "update qualification set withdrawn_from = first_day")
+  })
+}
+
+test "the database refuses a move that's freed by a pass of the flue that it had left" {
+  with_server(() => {
+    Building { a, b, c, sam, rob, .. } = add_building()
+    rule = "leaves_free_only_after_a_pass"
+    _ = (inspect(sam, a, "dangerous", days_ago(10)), repair(rob, a, days_ago(9)))
+    _ = desk.pass(sam, a, days_ago(7))
+    expect move_breaks_rule(rule, rob, a, b, age: 24h * 8)
+    expect not move_breaks_rule(rule, rob, a, b, age: 24h * 6)
+
+    _ = (inspect(sam, a, "dangerous", days_ago(10)), desk.pass(sam, b, days_ago(3)))
+    expect move_breaks_rule(rule, rob, b, c, age: 24h * 4)
   })
 }

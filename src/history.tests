@@ -195,6 +195,26 @@ fn Model.end_certificates(edit self, appliance: Int) {
   }
 }
 
+fn Model.dangers_suspending(self, one: Installed) -> List<Int> {
+  var dangers = @carried(one).flat_map(brought => brought.dangers)
+  if @standing(one.flue) != "clear" {
+    for entry in @entries {
+      if entry.flue == one.flue and entry.finding is some(:dangerous) { dangers.push(entry.time) }
+    }
+  }
+
+  dangers
+}
+
+// That work is put on a flue that doesn't exist, so that the other entries keep their places.
+fn Model.without_work_after(self, flue: Int, time: Int) -> Model {
+  entries = @entries.map(entry => {
+    if entry.flue == flue and entry.time > time { Entry { ..entry, flue: -1 } } else { entry }
+  })
+
+  Model { ..copy self, entries }
+}
+
 // Returns the code of any refusal.
 fn Model.move(edit self, appliance: Int, to: Int, move_time: Int) -> Text? {
   before = @appliances[appliance]
@@ -202,17 +222,10 @@ fn Model.move(edit self, appliance: Int, to: Int, move_time: Int) -> Text? {
   if before.flue == to { return "wrong_flue" }
   if move_time <= before.move_time { return "out_of_order" }
 
-  var dangers = @carried(before).flat_map(brought => brought.dangers)
-  if @standing(before.flue) != "clear" {
-    for entry in @entries {
-      if entry.flue == before.flue and entry.finding is some(:dangerous) {
-        dangers.push(entry.time)
-      }
-    }
-  }
-
+  when_it_left = @without_work_after(before.flue, move_time)
+  dangers = @dangers_suspending(before) + when_it_left.dangers_suspending(before)
   var brought = List<Brought>()
-  if @suspension(appliance) is some(named) {
+  if (@suspension(appliance) else when_it_left.suspension(appliance)) is some(named) {
     brought.push(Brought { flue_id: named.flue_id, dangers, entries_before: @entries.size })
   }
 
@@ -593,6 +606,23 @@ test "it agrees on from dangers that are entered late" (head_start: HeadStart, p
     :inspect(0, 0, :passed, 4, :noon),
   ]
   agrees_with_model(:london, late[..2 + head_start] + papers.map(paper => paper.step()))
+}
+
+test "it agrees on from moves that are entered late" (head_start: HeadStart, papers: Papers) {
+  set_time_limit(5m)
+  late: List<Step> = [
+    :qualify(0, 1, scene_day),
+    :inspect(0, 1, :dangerous, 1, :noon),
+    :repair(0, 3, :noon),
+    :inspect(0, 0, :passed, 4, :noon),
+    :move_on(0, 1, 2, :noon),
+    :inspect(1, 0, :passed, 5, :noon),
+    :move_on(0, 0, 3, :noon),
+    :inspect(0, 0, :passed, 5, :noon),
+    :inspect(1, 1, :dangerous, 3, :noon),
+    :inspect(0, 0, :passed, 6, :noon),
+  ]
+  agrees_with_model(:london, late[..3 + head_start] + papers.map(paper => paper.step()))
 }
 
 test "work on one day goes by its time, and a qualification by the local day" {
