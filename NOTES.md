@@ -2,8 +2,7 @@
 
 ## Open questions about the spec
 
-- Should entering a backdated move lift a suspension at once, if a qualified pass of the new flue, made after both the move and the danger, is already on record? Rule 11 says that no move ends a suspension, so it doesn't, just as entering a repair never clears a flue. The sweep needn't visit again, but has to enter that pass again, with its own time.
-- Should a backdated move take along a suspension that the appliance had at `moved_at`, but that was cleared or lifted on the old flue before the move was entered? It doesn't, so any sweep's later pass of the new flue is enough to certify it.
+None.
 
 ## Rules that must always hold
 
@@ -24,6 +23,7 @@
 15. A retired appliance stays retired, on the same flue and with the same manager, and is never suspended.
 16. No move is on record as made in the future, or before the appliance's previous move.
 17. A dangerous finding suspends every appliance that was on its flue when it was found and isn't retired, even one whose move was entered first.
+18. While an appliance is off a flue, no pass made there frees it from a suspension that it left with.
 
 ## Other rules
 
@@ -46,8 +46,8 @@
 - Each appliance has one flue and one manager, and a flue may serve several managers.
 - A move with no `moved_at` is dated when it's received. If a later inspection of either flue, or a later move of that appliance, got on record while it waited, it takes that time instead. So nothing that was on record before such a move counts as made after it. A `moved_at` that's given is kept exactly, or refused.
 - A move may be dated before the appliance was registered, or before the danger that suspended it.
-- Whether a move takes a suspension along is settled by how the appliance stands when the move is entered, whatever its `moved_at`. A qualification or a withdrawal that's entered afterward doesn't change that, whatever its date.
-- By rules 4 and 11, a pass only lifts that suspension if it was entered after the move, and made after the latest dangerous finding behind the suspension. That covers each suspended flue that the appliance has left since it was last free of one, as they stood when its moves were entered.
+- Whether a move takes a suspension along is settled by what's on record when the move is entered. A qualification or a withdrawal that's entered afterward doesn't change that, whatever its date.
+- By rules 4 and 11, a pass only lifts that suspension if it was entered after the move, and made after the latest dangerous finding behind the suspension. That covers each suspended flue that the appliance has left since it was last free of one, as they stood when its moves were entered. By rule 18, a pass of a flue that it had already left doesn't count as freeing it, even if the move takes another suspension along.
 - A late danger reaches an appliance that left its flue at or after its time, even one that only came to that flue later, or is back on it.
 - Its suspension is added to any that the appliance already carries, and each has to be lifted. `suspension` names the last that was entered, of those that haven't been.
 - Until an appliance moves again, a late qualification can lift a suspension that it carries, and a withdrawal can bring that back.

@@ -1,6 +1,6 @@
 # Flue inspection certificate desk
 
-An HTTP service on Postgres that certifies chimney flues and their appliances. A dangerous finding suspends everything on that flue, until it has been repaired and a qualified sweep has passed it. NOTES.md has the rules, and the open questions about SPEC.md.
+An HTTP service on Postgres that certifies chimney flues and their appliances. A dangerous finding suspends everything on that flue, until it has been repaired and a qualified sweep has passed it. NOTES.md has the rules.
 
 ## Running it
 
@@ -69,7 +69,8 @@ Each takes a bearer token. *Workers* are sweeps, repairers and administrators. *
 - A move gets 409 `wrong_flue` unless the appliance is on `from_flue_id`. It ends the appliance's certificates for good, and a new one gets 409 `before_move` unless its inspection was made after the latest move.
 - A move's `moved_at` is the time that `before_move` goes by, so the inspection may have been entered first. It has to be later than the appliance's previous move, or gets 409 `out_of_order`, after any other refusal. Certificates that were issued since `moved_at` end too.
 - A suspended appliance takes its suspension along when it's moved, until a qualified sweep passes its present flue after its latest move. Until then, certifying it gets 409 `appliance_suspended`.
-- That pass also has to be made after the danger, and entered after the move. So if a suspended appliance's move is entered late, and its new flue's pass is already on record, the sweep enters that pass again with the same `inspected_at`.
+- If it has no suspension when its move is entered, it takes along any that it would have if the old flue's work that's dated after `moved_at` were left out. That includes one that it had brought to the old flue.
+- The pass that lifts it also has to be made after the danger, and entered after the move. So entering a move never lifts a suspension. If a suspended appliance's move is entered late, and its new flue's pass is already on record, the sweep enters that pass again with the same `inspected_at`.
 - A dangerous finding also suspends each appliance that was moved off that flue at or after the finding's time, wherever it is now, unless it's retired. It carries that suspension as if it had taken it along, and the pass that lifts it has to be entered after the danger too.
 - Retiring an appliance ends its certificates too. It's then listed only with `retired=true`, and moving, handing over, certifying or retiring it gets 409 `retired`.
 - A retirement or a handover replies with the appliance. Its retry shows that as it is now.

@@ -311,6 +311,7 @@ pub Migrations is db.Schema {
         alter table appliance add column carried_from bigint references flue
         """,
     ),
+    // move_takes_suspension_along has since taken this rule's place.
     db_rules.on_update(
       "move_carries_suspension",
       "appliance",
@@ -469,5 +470,23 @@ pub Migrations is db.Schema {
               and (held.withdrawn_from is null or pass.day < held.withdrawn_from))))
         """,
     ),
+    // A move takes along the suspension that the appliance has. If there's none, it can only take
+    // one that a later pass has ended, and the rule above says when it has to.
+    db_rules.on_update(
+      "move_takes_suspension_along",
+      "appliance",
+      """
+        new.move_id is not distinct from old.move_id or exists (
+          select 1 from move join flue on flue.id = old.flue_id
+          where move.id = new.move_id and move.carried_from is not distinct from new.carried_from
+            and case
+              when flue.standing <> 'clear' then new.carried_from = flue.id
+              when old.carried_from is not null then new.carried_from = old.carried_from
+              else new.carried_from is null or exists (
+                select 1 from inspection
+                where flue_id = flue.id and finding = 'passed' and inspected_at > move.moved_at) end)
+        """,
+    ),
+    db_rules.drop("move_carries_suspension"),
   ]
 }

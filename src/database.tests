@@ -340,7 +340,8 @@ fn move_breaks_rule(rule: Str, mover: Person, from: Int, to: Int, age: Duration 
     with logged as (
       insert into move (appliance_id, from_flue_id, to_flue_id, repairer_id, description, moved_at)
       values (1, {from}, {to}, {mover.id}, 'Reconnected', now() - {age}) returning id)
-    update appliance set flue_id = {to}, move_id = (select id from logged), late_danger_id = null
+    update appliance set flue_id = {to}, move_id = (select id from logged), carried_from = null,
+      late_danger_id = null
     where id = 1
     """)
 }
@@ -425,11 +426,14 @@ test "the database refuses to bring back a retired appliance, or to certify it" 
 
 test "the database refuses a move that leaves a suspension behind, or a certificate under one" {
   with_server(() => {
-    Building { a, b, c, boiler, una, rob, .. } = add_building()
-    _ = inspect(una, a, "dangerous")
-    expect move_breaks_rule("move_carries_suspension", rob, a, b)
-    moved = desk.move(rob, boiler, a, b).int_at("id")
-    expect move_breaks_rule("move_carries_suspension", rob, b, c)
+    Building { a, b, c, boiler, sam, una, rob, .. } = add_building()
+    _ = (inspect(una, a, "dangerous"), desk.pass(sam, b, days_ago(1)))
+    expect move_breaks_rule("leaves_free_only_after_a_pass", rob, a, b)
+
+    // By their dates alone, these two could leave free.
+    expect move_breaks_rule("move_takes_suspension_along", rob, a, b, age: 24h * 2)
+    moved = desk.move(rob, boiler, a, b, days_ago(2)).int_at("id")
+    expect move_breaks_rule("move_takes_suspension_along", rob, b, c)
 
     passed = desk.pass(una, b)
     expect breaks_rule(

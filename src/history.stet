@@ -7,6 +7,7 @@ import server/db { Tx }
 import server/row
 import ./access
 import ./clearance { Arrival, Qualification, Standing, Work }
+import ./validity { Situation }
 
 // Call this before adding to a flue's history, so that its entries get their ids in the order in
 // which they're committed. It fails with 404 if there's no such flue.
@@ -157,6 +158,17 @@ fn update_carried(edit tx: Tx, flue_ids: [Int], records: Records) {
     """)
 }
 
+// Returns how the appliance would stand if its flue's work that's dated after `moment` were left
+// out.
+pub fn situation_at(edit tx: Tx, appliance_id: Int, now: Situation, moment: Moment) -> Situation {
+  records = read_records(edit tx, [now.flue_id], until: moment)
+  brought = tx.all<BroughtSuspension>(
+    "select * from {all_brought()} brought where appliance_id = {appliance_id}"
+  )
+  carried_from = records.carried(brought).get(appliance_id)?.carried_from
+  Situation { ..now, standing: records.standing(now.flue_id), carried_from }
+}
+
 data WorkOnFlue is Row { id: Int, flue_id: Int, work: Work }
 
 // Some flues' histories, their entries' ids, and the qualifications of the sweeps who inspected
@@ -195,8 +207,8 @@ fn Records.carried(self, brought: [BroughtSuspension]) -> Map<Int, BroughtSuspen
 }
 
 // The flues are all read at once, since a transaction that made a trip to the database for each
-// would be slow enough to lose to every other write.
-fn read_records(edit tx: Tx, flue_ids: [Int]) -> Records {
+// would be slow enough to lose to every other write. Work that's dated after `until` is left out.
+fn read_records(edit tx: Tx, flue_ids: [Int], until: Moment? = none) -> Records {
   entries = tx.all<WorkOnFlue>("""
     select id, flue_id, finding as kind, sweep_id as worker_id, inspected_at as done_at, day
     from {access.all_inspections()} where flue_id = any({flue_ids})
@@ -212,6 +224,7 @@ fn read_records(edit tx: Tx, flue_ids: [Int]) -> Records {
 
   var histories = Map<Int, List<Work>>(), entry_ids = Map<Int, List<Int>>()
   for entry in entries {
+    if until is some(last) and entry.work.done_at > last { continue }
     histories.get_or_insert(entry.flue_id, []).push(entry.work)
     entry_ids.get_or_insert(entry.flue_id, []).push(entry.id)
   }

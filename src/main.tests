@@ -265,6 +265,20 @@ test "a pass that races a late danger lifts its suspension just when it's entere
   })
 }
 
+test "a pass of the old flue that races a backdated move doesn't free the boiler" {
+  with_server(() => {
+    site = add_building()
+    _ = inspect(site.sam, site.a, "dangerous", days_ago(10))
+    _ = repair(site.rob, site.a, days_ago(4))
+    replies = race(
+      () => move_boiler(site, site.b, days_ago(5)),
+      () => send_finding(site.sam, site.a, "passed", days_ago(3)),
+    )
+    expect replies[0].status() == 201 and replies[1].text_at("standing") == "clear"
+    expect state_of(site.meg, site.boiler) == "suspended ({site.a}, reinspection)"
+  })
+}
+
 test "a move that's held up is dated when it's sent, but not before a pass that overtakes it" {
   is_overtaken = each(false, true)
   with_server(() => {

@@ -112,10 +112,20 @@ fn log_move(
     fail error.conflict("the appliance isn't on that flue", code: "wrong_flue")
   }
 
-  carried_from = situation.taken_along()
-  danger_at = situation.danger_at(history.last_danger_at(edit tx, from_flue_id), brought_danger_at)
+  last_inspected_at = history.last_inspected_at(edit tx, flue_ids)
+  at = time_of_move(given, received, last_moved_at, last_inspected_at)
+
+  // Only a later pass can have ended a suspension since, so most moves needn't read the history.
+  when_left = if last_inspected_at is some(last) and last > at {
+    history.situation_at(edit tx, id, situation, at)
+  } else {
+    situation
+  }
+
+  carried_from = situation.taken_along(when_left)
+  on_flue = history.last_danger_at(edit tx, from_flue_id)
+  danger_at = situation.danger_at(when_left, on_flue, brought_danger_at)
   last_inspection_id = history.last_inspection_id(edit tx, to_flue_id)
-  at = time_of_move(given, received, last_moved_at, history.last_inspected_at(edit tx, flue_ids))
   move = row.required(tx.execute_one<Move>("""
     insert into {access.moves_to_log(repairer)}
       (appliance_id, from_flue_id, to_flue_id, repairer_id, description, moved_at, carried_from,
