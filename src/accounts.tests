@@ -30,6 +30,17 @@ test "a new token ends the last one" {
   })
 }
 
+test "a request for a token takes no body or an empty object, and any other ends no token" {
+  with_server(() => {
+    meg = add_person("meg", "manager")
+    path = "/accounts/{meg.id}/token"
+    for body in [`{"name": "Meg"}`, "Meg"] { expect admin().post(path, body).status() == 400 }
+    expect meg.client.get("/appliances").status() == 200
+    expect admin().post(path, each("", `{}`)).status() == 201
+    expect meg.client.get("/appliances").status() == 401
+  })
+}
+
 test "ADMIN_TOKEN outlasts the first account's tokens, and ends when the setting changes" {
   with_server(() => {
     given = List.filled_by(2, i => {

@@ -103,6 +103,29 @@ test "only an administrator retires an appliance, and a retry shows it as it is 
   })
 }
 
+test "a retirement takes no body or an empty object, and any other retires nothing" {
+  with_server(() => {
+    Building { a, boiler, meg, max, sam, .. } = add_building()
+    _ = desk.inspect(sam, a, "dangerous")
+    (path, dated) = ("/appliances/{boiler}/retirement", `{"retired_at": "2027-03-01T00:00:00Z"}`)
+    handover = `{"manager_id":` + "{max.id}}"
+    for body in [dated, handover, "retire it", `{"retired_at":null}`, "null", "[]", " ", `{}{}`] {
+      expect admin().post(path, body).status() == 400
+    }
+
+    for body in ["retired_at=2027-03-01", dated] {
+      expect admin().post(path, body, :form).status() == 400
+      expect admin().post(path, body, :text).status() == 400
+    }
+
+    expect ids_at(meg, "/appliances?suspended=true") == [boiler]
+    retired = admin().post(path, each("", `{}`, ` { } `), each(:json, :form, :text))
+    expect retired.status() == 200 and retired.text_at("status") == "retired"
+    expect desk.conflict(admin().post(path, `{}`)) == "retired"
+    expect admin().post(path, dated).status() == 400
+  })
+}
+
 test "a handover changes who sees an appliance and not its status, and a retry changes nothing" {
   with_server(() => {
     Building { a, boiler, stove, meg, max, sam, .. } = add_building()
