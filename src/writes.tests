@@ -94,6 +94,31 @@ test "a retry saves nothing, however late it comes" {
   })
 }
 
+// Whoever sends a field that the route doesn't know meant something that it won't do.
+test "no write is done if any of its body would be ignored" {
+  set_time_limit(5m)
+  write = each(Write.all.map(kind => some(kind)) + [none])
+  with_server(() => {
+    site = passed_site()
+    for_token = request(admin(), "/accounts/{site.manager.id}/token", `{}`)
+    Request { client, path, body } = if write is some(kind) {
+      request_for(kind, site)
+    } else {
+      for_token
+    }
+
+    var with_stray_field = json.decode<json.Tree>(body)
+    expect with_stray_field.put("effective_at", :text("2027-04-01T00:00:00Z"))
+
+    saved = test_db.read_rows()
+    for sent in [with_stray_field.json(), "[{body}]", "{body} and more", "tomorrow"] {
+      expect client.post(path, sent).status() == 400 and test_db.read_rows() == saved
+    }
+
+    expect client.post(path, body).status() < 300
+  })
+}
+
 test "a key is one caller's, for one request, and can't be empty" {
   with_server(() => {
     site = passed_site()
