@@ -24,6 +24,7 @@ None.
 16. No move is on record as made in the future, or before the appliance's previous move.
 17. A dangerous finding suspends every appliance that was on its flue when it was found and isn't retired, even one whose move was entered first.
 18. While an appliance is off a flue, no pass made there frees it from a suspension that it left with.
+19. A retirement that's sent with any field retires nothing.
 
 ## Other rules
 

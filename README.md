@@ -41,7 +41,7 @@ Each takes a bearer token. *Workers* are sweeps, repairers and administrators. *
 | Route | Who | Body or filters |
 |-|-|-|
 | `POST /accounts` | admin | `name`, `role` (`manager`, `sweep`, `repairer` or `admin`) |
-| `POST /accounts/:id/token` | admin | Returns a new token, and ends the last one that it returned for that account |
+| `POST /accounts/:id/token` | admin | No body, or `{}`. Returns a new token, and ends the last one that it returned for that account |
 | `GET /accounts` | admin | |
 | `POST /qualifications` | admin | `sweep_id`, `first_day`, `last_day` (both included) |
 | `POST /qualifications/:id/withdrawal` | admin | `from`, the first day on which it doesn't count, and `all?` |
@@ -58,7 +58,7 @@ Each takes a bearer token. *Workers* are sweeps, repairers and administrators. *
 | `GET /appliances`, `/appliances/:id` | viewers | `suspended?` and `retired?` (`true` or `false`), `flue_id?` |
 | `POST /appliances/:id/moves` | repairer | `from_flue_id`, `to_flue_id`, `description`, `moved_at?` |
 | `GET /appliances/:id/moves` | viewers | Oldest first |
-| `POST /appliances/:id/retirement` | admin | |
+| `POST /appliances/:id/retirement` | admin | No body, or `{}` |
 | `POST /appliances/:id/handover` | admin | `manager_id`, `owner?` |
 | `GET /certificates`, `/certificates/:id` | viewers | `flue_id?`, `appliance_id?` |
 
@@ -73,6 +73,7 @@ Each takes a bearer token. *Workers* are sweeps, repairers and administrators. *
 - The pass that lifts it also has to be made after the danger, and entered after the move. So entering a move never lifts a suspension. If a suspended appliance's move is entered late, and its new flue's pass is already on record, the sweep enters that pass again with the same `inspected_at`.
 - A dangerous finding also suspends each appliance that was moved off that flue at or after the finding's time, wherever it is now, unless it's retired. It carries that suspension as if it had taken it along, and the pass that lifts it has to be entered after the danger too.
 - Retiring an appliance ends its certificates too. It's then listed only with `retired=true`, and moving, handing over, certifying or retiring it gets 409 `retired`.
+- A retirement or a request for a token with any other body gets 400 and changes nothing, even if the appliance is already retired.
 - A retirement or a handover replies with the appliance. Its retry shows that as it is now.
 - Times are RFC 3339. Work that's sent with no time counts as done when the desk receives it, so give the time when you enter it late.
 - A `dangerous` or `defective` finding that's dated ahead, by any amount, is recorded as if it had given no time. A pass, a repair or a move that's dated ahead gets 400, and so does a time that can't be read.

@@ -42,7 +42,8 @@ fn add_account(admin: Admin, edit tx: Tx, new: NewAccount) -> Created<Account> {
 }
 
 // The last token that this gave the account stops working. ADMIN_TOKEN is a setting, so it doesn't.
-fn replace_token(admin: Admin, edit tx: Tx, id: Int) -> http.Response {
+fn replace_token(admin: Admin, edit tx: Tx, id: Int, body: http.Body) -> http.Response {
+  fields.check_empty(body)
   token = auth.new_token()
   tx.must_change("update {access.accounts(admin)} set token_hash = {token.hash} where id = {id}")
   http.json_with_token(201, "token", token)

@@ -160,7 +160,8 @@ fn is_retired(admin: Admin, edit tx: Tx, id: Int) -> Bool {
   error.found(tx.one<Bool>("select is_retired from {appliances} where id = {id} for update"))
 }
 
-fn retire(admin: Admin, edit tx: Tx, id: Int) -> ApplianceView {
+fn retire(admin: Admin, edit tx: Tx, id: Int, body: http.Body) -> ApplianceView {
+  fields.check_empty(body)
   if is_retired(admin, edit tx, id) { fail retired() }
   appliances = access.appliances_to_register(admin)
   tx.must_change("update {appliances} set is_retired = true where id = {id}")
