@@ -222,6 +222,22 @@ test "a move that's dated ahead, or whose time can't be read, gets 400 before an
   })
 }
 
+test "so does one from before the year 1" {
+  with_server(() => {
+    Building { a, b, c, boiler, meg, rob, .. } = add_building()
+    for at in ["0000-01-01T00:00:00+01:00", "0000-06-01T00:00:00Z"] {
+      for from in [a, c] {
+        refused = move(rob, boiler, from, b, at)
+        expect refused.status() == 400 and refused.text_at("field") == "moved_at"
+      }
+    }
+
+    expect meg.client.get("/appliances/{boiler}").int_at("flue.id") == a
+    expect state_of(meg, boiler) == "valid" and ids_at(meg, "/appliances/{boiler}/moves").is_empty()
+    expect move(rob, boiler, a, b, "0001-06-01T00:00:00Z").status() == 201
+  })
+}
+
 test "a move has to be later than the appliance's last, and that's the last refusal" {
   with_server(() => {
     Building { a, b, c, boiler, stove, meg, rob, .. } = add_building()
