@@ -1,4 +1,5 @@
 import keys
+import time
 import server/scenarios
 import ./building {
   Building, add_building, certificate_of_b, certificate_of_boiler, certificate_status, days_ago,
@@ -235,6 +236,31 @@ test "so does one from before the year 1" {
     expect meg.client.get("/appliances/{boiler}").int_at("flue.id") == a
     expect state_of(meg, boiler) == "valid" and ids_at(meg, "/appliances/{boiler}/moves").is_empty()
     expect move(rob, boiler, a, b, "0001-06-01T00:00:00Z").status() == 201
+  })
+}
+
+// The ends of what RFC 3339 can write, of the year 0, and of the past.
+const edge_days: List<Text> = [
+  "0000-01-01", "0000-12-31", "0001-01-01", "0001-01-02", "2027-02-28", "2027-03-01", "9999-12-31",
+]
+
+test "a move takes just the times that a repair does, and shows them as RFC 3339" {
+  set_time_limit(5m)
+  (time_zone, day) = (each("UTC", "JST-9", "PST8"), each(edge_days))
+  desk.with_server_in(time_zone, () => {
+    Building { a, b, meg, rob, .. } = add_building()
+    for clock in ["00:00:00", "23:59:59.999999"] {
+      for offset in ["Z", "+01:00", "-08:00", "+23:59", "-23:59"] {
+        at = "{day}T{clock}{offset}"
+        moved = move(rob, desk.connect_appliance(a, meg), a, b, at)
+        repaired = desk.repair(rob, a, at)
+        expect moved.status() == repaired.status()
+        if moved.status() == 201 {
+          expect time.parse(moved.text_at("moved_at")) == time.parse(at)
+          expect moved.text_at("moved_at").find('-') == some(4)
+        }
+      }
+    }
   })
 }
 
