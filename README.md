@@ -107,7 +107,7 @@ A proof can't see inside SQL. So finding the rows that a rule is given, and savi
 - A move keeps the `moved_at` that it gives, and is refused if that's ahead, or no later than the appliance's last move.
 - A move with no `moved_at` gets the latest of three times: its receipt, the appliance's last move, and the last inspection of either flue.
 
-That work with a good time is accepted is only tested. An inspection or a repair from before the year 1 gets 400, even if it's a danger.
+That work with a good time is accepted is only tested. An inspection, a repair or a move whose local day is before the year 1 gets 400, even if it's a danger.
 
 **Proved,** for any standing of a flue:
 - An appliance has a `suspension` just when it isn't retired, and its flue isn't clear or it carries one. Its present flue's comes first.

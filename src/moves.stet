@@ -107,6 +107,7 @@ fn log_move(
   destination = flue_ids.find_where(flue_id => flue_id != from_flue_id)
   _ = error.check_field("to_flue_id", destination, "must be the id of another flue")
   given = moved_at.map(moment => calendar.time_of_work("moved_at", moment, received))
+  if given is some(moment) { calendar.check_year("moved_at", moment) }
   if situation.is_retired { fail appliances.retired() }
   if situation.flue_id != from_flue_id {
     fail error.conflict("the appliance isn't on that flue", code: "wrong_flue")
