@@ -77,3 +77,29 @@ def server(port=PORT):
     finally:
         process.terminate()
         process.wait()
+
+
+def load_ten_years(flues, manager_of):
+    """Adds flues with three appliances each, all certified yearly. `manager_of` is SQL on `flue`."""
+    sweep_id, _ = add_person("sweep")
+    load(f"""
+        insert into chimney (address, label) values ('1 High St', 'A');
+        insert into flue (chimney_id, label) select 1, n from generate_series(1, {flues}) n;
+        insert into appliance (flue_id, manager_id, label, owner)
+          select id, {manager_of}, 'Boiler', n from flue, generate_series(1, 3) n order by id, n;
+        """)
+
+    # These rows keep the database's rules, but checking each would take most of the script's time.
+    load(f"""
+        alter table inspection disable trigger user;
+        alter table certificate disable trigger user;
+        insert into inspection (flue_id, sweep_id, finding, notes, inspected_at, day)
+          select id, {sweep_id}, 'passed', '', make_date(year, 1, 1), make_date(year, 1, 1)
+          from generate_series(2016, 2025) year, flue order by year, id;
+        insert into certificate (inspection_id, flue_id, appliance_id, valid_until)
+          select inspection.id, flue_id, certified.id, day + 364 from inspection
+          join (select id, flue_id from appliance union all select null, id from flue) certified using (flue_id)
+          order by inspection.id, certified.id;
+        alter table inspection enable trigger user;
+        alter table certificate enable trigger user;
+        """)
