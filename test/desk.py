@@ -54,6 +54,11 @@ def load(statements):
     subprocess.run(command + ["-c", statements, "-c", "analyze"], check=True)
 
 
+def ask_database(query):
+    command = ["psql", "-At", os.environ["DATABASE_URL"], "-c", query]
+    return subprocess.run(command, check=True, capture_output=True, text=True).stdout
+
+
 # These characters take four bytes each, and twelve once they're escaped. They're all different,
 # so that the database can't compress them.
 def text(size):
