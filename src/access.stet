@@ -7,6 +7,7 @@ import keys
 import sql { Row }
 import time { Date }
 import server/auth
+import server/db
 import server/http { SignedIn, Staff }
 import server/row_ids { Id }
 import server/tables
@@ -325,24 +326,50 @@ const has_ended: Sql =
 // A manager sees their appliances' certificates, and a flue's own while they have an appliance on
 // it that isn't retired.
 pub fn certificates(viewer: Viewer) -> sql.Rows<CertificateOnFlue> {
-  var visible: sql.Rows<Certificate> = "select * from {Certificates.rows()}"
-  if viewer.only_manager_id is not none {
-    // With an `or` in place of the union, Postgres would read everyone's certificates.
-    visible = """
-      select * from {Certificates.rows()}
-      where appliance_id in (select appliance.id from {appliances(viewer)})
-      union all
-      select * from {Certificates.rows()} where appliance_id is null and flue_id in (
-        select appliance.flue_id from {appliances(viewer)} where not appliance.is_retired)
-      """
+  var visible = Certificates.rows().read_only()
+  if viewer.only_manager_id is some(own) {
+    // If the subqueries named the manager, Postgres might read all of their appliances each time.
+    visible = visible.where("""
+      case when appliance_id is null then {own} in (
+        select appliance.manager_id from {Appliances.rows()}
+        where appliance.flue_id = certificate.flue_id and not appliance.is_retired)
+      else {own} = (
+        select appliance.manager_id from {Appliances.rows()}
+        where appliance.id = certificate.appliance_id) end
+      """)
   }
 
   """
     select certificate.*, flue.standing, appliance.manager_id, appliance.carried_from,
       appliance.id is not null and {has_ended} as has_ended
-    from {visible} certificate join {Flues.rows()} on flue.id = certificate.flue_id
+    from {visible} join {Flues.rows()} on flue.id = certificate.flue_id
     left join {Appliances.rows()} on appliance.id = certificate.appliance_id
     """
+}
+
+// The same rows, to be paged with no filter. A page reads on through everyone's certificates until
+// it's full, so a whole list reads each just once. But a small manager's are far apart, and it's
+// quicker to gather all of theirs for each page. The two ways cost about the same when a manager's
+// appliances number half the square root of all the certificates. Either gives the same rows, so
+// the statement that chooses needn't share a snapshot with the page.
+pub fn certificates_to_list(viewer: Viewer) -> sql.Rows<CertificateOnFlue> {
+  rows = certificates(viewer)
+  if viewer.only_manager_id is none { return rows }
+  beyond_small = db.one<Int>("""
+    select 1 from {appliances(viewer)}
+    offset (select (sqrt(max(id)) / 2)::bigint from {Certificates.rows()}) limit 1
+    """)
+  if beyond_small is not none { return rows }
+
+  // The arrays keep Postgres to its indexes, whatever it guesses of this manager's size.
+  rows.where("""
+    id = any(array(
+      select own.id from {Certificates.rows()} own
+      where own.appliance_id = any(array(select appliance.id from {appliances(viewer)}))
+      union all
+      select own.id from {Certificates.rows()} own where own.appliance_id is null
+        and own.flue_id = any(array(select appliance.flue_id from {appliances(viewer)}))))
+    """)
 }
 
 // ## For working out a flue's standing, and what its appliances carry

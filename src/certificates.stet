@@ -72,7 +72,13 @@ fn list_certificates(viewer: Viewer, filter: Filter, paging: Paging) -> Page<Cer
     }
   }
 
-  var rows = access.certificates(viewer)
+  is_whole = filter.flue_id is none and filter.appliance_id is none
+  var rows = if is_whole {
+    access.certificates_to_list(viewer)
+  } else {
+    access.certificates(viewer)
+  }
+
   if filter.flue_id is some(id) { rows = rows.where("flue_id = {id}") }
   if filter.appliance_id is some(id) { rows = rows.where("appliance_id = {id}") }
   page = db.page<CertificateOnFlue>(rows, "id", paging.page())
