@@ -272,6 +272,48 @@ test "a database from before dated moves keeps its moves' times, and every statu
   })
 }
 
+test "a database from before late paperwork could suspend keeps every status" {
+  // The first appliance left flue 1 before its danger was entered, and the second left flue 2
+  // before it was cleared. The third took a suspension along.
+  rows: Sql = """
+    insert into account (name, role)
+    values ('sam', 'sweep'), ('meg', 'manager'), ('rob', 'repairer');
+    insert into qualification (sweep_id, first_day, last_day) values (2, '2027-01-01', '2027-12-31');
+    insert into chimney (address, label) values ('1 Mill Lane', 'North');
+    insert into flue (chimney_id, label) values (1, 'A'), (1, 'B'), (1, 'C');
+    insert into appliance (flue_id, manager_id, label, owner)
+    values (1, 3, 'Boiler', 'Flat 1'), (2, 3, 'Stove', 'Flat 1'), (1, 3, 'Oven', 'Flat 1');
+    insert into repair (flue_id, repairer_id, description, repaired_at, day)
+    values (2, 4, 'Relined', '2027-02-03T10:00:00Z', '2027-02-03');
+    insert into inspection (flue_id, sweep_id, finding, notes, inspected_at, day) values
+      (2, 2, 'dangerous', '', '2027-02-01T10:00:00Z', '2027-02-01'),
+      (2, 2, 'passed', '', '2027-02-04T10:00:00Z', '2027-02-04');
+    with logged as (
+      insert into move (appliance_id, from_flue_id, to_flue_id, repairer_id, description, moved_at)
+      select id, flue_id, 3, 4, 'Reconnected', '2027-02-02T10:00:00Z' from appliance where id < 3
+      returning *)
+    update appliance set flue_id = 3, move_id = logged.id from logged where appliance_id = appliance.id;
+    with suspended as (update flue set standing = 'awaiting_repair' where id = 1)
+    insert into inspection (flue_id, sweep_id, finding, notes, inspected_at, day)
+    values (1, 2, 'dangerous', '', '2027-02-01T10:00:00Z', '2027-02-01');
+    with logged as (
+      insert into move
+        (appliance_id, from_flue_id, to_flue_id, repairer_id, description, moved_at, carried_from)
+      values (3, 1, 3, 4, 'Reconnected', '2027-02-02T10:00:00Z', 1) returning id)
+    update appliance set flue_id = 3, move_id = (select id from logged), carried_from = 1 where id = 3
+    """
+  test_db.run(main.main, Migrations.steps[..46], settings: ["TZ=UTC"], inserts: [rows], () => {
+    (sue, carried) = (desk.add_person("sue", "sweep"), "suspended (1, reinspection)")
+    expect [1, 2, 3].map(id => state_of(sue, id)) == ["uncertified", "uncertified", carried]
+
+    // Working their suspensions out afresh changes none, but entering the danger again does.
+    expect [1, 2, 3].map(flue => inspect(sue, flue, "passed").status()) == [201, 201, 201]
+    expect [1, 2, 3].map(id => state_of(sue, id)) == ["uncertified", "uncertified", carried]
+    _ = inspect(sue, 1, "dangerous", "2027-02-01T10:00:00Z")
+    expect [1, 2, 3].map(id => state_of(sue, id)) == [carried, "uncertified", carried]
+  })
+}
+
 fn certificate_breaks_rule(
   rule: Str,
   inspection: Int,

@@ -50,6 +50,13 @@ with server():
         timed("inspecting a crowded flue", lambda: call(sweep, "/flues/2/inspections", {"finding": finding}))
     assert suspended() == 2000
 
+    # The danger is entered again, and reaches all of them. Those on flue 2 take another pass.
+    late = {"finding": "dangerous", "inspected_at": "2020-01-01T00:00:00Z"}
+    timed("a late danger", lambda: call(sweep, "/flues/1/inspections", late))
+    assert suspended() == 4000
+    timed("lifting it", lambda: call(sweep, "/flues/2/inspections", {"finding": "passed"}))
+    assert suspended() == 2000
+
     def move(ends, description=text(10_000), status=None, **more):
         body = {"from_flue_id": ends[0], "to_flue_id": ends[1], "description": description, **more}
         return call(repairer, "/appliances/1/moves", body, status=status)
@@ -58,6 +65,9 @@ with server():
     trips = [(2, 3), (3, 2)] * 50
     moves = timed("100 dated moves", lambda: [
         move(ends, moved_at=f"2020-01-02T12:00:00.{n:06}Z") for n, ends in enumerate(trips)])
+
+    # The first of those was dated before the passes that freed it.
+    assert call(manager, "/appliances/1")["suspension"] == {"flue_id": 1, "next": "reinspection"}
 
     # Times are kept to the microsecond, so this one would tie with the last.
     tied = move((2, 3), moved_at="2020-01-02T12:00:00.000099400Z", status=409)
