@@ -11,7 +11,7 @@ Postgres 14 or later has to be installed. This builds the server and runs it on 
 
 `stet release` builds one for production, which needs `DATABASE_URL` too. Several copies can share a database. Give them all the same `TZ`, such as Europe/Berlin, since that decides which day work was done on. `HOST`, `PORT` and `HOSTS` say where it listens, and which names it answers to.
 
-Stop every copy from before a move could give its time when you upgrade, since it has the old rule for lifting a suspension, and may fail to record an inspection. Such a build won't start on the upgraded database.
+When you upgrade, stop every copy from before a late danger could suspend an appliance that had left its flue. It has the old rules, and may fail to record an inspection or a move. Such a build won't start on the upgraded database.
 
 In another shell that has the same `ADMIN_TOKEN`, on an empty database:
 
@@ -76,8 +76,10 @@ Each takes a bearer token. *Workers* are sweeps, repairers and administrators. *
 - A retirement or a request for a token with any other body gets 400 and changes nothing, even if the appliance is already retired.
 - A retirement or a handover replies with the appliance. Its retry shows that as it is now.
 - Times are RFC 3339. Work that's sent with no time counts as done when the desk receives it, so give the time when you enter it late.
+- A past date is taken on trust, however far back it is. So a danger with a mistyped year can let an old repair count toward clearing it. Enter a misdated danger again, with its right date.
 - A `dangerous` or `defective` finding that's dated ahead, by any amount, is recorded as if it had given no time. A pass, a repair or a move that's dated ahead gets 400, and so does a time that can't be read.
 - To strike a sweep off, send a withdrawal with `"all": true`, which withdraws every qualification that they have on record. Without it, just the named one is withdrawn, which is how a mistaken entry is corrected.
+- A sweep who's struck off may still inspect and certify. To shut them out, give their account a new token, and keep it from them.
 - The reply to a withdrawal is the named qualification, with `others`. Those are the ids, lowest first, of that sweep's other qualifications that still count on some day on or after the `from` that was sent.
 - A list has up to 100 `items`. If it has a `next`, pass that as `after` to get more.
 - A write that's sent again with the same `idempotency-key` header is only done once, however much later it comes. So use a new key for each new write. Giving out a token is the exception.
@@ -96,7 +98,7 @@ A proof can't see inside SQL. So finding the rows that a rule is given, and savi
 - A dangerous finding that has just been entered always suspends the flue, whatever its date.
 - Entering a repair or a fault never clears the flue, and nor does taking days off a qualification.
 - If all of a sweep's qualifications are withdrawn from a day, a flue that has had a danger is only clear by a later pass of someone else's, or by one from before that day.
-- A suspension that an appliance brought to the flue is lifted just when a qualified pass was entered after the move, and made after both the move and the danger.
+- A suspension that an appliance brought to the flue is lifted just when a qualified pass was entered after the appliance got it, and made after both the move and the danger.
 
 **Proved,** for any qualification:
 - The rule that picks a withdrawal's `others` takes it just when it still counts on some day on or after `from`. The list in the reply is only tested.
@@ -111,8 +113,8 @@ That work with a good time is accepted is only tested. An inspection, a repair o
 
 **Proved,** for any standing of a flue:
 - An appliance has a `suspension` just when it isn't retired, and its flue isn't clear or it carries one. Its present flue's comes first.
-- The rule for what a move takes along keeps an appliance suspended, on any flue, if it's suspended when the move is entered. This doesn't cover a suspension that it had at `moved_at`, but that has ended since.
-- The danger that a pass then has to follow is the latest of those that were suspending it, through its flue or an earlier move.
+- The rule for what a move takes along takes a suspension just when the appliance has one as the move is entered, or had one when it left. It then stays suspended, on any flue. Working out how it stood when it left is only tested.
+- A pass then has to follow its old flue's latest danger, if that flue is suspended. It also has to follow any danger that its last move took along, if it carries a suspension or did when it left.
 - The rule for issuing allows a certificate just when the inspection passed and is the latest, the flue is clear, and the 365 days haven't run out. No route issues one unless it has found all of that, of the caller's own inspection.
 - Nor does any route certify an appliance unless it has found that it isn't retired, carries no suspension, and was last moved before the inspection, if at all. That a certificate is issued when all this holds is only tested.
 
@@ -128,7 +130,9 @@ That work with a good time is accepted is only tested. An inspection, a repair o
 
 **Checked by the database at every commit:**
 - Each flue's stored standing is the one that its own history and the qualifications give it. That's the proved rule again, in SQL. That the two agree is tested, on every history of up to four entries over three days, and on generated ones.
-- An appliance that isn't retired carries a suspension just when its latest move took one along, and no pass has lifted it. That's a proved rule again too. It takes on trust which danger and which inspections the move says came before it.
+- An appliance that isn't retired carries a suspension just when its latest move took one along, or a danger has reached it since, and no pass has lifted that. That's a proved rule again too. It takes on trust which danger and which inspections the move says came before it, and which danger reached it last.
+- A new danger leaves suspended every appliance that was moved off its flue at or after its time, unless that's retired.
+- An appliance leaves a flue with no suspension only if, by the time of the move, a qualified sweep had passed the flue since any danger was found there, and since the appliance brought any suspension to it.
 - A new certificate rests on the latest inspection of a clear flue, which passed. It lasts 365 days, and it's never changed afterward. Any appliance that it names is on that flue, isn't retired, carries no suspension, and hasn't been moved since the inspection.
 - An inspection is in a sweep's name, and a repair or a move in a repairer's. None is changed or removed.
 - An appliance's flue changes only by a move from the flue that it's on, which takes along any suspension. No new move is dated before the appliance's last. A retired appliance never changes.
@@ -141,5 +145,8 @@ That work with a good time is accepted is only tested. An inspection, a repair o
 - That no reply to a manager changes when a neighbor's appliance is added, certified, moved, or suspended through another flue. But ids are given out in order, so gaps in them show how many other records there are.
 - That a withdrawal with `all` reaches each of that sweep's qualifications, and nobody else's. The model checks it too.
 - That the retry of an inspection or a repair is told the standing as it is now. Every generated history ends with a retry of all its work.
-- That a database from before moves, or from before they could give their time, opens with every status as it was.
+- That a danger reaches no appliance that had already left, and which flue is named if an appliance carries two suspensions. The model checks both.
+- That a write refuses a body with a field that it doesn't take, and that a move takes just the times that a repair does.
+- That a database from before moves, from before they could give their time, or from before late paperwork could suspend an appliance, opens with every status as it was.
+- That a manager's whole list takes about as long as an administrator's, or less. test/long_lists.py counts the rows that are read, and slow/ten_years.py, which the gate doesn't run, times 800,000 certificates. One page can still take a second or two, if a large manager has few certificates among very many.
 - Races, retries and crashes, and that a withdrawal which reaches 2,000 flues, of one qualification or of all, gets through while sweeps are working. The scripts in test/ run two copies at once, a register of 20,000 flues, and 4,000 carried suspensions.
