@@ -63,19 +63,20 @@ Each takes a bearer token. *Workers* are sweeps, repairers and administrators. *
 | `GET /certificates`, `/certificates/:id` | viewers | `flue_id?`, `appliance_id?` |
 
 - `ADMIN_TOKEN` always signs in as account 1, even after `POST /accounts/1/token`. To end it, change the setting and restart every copy. That doesn't end any token that was given out with it.
+- Each appliance has one flue and one manager, and a flue may serve several managers.
+- Any sweep may inspect, find a danger and certify. Only clearing a flue, or lifting a suspension that an appliance carries, takes a qualification. A `defective` finding suspends nothing.
 - A flue's `standing` is `clear`, or it's suspended and `awaiting_repair` or `awaiting_reinspection`. The reply to an inspection or a repair has the standing that it left.
 - An appliance's or a certificate's `status` is `valid`, `suspended` or `expired`. An appliance may also be `uncertified` or `retired`, and a certificate `ended`. A certificate lasts 365 days, counting the day of its inspection.
 - An appliance's `suspension` is null unless it's suspended, and then has `flue_id` and `next` (`repair` or `reinspection`). They're its present flue's if that's suspended. Otherwise they're the flue whose suspension it carries, and `reinspection`, which has to be of its present flue.
 - A move gets 409 `wrong_flue` unless the appliance is on `from_flue_id`. It ends the appliance's certificates for good, and a new one gets 409 `before_move` unless its inspection was made after the latest move.
 - A move's `moved_at` is the time that `before_move` goes by, so the inspection may have been entered first. It has to be later than the appliance's previous move, or gets 409 `out_of_order`, after any other refusal. Certificates that were issued since `moved_at` end too.
 - A suspended appliance takes its suspension along when it's moved, until a qualified sweep passes its present flue after its latest move. Until then, certifying it gets 409 `appliance_suspended`.
-- If it has no suspension when its move is entered, it takes along any that it would have if the old flue's work that's dated after `moved_at` were left out. That includes one that it had brought to the old flue.
 - The pass that lifts it also has to be made after the danger, and entered after the move. So entering a move never lifts a suspension. If a suspended appliance's move is entered late, and its new flue's pass is already on record, the sweep enters that pass again with the same `inspected_at`.
 - A dangerous finding also suspends each appliance that was moved off that flue at or after the finding's time, wherever it is now, unless it's retired. It carries that suspension as if it had taken it along, and the pass that lifts it has to be entered after the danger too.
 - Retiring an appliance ends its certificates too. It's then listed only with `retired=true`, and moving, handing over, certifying or retiring it gets 409 `retired`.
 - A retirement or a request for a token with any other body gets 400 and changes nothing, even if the appliance is already retired.
 - A retirement or a handover replies with the appliance. Its retry shows that as it is now.
-- Times are RFC 3339. Work that's sent with no time counts as done when the desk receives it, so give the time when you enter it late.
+- Times are RFC 3339. Work that's sent with no time counts as done when the desk receives it, so give the time when you enter it late. Otherwise a repair that was done before a danger, and entered after it, counts toward clearing it.
 - A past date is taken on trust, however far back it is. So a danger with a mistyped year can let an old repair count toward clearing it. Enter a misdated danger again, with its right date.
 - A `dangerous` or `defective` finding that's dated ahead, by any amount, is recorded as if it had given no time. A pass, a repair or a move that's dated ahead gets 400, and so does a time that can't be read.
 - To strike a sweep off, send a withdrawal with `"all": true`, which withdraws every qualification that they have on record. Without it, just the named one is withdrawn, which is how a mistaken entry is corrected.
