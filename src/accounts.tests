@@ -58,3 +58,19 @@ test "ADMIN_TOKEN outlasts the first account's tokens, and ends when the setting
     expect given[1].get("/accounts").status() == 200
   })
 }
+
+test "the health check takes no token, but the register does" {
+  with_server(() => {
+    health = anonymous().get("/healthz")
+    expect health.status() == 200 and health.body == "ok"
+    expect anonymous().get("/flues").status() == 401
+  })
+}
+
+test "the health check passes while the database is down" {
+  with_server(() => {
+    scenarios.set_peer("sql", :down)
+    expect admin().get("/flues").status() == 503
+    expect anonymous().get("/healthz").status() == 200
+  })
+}

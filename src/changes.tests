@@ -101,3 +101,24 @@ test "whatever fails, a retry isn't given the standing that its first reply had"
     expect sweep.client.get(path).int_at("items.size") == 2
   })
 }
+
+fn bad_field(reply: Reply) -> Text {
+  expect reply.status() == 400
+  reply.text_at("field")
+}
+
+test "a bad field is refused before a retired appliance is, and a refusal's retry is the same" {
+  with_server(() => {
+    Site { flue, boiler, sweep, repairer, .. } = add_site()
+    max = desk.add_person("max", "manager")
+    _ = desk.retire(boiler)
+    expect bad_field(desk.hand_over(boiler, sweep)) == "manager_id"
+    expect bad_field(desk.move(repairer, boiler, flue, flue)) == "to_flue_id"
+
+    for _ in 0..2 {
+      expect desk.conflict(desk.hand_over(boiler, max, key: "h")) == "retired"
+      early = repair(repairer.with_key("r"), flue, "2027-03-02T09:00:00Z")
+      expect bad_field(early) == "repaired_at" and not early.body.contains("standing")
+    }
+  })
+}

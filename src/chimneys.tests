@@ -35,3 +35,11 @@ test "sweeps and repairers read the register, and only an administrator adds to 
     }
   })
 }
+
+test "a flue's label is only taken by the exact same spelling" {
+  with_server(() => {
+    path = "/chimneys/{desk.add_site().chimney}/flues"
+    expect admin().post(path, `{"label":"a"}`).status() == 201
+    expect desk.conflict(admin().post(path, `{"label":"A"}`)) == "label_taken"
+  })
+}

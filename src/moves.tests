@@ -376,3 +376,17 @@ test "nor does it after a further move, even from a flue that has an earlier dan
     expect state_of(meg, boiler) == "uncertified"
   })
 }
+
+test "a moved appliance's certificates are listed under the flue that each was issued on" {
+  with_server(() => {
+    Building { a, b, c, boiler, meg, sam, rob, .. } = add_building()
+    _ = move(rob, boiler, a, b, days_ago(5))
+    _ = certify(sam, pass(sam, b, days_ago(2)), boiler)
+    for (flue, status) in [(a, "ended"), (b, "valid")] {
+      listed = meg.client.get("/certificates?appliance_id={boiler}&flue_id={flue}")
+      expect listed.int_at("items.size") == 1 and listed.text_at("items.0.status") == status
+    }
+
+    expect ids_at(meg, "/certificates?appliance_id={boiler}&flue_id={c}").is_empty()
+  })
+}

@@ -105,6 +105,68 @@ test "it's still carried when the present flue is cleared by an earlier pass, or
   })
 }
 
+test "a late danger's retry doesn't suspend a freed boiler again, but a new key does" {
+  with_server(() => {
+    Building { a, b, boiler, meg, sam, rob, .. } = add_building()
+    _ = move(rob, boiler, a, b, days_ago(5))
+    first = inspect(sam.with_key("d"), a, "dangerous", days_ago(10))
+    expect state_of(meg, boiler) == carrying(a)
+    _ = (certify(sam, pass(sam, b, days_ago(2)), boiler), desk.repair(rob, a, days_ago(4)))
+    expect state_of(meg, boiler) == "valid"
+
+    again = inspect(sam.with_key("d"), a, "dangerous", days_ago(10))
+    expect again.status() == 201 and again.json_at("inspection") == first.json_at("inspection")
+    expect again.text_at("standing") == "awaiting_reinspection"
+    expect state_of(meg, boiler) == "valid"
+
+    _ = inspect(sam.with_key("e"), a, "dangerous", days_ago(10))
+    expect state_of(meg, boiler) == carrying(a)
+  })
+}
+
+test "a late danger is shown to the boiler's present manager, and not to the one it had then" {
+  with_server(() => {
+    Building { a, b, boiler, stove, meg, max, sam, rob, .. } = add_building()
+    _ = (move(rob, boiler, a, b, days_ago(5)), desk.hand_over(boiler, max))
+    _ = inspect(sam, a, "dangerous", days_ago(10))
+    expect ids_at(max, "/appliances?suspended=true") == [boiler, stove]
+    expect max.client.get("/appliances?suspended=true").json_at("items.0.suspension")
+      == `{"flue_id":1,"next":"reinspection"}`
+    expect ids_at(meg, "/appliances?suspended=true").is_empty()
+    expect meg.client.get("/appliances/{boiler}").status() == 404
+  })
+}
+
+// ## Defects
+
+test "a defect in the new flue needs no repair before a pass lifts a carried suspension" {
+  with_server(() => {
+    Building { a, b, boiler, meg, sam, rob, .. } = add_building()
+    _ = (inspect(sam, a, "dangerous", days_ago(10)), move(rob, boiler, a, b, days_ago(8)))
+    _ = inspect(sam, b, "defective", days_ago(6))
+    expect desk.standing(b) == "clear" and state_of(meg, boiler) == carrying(a)
+
+    passed = pass(sam, b, days_ago(4))
+    expect state_of(meg, boiler) == "uncertified"
+    _ = certify(sam, passed, boiler)
+    expect state_of(meg, boiler) == "valid" and valid_until(meg, boiler) == "2028-02-24"
+  })
+}
+
+test "a late defect undoes no clearance, but calls for a repair if the danger is entered again" {
+  with_server(() => {
+    Building { a, boiler, meg, sam, rob, .. } = add_building()
+    _ = (inspect(sam, a, "dangerous", days_ago(10)), desk.repair(rob, a, days_ago(8)))
+    _ = (pass(sam, a, days_ago(4)), inspect(sam, a, "defective", days_ago(6)))
+    expect desk.standing(a) == "clear"
+    expect state_of(meg, boiler) == "valid" and valid_until(meg, boiler) == "2028-01-29"
+
+    _ = inspect(sam, a, "dangerous", days_ago(10))
+    expect desk.standing(a) == "awaiting_repair"
+    expect state_of(meg, boiler) == "suspended ({a}, repair)"
+  })
+}
+
 // ## Moves that are entered late
 
 // A was found dangerous, repaired and passed. Returns Una's later pass of B.
