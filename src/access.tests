@@ -1,7 +1,6 @@
 // A manager could learn about a neighbor's appliance from a count, a cursor or a refusal. These
 // play a scene with and without one fact about it, and compare every reply that the manager can
 // get.
-import json
 import keys
 import server/scenarios { Reply, anonymous }
 import server/two_worlds
@@ -34,19 +33,12 @@ type Secret =
 fn Neighbors.make(self, secret: Secret) -> Reply {
   Site { flue, sweep, repairer, .. } = @site
   match secret {
-    :new_appliance => {
-      body = json.object().put("label", "Oven").put("owner", "Flat 9").put("manager_id", @max.id)
-      desk.admin().post("/flues/{flue}/appliances", body.finish())
-    }
+    :new_appliance => desk.register_appliance(flue, @max, "Oven", "Flat 9")
     :appliance_certified => certify(sweep, @passed, @stove)
-    :appliance_moved =>
-      repairer.client.post("/appliances/{@stove}/moves", desk.move_body(flue, @next_flue))
-    :next_flue_certified => {
-      passed = sweep.client.post("/flues/{@next_flue}/inspections", `{"finding":"passed"}`)
-      certify(sweep, passed.int_at("inspection.id"))
-    }
-    :next_flue_dangerous =>
-      sweep.client.post("/flues/{@next_flue}/inspections", `{"finding":"dangerous"}`)
+    :appliance_moved => desk.send_move(repairer, @stove, flue, @next_flue)
+    :next_flue_certified =>
+      certify(sweep, desk.send_inspection(sweep, @next_flue, "passed").int_at("inspection.id"))
+    :next_flue_dangerous => desk.send_inspection(sweep, @next_flue, "dangerous")
   }
 }
 

@@ -124,7 +124,7 @@ test "a retry isn't told that a certificate is valid once it's been suspended" {
   with_server(() => {
     Site { flue, sweep, .. } = add_site()
     passed = pass(sweep, flue)
-    retrier = Person { id: sweep.id, client: sweep.client.with_header("idempotency-key", "k") }
+    retrier = sweep.with_key("k")
     first = certify(retrier, passed)
     _ = inspect(sweep, flue, "dangerous")
     again = certify(retrier, passed)

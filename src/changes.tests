@@ -90,15 +90,14 @@ test "whatever fails, a retry isn't given the standing that its first reply had"
   set_time_limit(5m)
   with_server(() => {
     Site { flue, sweep, .. } = add_site()
-    client = sweep.with_key("p").client
-    (path, body) = ("/flues/{flue}/inspections", `{"finding":"passed"}`)
-    expect client.post(path, body).text_at("standing") == "clear"
+    retrier = sweep.with_key("p")
+    expect desk.send_inspection(retrier, flue, "passed").text_at("standing") == "clear"
     _ = inspect(sweep, flue, "dangerous")
 
-    again = simulate(() => client.post(path, body))
+    again = simulate(() => desk.send_inspection(retrier, flue, "passed"))
     expect not again.body.contains(`"clear"`)
     if again.end is :status(201) { expect again.text_at("standing") == "awaiting_repair" }
-    expect sweep.client.get(path).int_at("items.size") == 2
+    expect sweep.client.get("/flues/{flue}/inspections").int_at("items.size") == 2
   })
 }
 

@@ -49,9 +49,14 @@ pub fn add_flue(chimney: Int, label: Str) -> Int {
   admin().post("/chimneys/{chimney}/flues", json.object().put("label", label).finish()).int_at("id")
 }
 
+pub fn register_appliance(flue: Int, manager: Person, label: Str, owner: Str) -> Reply {
+  body = json.object().put("label", label).put("owner", owner).put("manager_id", manager.id)
+  admin().post("/flues/{flue}/appliances", body.finish())
+}
+
+// Returns the new appliance's id.
 pub fn connect_appliance(flue: Int, manager: Person, owner: Str = "Flat 1") -> Int {
-  body = json.object().put("label", "Boiler").put("owner", owner).put("manager_id", manager.id)
-  admin().post("/flues/{flue}/appliances", body.finish()).int_at("id")
+  register_appliance(flue, manager, "Boiler", owner).int_at("id")
 }
 
 pub fn qualify(
@@ -69,19 +74,43 @@ pub fn withdraw(qualification: Int, from: Str, all: Bool? = none) -> Reply {
   admin().post("/qualifications/{qualification}/withdrawal", body.finish())
 }
 
-// With no `at`, it's made now, a minute after the last piece of work.
-pub fn inspect(sweep: Person, flue: Int, finding: Str, at: Str? = none) -> Reply {
-  move_clock(1m)
+// The three `send_` helpers leave the clock alone, for requests that race or that a test times.
+pub fn send_inspection(sweep: Person, flue: Int, finding: Str, at: Str? = none) -> Reply {
   var body = json.object().put("finding", finding)
   if at is some(moment) { body = body.put("inspected_at", moment) }
   sweep.client.post("/flues/{flue}/inspections", body.finish())
 }
 
-pub fn repair(repairer: Person, flue: Int, at: Str? = none) -> Reply {
-  move_clock(1m)
+pub fn send_repair(repairer: Person, flue: Int, at: Str? = none) -> Reply {
   var body = json.object().put("description", "Relined")
   if at is some(moment) { body = body.put("repaired_at", moment) }
   repairer.client.post("/flues/{flue}/repairs", body.finish())
+}
+
+pub fn send_move(repairer: Person, appliance: Int, from: Int, to: Int, at: Str? = none) -> Reply {
+  repairer.client.post("/appliances/{appliance}/moves", move_body(from, to, at))
+}
+
+pub fn move_body(from: Int, to: Int, at: Str? = none) -> Text {
+  var body = json.object().put("from_flue_id", from).put("to_flue_id", to)
+  if at is some(moment) { body = body.put("moved_at", moment) }
+  body.put("description", "Reconnected").finish()
+}
+
+// `inspect`, `repair` and `move` first let a minute pass, so work with no `at` follows the last.
+pub fn inspect(sweep: Person, flue: Int, finding: Str, at: Str? = none) -> Reply {
+  move_clock(1m)
+  send_inspection(sweep, flue, finding, at)
+}
+
+pub fn repair(repairer: Person, flue: Int, at: Str? = none) -> Reply {
+  move_clock(1m)
+  send_repair(repairer, flue, at)
+}
+
+pub fn move(repairer: Person, appliance: Int, from: Int, to: Int, at: Str? = none) -> Reply {
+  move_clock(1m)
+  send_move(repairer, appliance, from, to, at)
 }
 
 // Returns the id of an inspection that passed.
@@ -94,17 +123,6 @@ pub fn certify(sweep: Person, inspection: Int, appliance: Int? = none) -> Reply 
   var body = json.object()
   if appliance is some(id) { body = body.put("appliance_id", id) }
   sweep.client.post("/inspections/{inspection}/certificates", body.finish())
-}
-
-pub fn move_body(from: Int, to: Int, at: Str? = none) -> Text {
-  var body = json.object().put("from_flue_id", from).put("to_flue_id", to)
-  if at is some(moment) { body = body.put("moved_at", moment) }
-  body.put("description", "Reconnected").finish()
-}
-
-pub fn move(repairer: Person, appliance: Int, from: Int, to: Int, at: Str? = none) -> Reply {
-  move_clock(1m)
-  repairer.client.post("/appliances/{appliance}/moves", move_body(from, to, at))
 }
 
 pub fn hand_over(appliance: Int, manager: Person, owner: Str? = none, key: Str? = none) -> Reply {

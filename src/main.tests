@@ -9,7 +9,10 @@ import server/request_search
 import server/scenarios { Reply, checkpoint, wait }
 import server/test_db
 import ./building { Building, add_building, days_ago, state_of }
-import ./desk { Person, Site, add_person, add_site, admin, inspect, qualify, repair, with_server }
+import ./desk {
+  Site, add_person, add_site, admin, inspect, qualify, repair, send_inspection, send_move,
+  send_repair, with_server,
+}
 
 with scenarios
 with Keys, keys.KeyChecks = desk.fake_keys()
@@ -23,56 +26,50 @@ fn repaired_site() -> Site {
   site
 }
 
+// Sends both requests, in each order and with each of several head starts. It returns the first's
+// reply and then the second's, whichever led.
+fn race(first: fn() -> Reply, second: fn() -> Reply) -> List<Reply> {
+  (leader, head_start) = (each(0..2), each(0ms, 2ms, 5ms, 10ms, 20ms))
+  replies = tasks.map_index(2, turn => {
+    if turn == 1 and head_start > 0ms { wait(head_start) }
+    if turn == leader { first() } else { second() }
+  })
+
+  if leader == 0 { replies } else { replies.reversed() }
+}
+
+fn statuses(replies: [Reply]) -> List<Int> { replies.map(reply => reply.status()) }
+
 test "a danger that races a pass leaves the flue suspended" {
   with_server(() => {
     Site { flue, sweep, .. } = repaired_site()
-    sweeps = [sweep, add_person("sue", "sweep")]
-    findings = ["passed", "dangerous"]
-    first = each(0..2)
-    statuses = tasks.map_index(2, i => {
-      who = (first + i) % 2
-      inspect(sweeps[who], flue, findings[who], "2027-02-03T10:00:00Z").status()
-    })
-
-    expect statuses == [201, 201] and desk.standing(flue) == "awaiting_repair"
+    sue = add_person("sue", "sweep")
+    replies = race(
+      () => send_inspection(sweep, flue, "passed", "2027-02-03T10:00:00Z"),
+      () => send_inspection(sue, flue, "dangerous", "2027-02-03T10:00:00Z"),
+    )
+    expect statuses(replies) == [201, 201] and desk.standing(flue) == "awaiting_repair"
   })
 }
 
 test "a withdrawal that races a pass leaves the flue suspended" {
   with_server(() => {
     Site { flue, sweep, .. } = repaired_site()
-    passer = each(0..2)
-    statuses = tasks.map_index(2, i => {
-      reply = if i == passer {
-        inspect(sweep, flue, "passed")
-      } else {
-        desk.withdraw(1, "2027-01-01")
-      }
-
-      reply.status()
-    })
-
-    expect statuses.sorted() == [200, 201] and desk.standing(flue) == "awaiting_reinspection"
+    replies =
+      race(() => send_inspection(sweep, flue, "passed"), () => desk.withdraw(1, "2027-01-01"))
+    expect statuses(replies) == [201, 200] and desk.standing(flue) == "awaiting_reinspection"
   })
 }
 
-test "a withdrawal of all that races a pass under another qualification leaves it suspended" {
+test "a withdrawal of all that races a pass under another qualification leaves the flue suspended" {
   with_server(() => {
     Site { flue, sweep, .. } = repaired_site()
     expired = qualify(sweep, "2026-01-01", "2026-12-31").int_at("id")
-    (passer, head_start) = (each(0..2), each(0ms, 2ms, 5ms, 10ms, 20ms))
-    statuses = tasks.map_index(2, i => {
-      wait(head_start * i)
-      reply = if i == passer {
-        inspect(sweep, flue, "passed")
-      } else {
-        desk.withdraw(expired, "2026-12-01", all: true)
-      }
-
-      reply.status()
-    })
-
-    expect statuses.sorted() == [200, 201] and desk.standing(flue) == "awaiting_reinspection"
+    replies = race(
+      () => send_inspection(sweep, flue, "passed"),
+      () => desk.withdraw(expired, "2026-12-01", all: true),
+    )
+    expect statuses(replies) == [201, 200] and desk.standing(flue) == "awaiting_reinspection"
   })
 }
 
@@ -80,15 +77,10 @@ test "a certificate that races a danger isn't left valid" {
   with_server(() => {
     Site { flue, boiler, manager, sweep, .. } = add_site()
     passed = desk.pass(sweep, flue)
-    certifier = each(0..2)
-    _ = tasks.map_index(2, i => {
-      if i == certifier {
-        desk.certify(sweep, passed, boiler)
-      } else {
-        inspect(sweep, flue, "dangerous")
-      }
-    })
-
+    _ = race(
+      () => desk.certify(sweep, passed, boiler),
+      () => send_inspection(sweep, flue, "dangerous"),
+    )
     expect manager.client.get("/appliances/{boiler}").text_at("status") == "suspended"
     expect not manager.client.get("/certificates").contains(`"valid"`)
   })
@@ -112,11 +104,10 @@ test "a repair that's held up doesn't count for a danger that's found while it w
     _ = tasks.map_index(3, turn => {
       wait(500ms * turn)
       now = Moment.from_ms(checkpoint().at)
-      danger = json.object().put("finding", "dangerous").put("inspected_at", now).finish()
       match turn {
         0 => hold_up(flue)
-        1 => _ = repairer.client.post("/flues/{flue}/repairs", `{"description":"Relined"}`)
-        else => _ = sweep.client.post("/flues/{flue}/inspections", danger)
+        1 => _ = send_repair(repairer, flue)
+        else => _ = send_inspection(sweep, flue, "dangerous", "{now}")
       }
     })
 
@@ -134,11 +125,9 @@ test "work with no time is dated when it's sent, however long it waits for its f
       wait(head_start)
       sent = Moment.from_ms(checkpoint().at)
       dated = if finding is some(found) {
-        body = json.object().put("finding", found).finish()
-        sweep.client.post("/flues/{flue}/inspections", body).text_at("inspection.inspected_at")
+        send_inspection(sweep, flue, found).text_at("inspection.inspected_at")
       } else {
-        body = `{"description":"Relined"}`
-        repairer.client.post("/flues/{flue}/repairs", body).text_at("repair.repaired_at")
+        send_repair(repairer, flue).text_at("repair.repaired_at")
       }
 
       expect time.parse(dated) is some(moment) and sent <= moment < sent + 50ms
@@ -146,32 +135,12 @@ test "work with no time is dated when it's sent, however long it waits for its f
   })
 }
 
-// Sends both requests, in each order and with each of several head starts.
-fn race(first: fn() -> Reply, second: fn() -> Reply) -> List<Reply> {
-  (leader, head_start) = (each(0..2), each(0ms, 2ms, 5ms, 10ms))
-  tasks.map_index(2, i => {
-    if i != leader { wait(head_start) }
-    if i == 0 { first() } else { second() }
-  })
-}
-
-// Unlike `desk.move`, this leaves the clock alone.
-fn move_boiler(site: Building, to: Int, at: Str? = none) -> Reply {
-  site.rob.client.post("/appliances/{site.boiler}/moves", desk.move_body(site.a, to, at))
-}
-
-// And so does this, unlike `desk.inspect`.
-fn send_finding(sweep: Person, flue: Int, finding: Str, at: Str) -> Reply {
-  body = json.object().put("finding", finding).put("inspected_at", at).finish()
-  sweep.client.post("/flues/{flue}/inspections", body)
-}
-
 test "of two moves from the same flue at once, one is refused" {
   with_server(() => {
-    site = add_building()
-    replies = race(() => move_boiler(site, site.b), () => move_boiler(site, site.c))
-    expect replies.map(reply => reply.status()).sorted() == [201, 409]
-    expect building.ids_at(site.meg, "/appliances/{site.boiler}/moves").size == 1
+    Building { a, b, c, boiler, meg, rob, .. } = add_building()
+    replies = race(() => send_move(rob, boiler, a, b), () => send_move(rob, boiler, a, c))
+    expect statuses(replies).sorted() == [201, 409]
+    expect building.ids_at(meg, "/appliances/{boiler}/moves").size == 1
   })
 }
 
@@ -179,58 +148,52 @@ test "a certificate that races a move or a retirement isn't left valid" {
   set_time_limit(5m)
   is_retired = each(false, true)
   with_server(() => {
-    site = add_building()
-    passed = desk.pass(site.sam, site.a)
+    Building { a, b, boiler, meg, sam, rob, .. } = add_building()
+    passed = desk.pass(sam, a)
     _ = race(
-      () => desk.certify(site.sam, passed, site.boiler),
-      () => if is_retired { desk.retire(site.boiler) } else { move_boiler(site, site.b) },
+      () => desk.certify(sam, passed, boiler),
+      () => if is_retired { desk.retire(boiler) } else { send_move(rob, boiler, a, b) },
     )
-    expect state_of(site.meg, site.boiler) == if is_retired { "retired" } else { "uncertified" }
-    expect not site.meg.client.get("/certificates?appliance_id={site.boiler}").contains(`"valid"`)
+    expect state_of(meg, boiler) == if is_retired { "retired" } else { "uncertified" }
+    expect not meg.client.get("/certificates?appliance_id={boiler}").contains(`"valid"`)
   })
 }
 
 test "a pass that races a move lifts its suspension just when it's dated after it" {
   with_server(() => {
-    site = add_building()
-    _ = inspect(site.sam, site.a, "dangerous")
-    replies = race(
-      () => move_boiler(site, site.b),
-      () => site.sam.client.post("/flues/{site.b}/inspections", `{"finding":"passed"}`),
-    )
+    Building { a, b, boiler, meg, sam, rob, .. } = add_building()
+    _ = inspect(sam, a, "dangerous")
+    replies = race(() => send_move(rob, boiler, a, b), () => send_inspection(sam, b, "passed"))
     moved_at = json.decode<Moment>(replies[0].json_at("moved_at"))
     passed_at = json.decode<Moment>(replies[1].json_at("inspection.inspected_at"))
-    expect state_of(site.meg, site.boiler)
-      == if moved_at < passed_at { "uncertified" } else { "suspended (1, reinspection)" }
+    expect state_of(meg, boiler)
+      == if moved_at < passed_at { "uncertified" } else { "suspended ({a}, reinspection)" }
   })
 }
 
 test "a backdated move that races the one before it never gets on record out of order" {
   with_server(() => {
-    site = add_building()
-    path = "/appliances/{site.boiler}/moves"
+    Building { a, b, c, boiler, meg, rob, .. } = add_building()
     replies = race(
-      () => move_boiler(site, site.b, days_ago(5)),
-      () => site.rob.client.post(path, desk.move_body(site.b, site.c, days_ago(6))),
+      () => send_move(rob, boiler, a, b, days_ago(5)),
+      () => send_move(rob, boiler, b, c, days_ago(6)),
     )
     expect replies[0].status() == 201 and desk.conflict(replies[1]) is "wrong_flue" | "out_of_order"
-    expect building.ids_at(site.meg, path).size == 1
+    expect building.ids_at(meg, "/appliances/{boiler}/moves").size == 1
   })
 }
 
 test "a pass that races a backdated move lifts its suspension just when it's entered after it" {
   with_server(() => {
-    site = add_building()
-    _ = inspect(site.sam, site.a, "dangerous", days_ago(10))
-    replies = race(
-      () => move_boiler(site, site.b, days_ago(5)),
-      () => site.sam.client.post("/flues/{site.b}/inspections", `{"finding":"passed"}`),
-    )
-    expect replies.map(reply => reply.status()) == [201, 201]
+    Building { a, b, boiler, meg, sam, rob, .. } = add_building()
+    _ = inspect(sam, a, "dangerous", days_ago(10))
+    replies =
+      race(() => send_move(rob, boiler, a, b, days_ago(5)), () => send_inspection(sam, b, "passed"))
+    expect statuses(replies) == [201, 201]
     followed = test_db.rows("select last_inspection_id from move")
     is_move_first = followed == [[some("{building.old_pass_of_b}")]]
-    expect state_of(site.meg, site.boiler)
-      == if is_move_first { "uncertified" } else { "suspended (1, reinspection)" }
+    expect state_of(meg, boiler)
+      == if is_move_first { "uncertified" } else { "suspended ({a}, reinspection)" }
   })
 }
 
@@ -238,69 +201,65 @@ test "a danger that races a move suspends the boiler, whichever flue that's from
   set_time_limit(5m)
   has_left = each(false, true)
   with_server(() => {
-    site = add_building()
-    Building { a, b, c, boiler, sam, rob, .. } = site
-    if has_left { _ = move_boiler(site, b, days_ago(8)) }
-    move = desk.move_body(if has_left { b } else { a }, c, days_ago(5))
+    Building { a, b, c, boiler, meg, sam, rob, .. } = add_building()
+    if has_left { _ = send_move(rob, boiler, a, b, days_ago(8)) }
     replies = race(
-      () => rob.client.post("/appliances/{boiler}/moves", move),
-      () => send_finding(sam, a, "dangerous", days_ago(10)),
+      () => send_move(rob, boiler, if has_left { b } else { a }, c, days_ago(5)),
+      () => send_inspection(sam, a, "dangerous", days_ago(10)),
     )
-    expect replies.map(reply => reply.status()) == [201, 201]
-    expect state_of(site.meg, boiler) == "suspended ({a}, reinspection)"
+    expect statuses(replies) == [201, 201]
+    expect state_of(meg, boiler) == "suspended ({a}, reinspection)"
   })
 }
 
 test "a pass that races a late danger lifts its suspension just when it's entered after it" {
   with_server(() => {
-    site = add_building()
-    _ = move_boiler(site, site.b, days_ago(5))
+    Building { a, b, boiler, meg, sam, rob, .. } = add_building()
+    _ = send_move(rob, boiler, a, b, days_ago(5))
     replies = race(
-      () => send_finding(site.sam, site.a, "dangerous", days_ago(10)),
-      () => send_finding(site.sam, site.b, "passed", days_ago(1)),
+      () => send_inspection(sam, a, "dangerous", days_ago(10)),
+      () => send_inspection(sam, b, "passed", days_ago(1)),
     )
     ids = replies.map(reply => reply.int_at("inspection.id"))
-    expect state_of(site.meg, site.boiler)
-      == if ids[0] < ids[1] { "uncertified" } else { "suspended (1, reinspection)" }
+    expect state_of(meg, boiler)
+      == if ids[0] < ids[1] { "uncertified" } else { "suspended ({a}, reinspection)" }
   })
 }
 
 test "a pass of the old flue that races a backdated move doesn't free the boiler" {
   with_server(() => {
-    site = add_building()
-    _ = inspect(site.sam, site.a, "dangerous", days_ago(10))
-    _ = repair(site.rob, site.a, days_ago(4))
+    Building { a, b, boiler, meg, sam, rob, .. } = add_building()
+    _ = inspect(sam, a, "dangerous", days_ago(10))
+    _ = repair(rob, a, days_ago(4))
     replies = race(
-      () => move_boiler(site, site.b, days_ago(5)),
-      () => send_finding(site.sam, site.a, "passed", days_ago(3)),
+      () => send_move(rob, boiler, a, b, days_ago(5)),
+      () => send_inspection(sam, a, "passed", days_ago(3)),
     )
     expect replies[0].status() == 201 and replies[1].text_at("standing") == "clear"
-    expect state_of(site.meg, site.boiler) == "suspended ({site.a}, reinspection)"
+    expect state_of(meg, boiler) == "suspended ({a}, reinspection)"
   })
 }
 
 test "a move that's held up is dated when it's sent, but not before a pass that overtakes it" {
   is_overtaken = each(false, true)
   with_server(() => {
-    site = add_building()
-    _ = inspect(site.sam, site.a, "dangerous")
+    Building { a, b, boiler, meg, sam, rob, .. } = add_building()
+    _ = inspect(sam, a, "dangerous")
     _ = tasks.map_index(3, turn => {
       wait(500ms * turn)
       sent = Moment.from_ms(checkpoint().at)
       match turn {
-        0 => hold_up(site.a)
+        0 => hold_up(a)
         1 => {
           due = if is_overtaken { sent + 500ms } else { sent }
-          moved_at = json.decode<Moment>(move_boiler(site, site.b).json_at("moved_at"))
+          moved_at = json.decode<Moment>(send_move(rob, boiler, a, b).json_at("moved_at"))
           expect due <= moved_at < due + 50ms
         }
-        else => if is_overtaken {
-          _ = site.sam.client.post("/flues/{site.b}/inspections", `{"finding":"passed"}`)
-        }
+        else => if is_overtaken { _ = send_inspection(sam, b, "passed") }
       }
     })
 
-    expect state_of(site.meg, site.boiler) == "suspended ({site.a}, reinspection)"
+    expect state_of(meg, boiler) == "suspended ({a}, reinspection)"
   })
 }
 
@@ -308,15 +267,14 @@ test "whatever fails, a danger and its suspension are saved together, and once" 
   set_time_limit(5m)
   with_server(() => {
     Site { flue, sweep, .. } = add_site()
-    client = sweep.client.with_header("idempotency-key", "k")
-    (path, body) = ("/flues/{flue}/inspections", `{"finding":"dangerous"}`)
-    reply = simulate(() => client.post(path, body))
+    (retrier, path) = (sweep.with_key("k"), "/flues/{flue}/inspections")
+    reply = simulate(() => send_inspection(retrier, flue, "dangerous"))
 
     saved = sweep.client.get(path).int_at("items.size")
     if reply.end is :status(201) { expect saved == 1 }
     expect desk.standing(flue) == if saved == 1 { "awaiting_repair" } else { "clear" }
 
-    expect client.post(path, body).status() == 201
+    expect send_inspection(retrier, flue, "dangerous").status() == 201
     expect sweep.client.get(path).int_at("items.size") == 1
     expect desk.standing(flue) == "awaiting_repair"
   })

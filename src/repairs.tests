@@ -1,6 +1,6 @@
 import keys
 import server/scenarios { move_clock }
-import ./desk { Person, Site, add_person, add_site, inspect, qualify, repair, with_server }
+import ./desk { Site, add_person, add_site, inspect, qualify, repair, with_server }
 
 with scenarios
 with Keys, keys.KeyChecks = desk.fake_keys()
@@ -75,11 +75,7 @@ test "a repair that's retried after the weekend doesn't count for a danger found
   with_server(() => {
     Site { flue, sweep, repairer, .. } = add_site()
     _ = (qualify(sweep), inspect(sweep, flue, "dangerous"))
-    retrier = Person {
-      id: repairer.id,
-      client: repairer.client.with_header("idempotency-key", "k"),
-    }
-
+    retrier = repairer.with_key("k")
     first = repair(retrier, flue)
     _ = inspect(sweep, flue, "dangerous")
 
