@@ -3,7 +3,7 @@ import server/scenarios { day, move_clock }
 import server/test_db
 import ./building {
   Building, add_building, certificate_of_a, certificate_of_boiler, certificate_status, ids_at,
-  state_of,
+  needs_reinspection, needs_repair, state_of,
 }
 import ./desk { connect_appliance, add_person, admin, with_server }
 
@@ -48,9 +48,9 @@ test "a suspended appliance is shown with the flue and what comes next" {
   with_server(() => {
     Building { a, boiler, heater, meg, max, sam, rob, .. } = add_building()
     _ = desk.inspect(sam, a, "dangerous")
-    expect state_of(meg, boiler) == "suspended ({a}, repair)" and state_of(max, heater) == "valid"
+    expect state_of(meg, boiler) == needs_repair(a) and state_of(max, heater) == "valid"
     _ = desk.repair(rob, a)
-    expect state_of(meg, boiler) == "suspended ({a}, reinspection)"
+    expect state_of(meg, boiler) == needs_reinspection(a)
     _ = desk.pass(sam, a)
     expect state_of(meg, boiler) == "valid"
   })

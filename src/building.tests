@@ -62,6 +62,10 @@ pub fn state_of(viewer: Person, appliance: Int) -> Text {
   "{status} ({shown.int_at("suspension.flue_id")}, {shown.text_at("suspension.next")})"
 }
 
+// What `state_of` returns for an appliance that's suspended through that flue.
+pub fn needs_repair(flue: Int) -> Text { "suspended ({flue}, repair)" }
+pub fn needs_reinspection(flue: Int) -> Text { "suspended ({flue}, reinspection)" }
+
 pub fn certificate_status(viewer: Person, certificate: Int) -> Text {
   viewer.client.get("/certificates/{certificate}").text_at("status")
 }

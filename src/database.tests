@@ -4,7 +4,10 @@ import sql
 import time { Date }
 import server/scenarios
 import server/test_db
-import ./building { Building, add_building, certificate_status, days_ago, old_pass_of_b, state_of }
+import ./building {
+  Building, add_building, certificate_status, days_ago, needs_reinspection, needs_repair,
+  old_pass_of_b, state_of,
+}
 import ./clearance { Kind, Qualification, Standing, Work }
 import ./main
 import ./desk { Person, Site, add_site, inspect, qualify, repair, with_server }
@@ -227,7 +230,7 @@ test "a database from before moves keeps every status, and its appliances can be
   test_db.run(main.main, Migrations.steps[..24], settings: ["TZ=UTC"], inserts: [rows], () => {
     sue = desk.add_person("sue", "sweep")
     expect [1, 2, 3, 4].map(id => state_of(sue, id))
-      == ["valid", "expired", "suspended (3, repair)", "uncertified"]
+      == ["valid", "expired", needs_repair(3), "uncertified"]
     expect [1, 2, 3].map(id => certificate_status(sue, id)) == ["valid", "expired", "valid"]
 
     expect desk.move(desk.add_person("rob", "repairer"), 1, from: 1, to: 4).status() == 201
@@ -260,7 +263,7 @@ test "a database from before dated moves keeps its moves' times, and every statu
     select 2, 2, id, move_id, '2028-02-02' from appliance where id = 1
     """
   test_db.run(main.main, Migrations.steps[..42], settings: ["TZ=UTC"], inserts: [rows], () => {
-    (sue, carried) = (desk.add_person("sue", "sweep"), "suspended (1, reinspection)")
+    (sue, carried) = (desk.add_person("sue", "sweep"), needs_reinspection(1))
     expect state_of(sue, 1) == "valid" and state_of(sue, 2) == carried
     expect sue.client.get("/appliances/1/moves").text_at("items.0.moved_at")
       == "2027-02-02T10:00:00.000Z"
@@ -303,7 +306,7 @@ test "a database from before late paperwork could suspend keeps every status" {
     update appliance set flue_id = 3, move_id = (select id from logged), carried_from = 1 where id = 3
     """
   test_db.run(main.main, Migrations.steps[..46], settings: ["TZ=UTC"], inserts: [rows], () => {
-    (sue, carried) = (desk.add_person("sue", "sweep"), "suspended (1, reinspection)")
+    (sue, carried) = (desk.add_person("sue", "sweep"), needs_reinspection(1))
     expect [1, 2, 3].map(id => state_of(sue, id)) == ["uncertified", "uncertified", carried]
 
     // Working their suspensions out afresh changes none, but entering the danger again does.

@@ -8,7 +8,7 @@ import server/db
 import server/request_search
 import server/scenarios { Reply, checkpoint, wait }
 import server/test_db
-import ./building { Building, add_building, days_ago, state_of }
+import ./building { Building, add_building, days_ago, needs_reinspection, state_of }
 import ./desk {
   Site, add_person, add_site, admin, inspect, qualify, repair, send_inspection, send_move,
   send_repair, with_server,
@@ -167,7 +167,7 @@ test "a pass that races a move lifts its suspension just when it's dated after i
     moved_at = json.decode<Moment>(replies[0].json_at("moved_at"))
     passed_at = json.decode<Moment>(replies[1].json_at("inspection.inspected_at"))
     expect state_of(meg, boiler)
-      == if moved_at < passed_at { "uncertified" } else { "suspended ({a}, reinspection)" }
+      == if moved_at < passed_at { "uncertified" } else { needs_reinspection(a) }
   })
 }
 
@@ -193,7 +193,7 @@ test "a pass that races a backdated move lifts its suspension just when it's ent
     followed = test_db.rows("select last_inspection_id from move")
     is_move_first = followed == [[some("{building.old_pass_of_b}")]]
     expect state_of(meg, boiler)
-      == if is_move_first { "uncertified" } else { "suspended ({a}, reinspection)" }
+      == if is_move_first { "uncertified" } else { needs_reinspection(a) }
   })
 }
 
@@ -208,7 +208,7 @@ test "a danger that races a move suspends the boiler, whichever flue that's from
       () => send_inspection(sam, a, "dangerous", days_ago(10)),
     )
     expect statuses(replies) == [201, 201]
-    expect state_of(meg, boiler) == "suspended ({a}, reinspection)"
+    expect state_of(meg, boiler) == needs_reinspection(a)
   })
 }
 
@@ -222,7 +222,7 @@ test "a pass that races a late danger lifts its suspension just when it's entere
     )
     ids = replies.map(reply => reply.int_at("inspection.id"))
     expect state_of(meg, boiler)
-      == if ids[0] < ids[1] { "uncertified" } else { "suspended ({a}, reinspection)" }
+      == if ids[0] < ids[1] { "uncertified" } else { needs_reinspection(a) }
   })
 }
 
@@ -236,7 +236,7 @@ test "a pass of the old flue that races a backdated move doesn't free the boiler
       () => send_inspection(sam, a, "passed", days_ago(3)),
     )
     expect replies[0].status() == 201 and replies[1].text_at("standing") == "clear"
-    expect state_of(meg, boiler) == "suspended ({a}, reinspection)"
+    expect state_of(meg, boiler) == needs_reinspection(a)
   })
 }
 
@@ -259,7 +259,7 @@ test "a move that's held up is dated when it's sent, but not before a pass that 
       }
     })
 
-    expect state_of(meg, boiler) == "suspended ({a}, reinspection)"
+    expect state_of(meg, boiler) == needs_reinspection(a)
   })
 }
 

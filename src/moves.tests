@@ -3,7 +3,7 @@ import time
 import server/scenarios
 import ./building {
   Building, add_building, certificate_of_b, certificate_of_boiler, certificate_status, days_ago,
-  ids_at, old_pass_of_a, old_pass_of_b, state_of,
+  ids_at, needs_reinspection, needs_repair, old_pass_of_a, old_pass_of_b, state_of,
 }
 import ./desk { certify, conflict, inspect, move, pass, with_server }
 
@@ -32,9 +32,9 @@ test "a moved appliance follows its new flue, and needs a new certificate" {
     expect meg.client.get("/appliances/{boiler}").text_at("valid_until") == "2028-02-28"
 
     _ = inspect(sam, a, "dangerous")
-    expect state_of(max, stove) == "suspended ({a}, repair)" and state_of(meg, boiler) == "valid"
+    expect state_of(max, stove) == needs_repair(a) and state_of(meg, boiler) == "valid"
     _ = inspect(sam, b, "dangerous")
-    expect state_of(meg, boiler) == "suspended ({b}, repair)"
+    expect state_of(meg, boiler) == needs_repair(b)
     expect certificate_status(meg, renewed) == "suspended"
     expect certificate_status(meg, certificate_of_boiler) == "ended"
   })
@@ -107,14 +107,14 @@ test "a suspension goes along with a move, and only a qualified pass of the new 
     expect listed.text_at("items.0.flue.standing") == "clear"
     expect listed.json_at("items.0.suspension") == `{"flue_id":1,"next":"reinspection"}`
     expect ids_at(meg, "/appliances?suspended=false").is_empty()
-    expect state_of(max, stove) == "suspended ({a}, repair)" and state_of(max, heater) == "valid"
+    expect state_of(max, stove) == needs_repair(a) and state_of(max, heater) == "valid"
     expect conflict(certify(sam, old_pass_of_b, boiler)) == "before_move"
 
     _ = (desk.repair(rob, a), pass(sam, a))
     expect state_of(max, stove) == "valid"
-    expect state_of(meg, boiler) == "suspended ({a}, reinspection)"
+    expect state_of(meg, boiler) == needs_reinspection(a)
     expect conflict(certify(una, pass(una, b), boiler)) == "appliance_suspended"
-    expect state_of(meg, boiler) == "suspended ({a}, reinspection)"
+    expect state_of(meg, boiler) == needs_reinspection(a)
 
     passed = pass(sam, b)
     expect state_of(meg, boiler) == "uncertified"
@@ -123,14 +123,14 @@ test "a suspension goes along with a move, and only a qualified pass of the new 
 
     // A withdrawal brings it back, and a late qualification lifts it again.
     _ = desk.withdraw(1, "2027-03-01")
-    expect state_of(meg, boiler) == "suspended ({a}, reinspection)"
+    expect state_of(meg, boiler) == needs_reinspection(a)
     expect certificate_status(meg, renewed) == "suspended"
     expect desk.standing(b) == "clear" and state_of(max, heater) == "valid"
     expect conflict(certify(sam, passed, boiler)) == "appliance_suspended"
 
     _ = desk.qualify(una, "2027-03-01", "2027-03-01")
     expect state_of(meg, boiler) == "valid"
-    expect state_of(max, stove) == "suspended ({a}, reinspection)"
+    expect state_of(max, stove) == needs_reinspection(a)
     expect conflict(certify(sam, passed, boiler)) == "already_certified"
   })
 }
@@ -138,20 +138,19 @@ test "a suspension goes along with a move, and only a qualified pass of the new 
 test "a suspension goes along with further moves, and the present flue's comes first" {
   with_server(() => {
     Building { a, b, c, boiler, meg, sam, rob, .. } = add_building()
-    carried = "suspended ({a}, reinspection)"
     _ = (inspect(sam, a, "dangerous"), move(rob, boiler, a, b))
-    expect state_of(meg, boiler) == carried
+    expect state_of(meg, boiler) == needs_reinspection(a)
     _ = pass(sam, b, "2027-02-28T09:00:00Z")
-    expect state_of(meg, boiler) == carried
+    expect state_of(meg, boiler) == needs_reinspection(a)
     moved_at = move(rob, boiler, b, c).text_at("moved_at")
-    expect state_of(meg, boiler) == carried
+    expect state_of(meg, boiler) == needs_reinspection(a)
     _ = (pass(sam, b), pass(sam, c, moved_at))
-    expect state_of(meg, boiler) == carried
+    expect state_of(meg, boiler) == needs_reinspection(a)
 
     _ = inspect(sam, c, "dangerous")
-    expect state_of(meg, boiler) == "suspended ({c}, repair)"
+    expect state_of(meg, boiler) == needs_repair(c)
     _ = desk.repair(rob, c)
-    expect state_of(meg, boiler) == "suspended ({c}, reinspection)"
+    expect state_of(meg, boiler) == needs_reinspection(c)
     _ = pass(sam, c)
     expect state_of(meg, boiler) == "uncertified"
   })
@@ -167,7 +166,7 @@ test "once an appliance has moved again, a withdrawal or a late qualification do
     _ = desk.withdraw(1, "2027-03-01")
     expect state_of(meg, boiler) == "uncertified"
     _ = desk.qualify(una)
-    expect state_of(max, stove) == "suspended ({a}, reinspection)"
+    expect state_of(max, stove) == needs_reinspection(a)
   })
 }
 
@@ -176,7 +175,7 @@ test "an appliance that moves on from a second suspended flue names that one" {
     Building { a, b, c, boiler, meg, sam, rob, .. } = add_building()
     _ = (inspect(sam, a, "dangerous"), move(rob, boiler, a, b))
     _ = (inspect(sam, b, "dangerous"), move(rob, boiler, b, c))
-    expect state_of(meg, boiler) == "suspended ({b}, reinspection)"
+    expect state_of(meg, boiler) == needs_reinspection(b)
     expect desk.retire(boiler).status() == 200 and state_of(meg, boiler) == "retired"
   })
 }
@@ -289,13 +288,12 @@ test "a move has to be later than the appliance's last, and that's the last refu
 test "a carried suspension is lifted by a qualified pass from after the time that the move gave" {
   with_server(() => {
     Building { a, b, boiler, meg, sam, una, rob, .. } = add_building()
-    carried = "suspended ({a}, reinspection)"
     _ = (inspect(sam, a, "dangerous", days_ago(10)), move(rob, boiler, a, b, days_ago(5)))
-    expect state_of(meg, boiler) == carried
+    expect state_of(meg, boiler) == needs_reinspection(a)
     _ = pass(sam, b, days_ago(6))
-    expect state_of(meg, boiler) == carried
+    expect state_of(meg, boiler) == needs_reinspection(a)
     _ = pass(una, b, days_ago(4))
-    expect state_of(meg, boiler) == carried
+    expect state_of(meg, boiler) == needs_reinspection(a)
 
     passed = pass(sam, b, days_ago(3))
     expect state_of(meg, boiler) == "uncertified"
@@ -332,16 +330,15 @@ test "backdated moves away and back neither revive a certificate nor free its in
 test "entering a move lifts no suspension, though a later pass does once it's entered again" {
   with_server(() => {
     Building { a, b, boiler, meg, sam, una, rob, .. } = add_building()
-    carried = "suspended ({a}, reinspection)"
     _ = inspect(sam, a, "dangerous", days_ago(10))
     passed = pass(sam, b, days_ago(2))
     expect move(rob, boiler, a, b, days_ago(each(3, 40))).status() == 201
-    expect state_of(meg, boiler) == carried
+    expect state_of(meg, boiler) == needs_reinspection(a)
     expect conflict(certify(sam, passed, boiler)) == "appliance_suspended"
 
     // Each of these has the desk work the suspension out afresh.
     _ = (desk.repair(rob, b), pass(una, b, days_ago(2)), desk.qualify(sam))
-    expect state_of(meg, boiler) == carried
+    expect state_of(meg, boiler) == needs_reinspection(a)
 
     expect certify(sam, pass(sam, b, days_ago(2)), boiler).status() == 201
     expect state_of(meg, boiler) == "valid"
@@ -355,7 +352,7 @@ test "a pass from before the latest danger lifts nothing, however early the move
     expect move(rob, boiler, a, b, days_ago(each(5, 40))).status() == 201
     for days in [3, 2] {
       expect conflict(certify(sam, pass(sam, b, days_ago(days)), boiler)) == "appliance_suspended"
-      expect state_of(meg, boiler) == "suspended ({a}, reinspection)"
+      expect state_of(meg, boiler) == needs_reinspection(a)
     }
 
     // A danger that's found after the move, and entered after it, doesn't reach the appliance.
@@ -371,7 +368,7 @@ test "nor does it after a further move, even from a flue that has an earlier dan
     _ = (inspect(sam, a, "dangerous", days_ago(2)), move(rob, boiler, a, b, days_ago(6)))
     if is_b_dangerous { _ = inspect(sam, b, "dangerous", days_ago(10)) }
     _ = (move(rob, boiler, b, c, days_ago(5)), pass(sam, c, days_ago(3)))
-    expect state_of(meg, boiler) == "suspended ({if is_b_dangerous { b } else { a }}, reinspection)"
+    expect state_of(meg, boiler) == needs_reinspection(if is_b_dangerous { b } else { a })
     _ = pass(sam, c, days_ago(1))
     expect state_of(meg, boiler) == "uncertified"
   })

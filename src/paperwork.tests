@@ -1,13 +1,14 @@
 // A suspension mustn't be lost because a danger or a move was entered late.
 import keys
 import server/scenarios
-import ./building { Building, add_building, certificate_status, days_ago, ids_at, state_of }
+import ./building {
+  Building, add_building, certificate_status, days_ago, ids_at, needs_reinspection, needs_repair,
+  state_of,
+}
 import ./desk { Person, certify, conflict, inspect, move, pass, with_server }
 
 with scenarios
 with Keys, keys.KeyChecks = desk.fake_keys()
-
-fn carrying(flue: Int) -> Text { "suspended ({flue}, reinspection)" }
 
 fn valid_until(viewer: Person, appliance: Int) -> Text {
   viewer.client.get("/appliances/{appliance}").text_at("valid_until")
@@ -23,17 +24,18 @@ test "a late danger suspends a boiler that has left, until its present flue is p
     expect state_of(meg, boiler) == "valid"
 
     _ = inspect(sam, a, "dangerous", days_ago(10))
-    expect state_of(meg, boiler) == carrying(a) and certificate_status(meg, renewed) == "suspended"
+    expect state_of(meg, boiler) == needs_reinspection(a)
+      and certificate_status(meg, renewed) == "suspended"
     expect ids_at(meg, "/appliances?suspended=true") == [boiler]
     expect desk.standing(b) == "clear" and state_of(max, heater) == "valid"
 
     _ = (desk.repair(rob, a, days_ago(4)), pass(sam, a, days_ago(3)))
-    expect desk.standing(a) == "clear" and state_of(meg, boiler) == carrying(a)
+    expect desk.standing(a) == "clear" and state_of(meg, boiler) == needs_reinspection(a)
 
     _ = pass(sam, b, days_ago(1))
     expect state_of(meg, boiler) == "valid" and valid_until(meg, boiler) == "2028-02-26"
     _ = desk.withdraw(1, "2027-02-28")
-    expect state_of(meg, boiler) == carrying(a)
+    expect state_of(meg, boiler) == needs_reinspection(a)
   })
 }
 
@@ -46,7 +48,7 @@ test "it reaches a boiler that left at that moment and not before, and takes a n
     expect state_of(meg, boiler) == "valid"
 
     _ = inspect(sam, b, "dangerous", days_ago(6))
-    expect state_of(meg, boiler) == carrying(b)
+    expect state_of(meg, boiler) == needs_reinspection(b)
     expect conflict(certify(una, pass(una, c, days_ago(4)), boiler)) == "appliance_suspended"
 
     _ = pass(sam, c, days_ago(5))
@@ -61,7 +63,7 @@ test "it follows a boiler through further moves, unless that's retired" {
     _ = (move(rob, boiler, a, b, days_ago(8)), move(rob, boiler, b, c, days_ago(6)))
     if is_retired { _ = desk.retire(boiler) }
     expect inspect(sam, a, "dangerous", days_ago(10)).status() == 201
-    expect state_of(meg, boiler) == if is_retired { "retired" } else { carrying(a) }
+    expect state_of(meg, boiler) == if is_retired { "retired" } else { needs_reinspection(a) }
   })
 }
 
@@ -70,22 +72,22 @@ test "it doesn't take the place of a suspension that the boiler took along" {
     Building { a, b, c, boiler, meg, sam, una, rob, .. } = add_building()
     _ = (move(rob, boiler, a, b, days_ago(9)), inspect(sam, b, "dangerous", days_ago(3)))
     _ = (move(rob, boiler, b, c, days_ago(8)), inspect(sam, a, "dangerous", days_ago(10)))
-    expect state_of(meg, boiler) == carrying(a)
+    expect state_of(meg, boiler) == needs_reinspection(a)
 
     // This pass follows the move, but not the danger on B.
     _ = pass(sam, c, days_ago(5))
-    expect state_of(meg, boiler) == carrying(b)
+    expect state_of(meg, boiler) == needs_reinspection(b)
 
     // Each suspension is lifted by its own pass, and comes back without it.
     held = desk.qualify(una).int_at("id")
     _ = (pass(una, c, days_ago(2)), inspect(sam, a, "dangerous", days_ago(10)))
-    expect state_of(meg, boiler) == carrying(a)
+    expect state_of(meg, boiler) == needs_reinspection(a)
     _ = pass(sam, c, days_ago(5))
     expect state_of(meg, boiler) == "uncertified"
     _ = desk.withdraw(held, "2027-01-01")
-    expect state_of(meg, boiler) == carrying(b)
+    expect state_of(meg, boiler) == needs_reinspection(b)
     _ = desk.withdraw(1, "2027-01-01")
-    expect state_of(meg, boiler) == carrying(a)
+    expect state_of(meg, boiler) == needs_reinspection(a)
   })
 }
 
@@ -94,12 +96,12 @@ test "it's still carried when the present flue is cleared by an earlier pass, or
     Building { a, b, c, boiler, meg, sam, rob, .. } = add_building()
     _ = (move(rob, boiler, a, b, days_ago(5)), move(rob, boiler, b, a, days_ago(4)))
     _ = inspect(sam, a, "dangerous", days_ago(10))
-    expect state_of(meg, boiler) == "suspended ({a}, repair)"
+    expect state_of(meg, boiler) == needs_repair(a)
     _ = (desk.repair(rob, a, days_ago(9)), pass(sam, a, days_ago(4)))
-    expect desk.standing(a) == "clear" and state_of(meg, boiler) == carrying(a)
+    expect desk.standing(a) == "clear" and state_of(meg, boiler) == needs_reinspection(a)
 
     _ = move(rob, boiler, a, c)
-    expect state_of(meg, boiler) == carrying(a)
+    expect state_of(meg, boiler) == needs_reinspection(a)
     _ = pass(sam, c)
     expect state_of(meg, boiler) == "uncertified"
   })
@@ -110,7 +112,7 @@ test "a late danger's retry doesn't suspend a freed boiler again, but a new key 
     Building { a, b, boiler, meg, sam, rob, .. } = add_building()
     _ = move(rob, boiler, a, b, days_ago(5))
     first = inspect(sam.with_key("d"), a, "dangerous", days_ago(10))
-    expect state_of(meg, boiler) == carrying(a)
+    expect state_of(meg, boiler) == needs_reinspection(a)
     _ = (certify(sam, pass(sam, b, days_ago(2)), boiler), desk.repair(rob, a, days_ago(4)))
     expect state_of(meg, boiler) == "valid"
 
@@ -120,7 +122,7 @@ test "a late danger's retry doesn't suspend a freed boiler again, but a new key 
     expect state_of(meg, boiler) == "valid"
 
     _ = inspect(sam.with_key("e"), a, "dangerous", days_ago(10))
-    expect state_of(meg, boiler) == carrying(a)
+    expect state_of(meg, boiler) == needs_reinspection(a)
   })
 }
 
@@ -144,7 +146,7 @@ test "a defect in the new flue needs no repair before a pass lifts a carried sus
     Building { a, b, boiler, meg, sam, rob, .. } = add_building()
     _ = (inspect(sam, a, "dangerous", days_ago(10)), move(rob, boiler, a, b, days_ago(8)))
     _ = inspect(sam, b, "defective", days_ago(6))
-    expect desk.standing(b) == "clear" and state_of(meg, boiler) == carrying(a)
+    expect desk.standing(b) == "clear" and state_of(meg, boiler) == needs_reinspection(a)
 
     passed = pass(sam, b, days_ago(4))
     expect state_of(meg, boiler) == "uncertified"
@@ -163,7 +165,7 @@ test "a late defect undoes no clearance, but calls for a repair if the danger is
 
     _ = inspect(sam, a, "dangerous", days_ago(10))
     expect desk.standing(a) == "awaiting_repair"
-    expect state_of(meg, boiler) == "suspended ({a}, repair)"
+    expect state_of(meg, boiler) == needs_repair(a)
   })
 }
 
@@ -183,7 +185,7 @@ test "a late move takes along a suspension that was cleared after the boiler lef
     Building { a, b, boiler, stove, meg, max, sam, una, rob, .. } = site
     passed = clear_a_and_pass_b(site)
     expect move(rob, boiler, a, b, days_ago(each(10, 5, 4))).status() == 201
-    expect state_of(meg, boiler) == carrying(a)
+    expect state_of(meg, boiler) == needs_reinspection(a)
     expect desk.standing(a) == "clear" and state_of(max, stove) == "valid"
     expect conflict(certify(una, passed, boiler)) == "appliance_suspended"
 
@@ -217,7 +219,7 @@ test "it takes along one that the boiler had brought, unless that was lifted bef
 
     expect move(rob, boiler, b, c, days_ago(left)).status() == 201
     if left == 6 {
-      expect state_of(meg, boiler) == carrying(a)
+      expect state_of(meg, boiler) == needs_reinspection(a)
       expect conflict(certify(una, passed, boiler)) == "appliance_suspended"
     } else {
       expect state_of(meg, boiler) == "uncertified"
@@ -233,7 +235,7 @@ test "a pass of the flue that it had left doesn't let work from before the dange
     _ = pass(sam, b, days_ago(2))
     if is_b_dangerous { _ = inspect(sam, b, "dangerous", days_ago(10)) }
     _ = (move(rob, boiler, b, c, days_ago(6)), pass(sam, c, days_ago(5)))
-    expect state_of(meg, boiler) == carrying(if is_b_dangerous { b } else { a })
+    expect state_of(meg, boiler) == needs_reinspection(if is_b_dangerous { b } else { a })
     _ = pass(sam, c, days_ago(2))
     expect state_of(meg, boiler) == "uncertified"
   })
@@ -245,7 +247,7 @@ test "a danger that came and went after the boiler left doesn't hold back its pa
     for days in [10, 4] { _ = inspect(sam, a, "dangerous", days_ago(days)) }
     _ = (desk.repair(rob, a, days_ago(3)), pass(sam, a, days_ago(2)))
     _ = move(rob, boiler, a, b, days_ago(6))
-    expect state_of(meg, boiler) == carrying(a)
+    expect state_of(meg, boiler) == needs_reinspection(a)
     _ = pass(sam, b, days_ago(5))
     expect state_of(meg, boiler) == "uncertified"
   })
