@@ -20,7 +20,7 @@ test "only an administrator manages accounts" {
   })
 }
 
-test "a new token ends the last one" {
+test "an account's new token ends its last one" {
   with_server(() => {
     ada = add_person("ada", "admin")
     expect ada.client.get("/accounts").status() == 200

@@ -39,7 +39,7 @@ test "a qualification counts from its first day to its last, until it's withdraw
   expect standing(history, [term(1, 20, march(5)), term(8, 20)]) == :clear
 }
 
-test "a new fault calls for a new repair" {
+test "a fault that's found after a repair calls for a new repair" {
   fault = on(3, each(Kind.dangerous, :defective))
   expect after([on(1, :dangerous), on(2, :repair), fault, on(4, :passed)]) == :awaiting_repair
 }

@@ -198,7 +198,7 @@ test "the database's rule agrees with the proved one on every short history" {
   })
 }
 
-test "a database from before the exact rule gets it, and keeps its flues" {
+test "a database from before standing_follows_history gets that rule, and keeps its flues" {
   rows: Sql = """
     insert into account (name, role) values ('sam', 'sweep');
     insert into chimney (address, label) values ('1 Mill Lane', 'North');
@@ -541,7 +541,7 @@ test "the database refuses to lift a late danger's suspension by an old pass, or
   })
 }
 
-test "the database refuses a move that's freed by a pass of the flue that it had left" {
+test "the database refuses to free an appliance by a pass of the flue that it had left" {
   with_server(() => {
     Building { a, b, c, sam, rob, .. } = add_building()
     rule = "leaves_free_only_after_a_pass"

@@ -533,7 +533,10 @@ test "the desk agrees with a plain model" (place: Place, head_start: HeadStart, 
   agrees_with_model(place, clearance[..head_start] + steps)
 }
 
-test "it agrees on from a suspended appliance's move" (head_start: HeadStart, steps: Steps) {
+test "the desk agrees with the model after a suspended appliance is moved" (
+  head_start: HeadStart,
+  steps: Steps,
+) {
   set_time_limit(5m)
   remedy: List<Step> = [
     :qualify(0, 1, scene_day),
@@ -550,7 +553,7 @@ test "it agrees on from a suspended appliance's move" (head_start: HeadStart, st
   agrees_with_model(:seattle, remedy[..3 + head_start] + steps)
 }
 
-test "it agrees on from moves that are dated before the danger" (
+test "the desk agrees with the model after moves that are dated before the danger" (
   head_start: HeadStart,
   steps: Steps,
 ) {
@@ -592,7 +595,10 @@ fn Paper.step(self) -> Step {
   }
 }
 
-test "it agrees on from dangers that are entered late" (head_start: HeadStart, papers: Papers) {
+test "the desk agrees with the model after dangers that are entered late" (
+  head_start: HeadStart,
+  papers: Papers,
+) {
   set_time_limit(5m)
   late: List<Step> = [
     :qualify(0, 1, scene_day),
@@ -608,7 +614,10 @@ test "it agrees on from dangers that are entered late" (head_start: HeadStart, p
   agrees_with_model(:london, late[..2 + head_start] + papers.map(paper => paper.step()))
 }
 
-test "it agrees on from moves that are entered late" (head_start: HeadStart, papers: Papers) {
+test "the desk agrees with the model after moves that are entered late" (
+  head_start: HeadStart,
+  papers: Papers,
+) {
   set_time_limit(5m)
   late: List<Step> = [
     :qualify(0, 1, scene_day),

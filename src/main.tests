@@ -159,7 +159,7 @@ test "a certificate that races a move or a retirement isn't left valid" {
   })
 }
 
-test "a pass that races a move lifts its suspension just when it's dated after it" {
+test "a pass that races a move lifts the suspension just when it's dated after the move" {
   with_server(() => {
     Building { a, b, boiler, meg, sam, rob, .. } = add_building()
     _ = inspect(sam, a, "dangerous")
@@ -183,7 +183,7 @@ test "a backdated move that races the one before it never gets on record out of 
   })
 }
 
-test "a pass that races a backdated move lifts its suspension just when it's entered after it" {
+test "a pass that races a backdated move lifts the suspension just when it's entered second" {
   with_server(() => {
     Building { a, b, boiler, meg, sam, rob, .. } = add_building()
     _ = inspect(sam, a, "dangerous", days_ago(10))
@@ -212,7 +212,7 @@ test "a danger that races a move suspends the boiler, whichever flue that's from
   })
 }
 
-test "a pass that races a late danger lifts its suspension just when it's entered after it" {
+test "a pass that races a late danger lifts the suspension just when it's entered second" {
   with_server(() => {
     Building { a, b, boiler, meg, sam, rob, .. } = add_building()
     _ = send_move(rob, boiler, a, b, days_ago(5))

@@ -197,7 +197,7 @@ test "a certificate can rest on a pass that was entered before the move, but mad
   })
 }
 
-test "a pass is before a move that's dated at the very same moment, or that gives no time" {
+test "a pass gets before_move if the move is dated at the very same moment, or gives no time" {
   with_server(() => {
     Building { a, b, boiler, sam, rob, .. } = add_building()
     passed = pass(sam, b, days_ago(2))
@@ -222,7 +222,7 @@ test "a move that's dated ahead, or whose time can't be read, gets 400 before an
   })
 }
 
-test "so does one from before the year 1" {
+test "a move that's dated before the year 1 gets 400 before any 409" {
   with_server(() => {
     Building { a, b, c, boiler, meg, rob, .. } = add_building()
     for at in ["0000-01-01T00:00:00+01:00", "0000-06-01T00:00:00Z"] {
@@ -361,7 +361,7 @@ test "a pass from before the latest danger lifts nothing, however early the move
   })
 }
 
-test "nor does it after a further move, even from a flue that has an earlier danger" {
+test "a pass from before the latest danger lifts nothing after a second move from any flue" {
   is_b_dangerous = each(false, true)
   with_server(() => {
     Building { a, b, c, boiler, meg, sam, rob, .. } = add_building()

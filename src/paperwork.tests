@@ -39,7 +39,7 @@ test "a late danger suspends a boiler that has left, until its present flue is p
   })
 }
 
-test "it reaches a boiler that left at that moment and not before, and takes a new pass" {
+test "a late danger reaches a boiler that left at its time and not before, and takes a new pass" {
   with_server(() => {
     Building { a, b, c, boiler, meg, sam, una, rob, .. } = add_building()
     _ = (move(rob, boiler, a, b, days_ago(8)), move(rob, boiler, b, c, days_ago(6)))
@@ -56,7 +56,7 @@ test "it reaches a boiler that left at that moment and not before, and takes a n
   })
 }
 
-test "it follows a boiler through further moves, unless that's retired" {
+test "a late danger follows a boiler through further moves, unless the boiler is retired" {
   is_retired = each(false, true)
   with_server(() => {
     Building { a, b, c, boiler, meg, sam, rob, .. } = add_building()
@@ -67,7 +67,7 @@ test "it follows a boiler through further moves, unless that's retired" {
   })
 }
 
-test "it doesn't take the place of a suspension that the boiler took along" {
+test "a late danger doesn't take the place of a suspension that the boiler took along" {
   with_server(() => {
     Building { a, b, c, boiler, meg, sam, una, rob, .. } = add_building()
     _ = (move(rob, boiler, a, b, days_ago(9)), inspect(sam, b, "dangerous", days_ago(3)))
@@ -91,7 +91,7 @@ test "it doesn't take the place of a suspension that the boiler took along" {
   })
 }
 
-test "it's still carried when the present flue is cleared by an earlier pass, or is left" {
+test "a late danger is still carried when an earlier pass clears the flue, or the boiler moves on" {
   with_server(() => {
     Building { a, b, c, boiler, meg, sam, rob, .. } = add_building()
     _ = (move(rob, boiler, a, b, days_ago(5)), move(rob, boiler, b, a, days_ago(4)))
@@ -194,7 +194,7 @@ test "a late move takes along a suspension that was cleared after the boiler lef
   })
 }
 
-test "it takes none along from the very moment of the pass, or from before the danger" {
+test "a late move takes no suspension along if it's dated at the pass, or before the danger" {
   with_server(() => {
     site = add_building()
     Building { a, b, boiler, meg, una, rob, .. } = site
@@ -206,7 +206,7 @@ test "it takes none along from the very moment of the pass, or from before the d
   })
 }
 
-test "it takes along one that the boiler had brought, unless that was lifted before it left" {
+test "a late move takes along what the boiler had brought, unless that was lifted before it left" {
   (is_danger_late, left) = (each(false, true), each(6, 3, 2))
   with_server(() => {
     Building { a, b, c, boiler, meg, sam, una, rob, .. } = add_building()
@@ -227,7 +227,7 @@ test "it takes along one that the boiler had brought, unless that was lifted bef
   })
 }
 
-test "a pass of the flue that it had left doesn't let work from before the danger count" {
+test "a pass of a flue that the boiler had left doesn't let work from before the danger count" {
   is_b_dangerous = each(false, true)
   with_server(() => {
     Building { a, b, c, boiler, meg, sam, rob, .. } = add_building()

@@ -96,7 +96,7 @@ test "withdrawing all of a sweep's qualifications undoes their clearances from t
   })
 }
 
-test "withdrawing all leaves an earlier withdrawal, and its retry leaves a new qualification" {
+test "a withdrawal of all keeps an earlier withdrawal, and its retry spares a new qualification" {
   with_server(() => {
     sam = add_person("sam", "sweep")
     qualify_twice_and_renew(sam)

@@ -119,7 +119,7 @@ test "no write is done if any of its body would be ignored" {
   })
 }
 
-test "a key is one caller's, for one request, and can't be empty" {
+test "an idempotency key is one caller's, for one request, and can't be empty" {
   with_server(() => {
     site = passed_site()
     passed = request_for(:inspection, site)
