@@ -1,39 +1,19 @@
-// These write to the database directly, as a faulty route or another program might.
+// Tests of the database's rules. These write to it directly, as a faulty route or another program
+// might.
 import keys
-import sql
 import time { Date }
-import server/scenarios
+import server/scenarios { checkpoint }
 import server/test_db
-import ./building {
-  Building, add_building, certificate_status, days_ago, needs_reinspection, needs_repair,
-  old_pass_of_b, state_of,
-}
+import ./building { Building, add_building, days_ago, old_pass_of_b }
 import ./clearance { Kind, Qualification, Standing, Work }
-import ./main
 import ./desk { Person, Site, add_site, inspect, qualify, repair, with_server }
+import ./direct_sql { breaks_rule, insert_inspection, standing_rule, storable_standings }
 
 with scenarios
 with Keys, keys.KeyChecks = desk.fake_keys()
 
-fn breaks_rule(rule: Str, statement: sql.Statement) -> Bool {
-  with db.Pool = db.new_pool(), db.Db = test_db.of_scene() {
-    db.transaction(tx => tx.execute(statement)) catch e { return "{e.detail()}".contains(rule) }
-  }
-
-  false
-}
-
-const standing_rule: Str = "standing_follows_history"
-
 fn refuses_clearance() -> Bool {
   breaks_rule(standing_rule, "update flue set standing = 'clear'")
-}
-
-// Tries each standing on the flue, and returns those that the database takes.
-fn storable_standings(flue: Int) -> List<Standing> {
-  Standing.all.filter(standing => {
-    not breaks_rule(standing_rule, "update flue set standing = {standing} where id = {flue}")
-  })
 }
 
 test "the database refuses to call a flue clear until it's been repaired and passed" {
@@ -63,10 +43,10 @@ test "the database refuses a danger or a withdrawal that leaves the flue clear" 
     expect inspect(sweep, flue, "passed").text_at("standing") == "clear"
 
     expect breaks_rule(standing_rule, "update qualification set withdrawn_from = first_day")
-    expect breaks_rule(standing_rule, """
-      insert into inspection (flue_id, sweep_id, finding, notes, inspected_at, day)
-      values ({flue}, {sweep.id}, 'dangerous', '', '2027-01-01T10:00:00Z', '2027-01-01')
-      """)
+    expect breaks_rule(
+      standing_rule,
+      insert_inspection(flue, sweep.id, "dangerous", "2027-01-01T10:00:00Z"),
+    )
   })
 }
 
@@ -112,10 +92,10 @@ test "the database refuses a repair, a pass or a qualification that leaves the s
 
     _ = repair(repairer, flue, "2027-02-02T10:00:00Z")
     _ = qualify(sweep, "2027-02-04", "2027-02-04")
-    expect breaks_rule(standing_rule, """
-      insert into inspection (flue_id, sweep_id, finding, notes, inspected_at, day)
-      values ({flue}, {sweep.id}, 'passed', '', '2027-02-04T10:00:00Z', '2027-02-04')
-      """)
+    expect breaks_rule(
+      standing_rule,
+      insert_inspection(flue, sweep.id, "passed", "2027-02-04T10:00:00Z"),
+    )
 
     _ = inspect(sweep, flue, "passed", "2027-02-03T10:00:00Z")
     expect breaks_rule(standing_rule, """
@@ -198,125 +178,6 @@ test "the database's rule agrees with the proved one on every short history" {
   })
 }
 
-test "a database from before standing_follows_history gets that rule, and keeps its flues" {
-  rows: Sql = """
-    insert into account (name, role) values ('sam', 'sweep');
-    insert into chimney (address, label) values ('1 Mill Lane', 'North');
-    insert into flue (chimney_id, label, standing) values (1, 'A', 'awaiting_repair');
-    insert into inspection (flue_id, sweep_id, finding, notes, inspected_at, day)
-    values (1, 2, 'dangerous', '', '2027-02-01T10:00:00Z', '2027-02-01')
-    """
-  test_db.run(main.main, Migrations.steps[..16], settings: ["TZ=UTC"], inserts: [rows], () => {
-    expect desk.standing(1) == "awaiting_repair"
-    expect storable_standings(1) == [:awaiting_repair]
-  })
-}
-
-test "a database from before moves keeps every status, and its appliances can be moved" {
-  rows: Sql = """
-    insert into account (name, role) values ('sam', 'sweep'), ('meg', 'manager');
-    insert into chimney (address, label) values ('1 Mill Lane', 'North');
-    insert into flue (chimney_id, label) values (1, 'A'), (1, 'B'), (1, 'C'), (1, 'D');
-    insert into appliance (flue_id, manager_id, label, owner)
-    select id, 3, 'Boiler', 'Flat 1' from flue order by id;
-    with suspended as (update flue set standing = 'awaiting_repair' where id = 3)
-    insert into inspection (flue_id, sweep_id, finding, notes, inspected_at, day) values
-      (1, 2, 'passed', '', '2027-02-01T10:00:00Z', '2027-02-01'),
-      (2, 2, 'passed', '', '2026-02-01T10:00:00Z', '2026-02-01'),
-      (3, 2, 'dangerous', '', '2027-02-01T10:00:00Z', '2027-02-01');
-    insert into certificate (inspection_id, flue_id, appliance_id, valid_until)
-    values (1, 1, 1, '2028-01-31'), (2, 2, 2, '2027-01-31'), (1, 1, null, '2028-01-31')
-    """
-  test_db.run(main.main, Migrations.steps[..24], settings: ["TZ=UTC"], inserts: [rows], () => {
-    sue = desk.add_person("sue", "sweep")
-    expect [1, 2, 3, 4].map(id => state_of(sue, id))
-      == ["valid", "expired", needs_repair(3), "uncertified"]
-    expect [1, 2, 3].map(id => certificate_status(sue, id)) == ["valid", "expired", "valid"]
-
-    expect desk.move(desk.add_person("rob", "repairer"), 1, from: 1, to: 4).status() == 201
-    expect [1, 2, 3].map(id => certificate_status(sue, id)) == ["ended", "expired", "valid"]
-  })
-}
-
-test "a database from before dated moves keeps its moves' times, and every status" {
-  rows: Sql = """
-    insert into account (name, role)
-    values ('sam', 'sweep'), ('meg', 'manager'), ('rob', 'repairer');
-    insert into qualification (sweep_id, first_day, last_day) values (2, '2027-01-01', '2027-12-31');
-    insert into chimney (address, label) values ('1 Mill Lane', 'North');
-    insert into flue (chimney_id, label) values (1, 'A'), (1, 'B'), (1, 'C');
-    insert into appliance (flue_id, manager_id, label, owner)
-    values (1, 3, 'Boiler', 'Flat 1'), (1, 3, 'Stove', 'Flat 1');
-    with suspended as (update flue set standing = 'awaiting_repair' where id = 1)
-    insert into inspection (flue_id, sweep_id, finding, notes, inspected_at, day)
-    values (1, 2, 'dangerous', '', '2027-02-01T10:00:00Z', '2027-02-01');
-    with logged as (
-      insert into move
-        (appliance_id, from_flue_id, to_flue_id, repairer_id, description, moved_at, carried_from)
-      select id, 1, id + 1, 4, 'Reconnected', '2027-02-02T10:00:00Z', 1 from appliance returning *)
-    update appliance set flue_id = to_flue_id, move_id = logged.id, carried_from = 1
-    from logged where appliance_id = appliance.id;
-    with lifted as (update appliance set carried_from = null where id = 1)
-    insert into inspection (flue_id, sweep_id, finding, notes, inspected_at, day)
-    values (2, 2, 'passed', '', '2027-02-03T10:00:00Z', '2027-02-03');
-    insert into certificate (inspection_id, flue_id, appliance_id, move_id, valid_until)
-    select 2, 2, id, move_id, '2028-02-02' from appliance where id = 1
-    """
-  test_db.run(main.main, Migrations.steps[..42], settings: ["TZ=UTC"], inserts: [rows], () => {
-    (sue, carried) = (desk.add_person("sue", "sweep"), needs_reinspection(1))
-    expect state_of(sue, 1) == "valid" and state_of(sue, 2) == carried
-    expect sue.client.get("/appliances/1/moves").text_at("items.0.moved_at")
-      == "2027-02-02T10:00:00.000Z"
-
-    _ = (desk.withdraw(1, "2027-02-03"), qualify(sue), desk.pass(sue, 3, "2027-02-02T10:00:00Z"))
-    expect state_of(sue, 1) == carried and state_of(sue, 2) == carried
-    _ = desk.pass(sue, 3, "2027-02-02T10:00:01Z")
-    expect state_of(sue, 2) == "uncertified"
-  })
-}
-
-test "a database from before late paperwork could suspend keeps every status" {
-  // The first appliance left flue 1 before its danger was entered, and the second left flue 2
-  // before it was cleared. The third took a suspension along.
-  rows: Sql = """
-    insert into account (name, role)
-    values ('sam', 'sweep'), ('meg', 'manager'), ('rob', 'repairer');
-    insert into qualification (sweep_id, first_day, last_day) values (2, '2027-01-01', '2027-12-31');
-    insert into chimney (address, label) values ('1 Mill Lane', 'North');
-    insert into flue (chimney_id, label) values (1, 'A'), (1, 'B'), (1, 'C');
-    insert into appliance (flue_id, manager_id, label, owner)
-    values (1, 3, 'Boiler', 'Flat 1'), (2, 3, 'Stove', 'Flat 1'), (1, 3, 'Oven', 'Flat 1');
-    insert into repair (flue_id, repairer_id, description, repaired_at, day)
-    values (2, 4, 'Relined', '2027-02-03T10:00:00Z', '2027-02-03');
-    insert into inspection (flue_id, sweep_id, finding, notes, inspected_at, day) values
-      (2, 2, 'dangerous', '', '2027-02-01T10:00:00Z', '2027-02-01'),
-      (2, 2, 'passed', '', '2027-02-04T10:00:00Z', '2027-02-04');
-    with logged as (
-      insert into move (appliance_id, from_flue_id, to_flue_id, repairer_id, description, moved_at)
-      select id, flue_id, 3, 4, 'Reconnected', '2027-02-02T10:00:00Z' from appliance where id < 3
-      returning *)
-    update appliance set flue_id = 3, move_id = logged.id from logged where appliance_id = appliance.id;
-    with suspended as (update flue set standing = 'awaiting_repair' where id = 1)
-    insert into inspection (flue_id, sweep_id, finding, notes, inspected_at, day)
-    values (1, 2, 'dangerous', '', '2027-02-01T10:00:00Z', '2027-02-01');
-    with logged as (
-      insert into move
-        (appliance_id, from_flue_id, to_flue_id, repairer_id, description, moved_at, carried_from)
-      values (3, 1, 3, 4, 'Reconnected', '2027-02-02T10:00:00Z', 1) returning id)
-    update appliance set flue_id = 3, move_id = (select id from logged), carried_from = 1 where id = 3
-    """
-  test_db.run(main.main, Migrations.steps[..46], settings: ["TZ=UTC"], inserts: [rows], () => {
-    (sue, carried) = (desk.add_person("sue", "sweep"), needs_reinspection(1))
-    expect [1, 2, 3].map(id => state_of(sue, id)) == ["uncertified", "uncertified", carried]
-
-    // Working their suspensions out afresh changes none, but entering the danger again does.
-    expect [1, 2, 3].map(flue => inspect(sue, flue, "passed").status()) == [201, 201, 201]
-    expect [1, 2, 3].map(id => state_of(sue, id)) == ["uncertified", "uncertified", carried]
-    _ = inspect(sue, 1, "dangerous", "2027-02-01T10:00:00Z")
-    expect [1, 2, 3].map(id => state_of(sue, id)) == [carried, "uncertified", carried]
-  })
-}
-
 fn certificate_breaks_rule(
   rule: Str,
   inspection: Int,
@@ -364,10 +225,7 @@ test "the database refuses work in the name of someone in another role" {
     Site { flue, sweep, repairer, .. } = add_site()
     expect breaks_rule(
       "inspected_by_a_sweep",
-      """
-        insert into inspection (flue_id, sweep_id, finding, notes, inspected_at, day)
-        values ({flue}, {repairer.id}, 'passed', '', '2027-02-01T10:00:00Z', '2027-02-01')
-        """,
+      insert_inspection(flue, repairer.id, "passed", "2027-02-01T10:00:00Z"),
     )
     expect breaks_rule(
       "repaired_by_a_repairer",
@@ -497,10 +355,10 @@ test "the database refuses to lift a carried suspension without a qualified pass
     rule = "carried_until_each_is_lifted"
     _ = (inspect(una, a, "dangerous"), desk.move(rob, boiler, a, b), desk.pass(una, b))
     expect breaks_rule(rule, "update appliance set carried_from = null")
-    expect breaks_rule(rule, """
-      insert into inspection (flue_id, sweep_id, finding, notes, inspected_at, day)
-      values ({b}, {sam.id}, 'passed', '', now(), '2027-03-01')
-      """)
+    expect breaks_rule(
+      rule,
+      insert_inspection(b, sam.id, "passed", "{Moment.from_ms(checkpoint().at)}"),
+    )
 
     _ = desk.pass(sam, b)
     expect breaks_rule(rule, "update appliance set carried_from = {a} where id = {boiler}")
@@ -512,13 +370,12 @@ test "the database refuses a danger that misses an appliance which was on the fl
   with_server(() => {
     Building { a, b, boiler, sam, rob, .. } = add_building()
     _ = desk.move(rob, boiler, a, b, "2027-02-06T10:00:00Z")
+
+    // This suspends the flue and not the boiler, so the insert below breaks just the one rule.
+    _ = inspect(sam, a, "dangerous", "2027-02-07T10:00:00Z")
     expect breaks_rule(
       "danger_suspends_those_that_left",
-      """
-        with suspended as (update flue set standing = 'awaiting_repair' where id = {a})
-        insert into inspection (flue_id, sweep_id, finding, notes, inspected_at, day)
-        values ({a}, {sam.id}, 'dangerous', '', '2027-02-06T10:00:00Z', '2027-02-06')
-        """,
+      insert_inspection(a, sam.id, "dangerous", "2027-02-06T10:00:00Z"),
     )
   })
 }
