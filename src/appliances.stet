@@ -4,23 +4,23 @@ import json { Json }
 import sql { Row }
 import time { Date }
 import server/db { Page, Tx }
-import server/http { Created }
+import server/http { Call, Created }
 import server/row
 import server/row_ids { Id }
 import server/verbs { Verbs }
 import ./access { Admin, Appliances, ConnectedAppliance, Viewer }
 import ./accounts
 import ./calendar
-import ./changes
 import ./chimneys { Flue }
 import ./clearance { Standing }
 import ./fields { Name, Paging }
 import ./validity { Status, Suspension }
+import ./writes
 
 pub fn add_routes(edit router: http.Router<Text>) {
-  changes.add(edit router, "POST /flues/:id/appliances", add_appliance)
-  changes.add_to_appliance(edit router, "POST /appliances/:id/retirement", retire)
-  changes.add_to_appliance(edit router, "POST /appliances/:id/handover", hand_over)
+  writes.add(edit router, "POST /flues/:id/appliances", add_appliance)
+  writes.add(edit router, "POST /appliances/:id/retirement", retire, refresh: show_afresh)
+  writes.add(edit router, "POST /appliances/:id/handover", hand_over, refresh: show_afresh)
   router.read("GET /appliances", list_appliances)
   router.query("GET /appliances/:id", show_appliance)
 }
@@ -181,4 +181,11 @@ fn hand_over(admin: Admin, edit tx: Tx, id: Int, handover: Handover) -> Applianc
     where id = {id}
     """)
   show_appliance(access.admin_as_viewer(admin), edit tx, id)
+}
+
+// A retry is shown the appliance as it is now, since it may have been suspended in between.
+fn show_afresh(retry: Call<Admin>, first: http.Response) -> http.Response {
+  (viewer, id) = (access.admin_as_viewer(retry.by), writes.id_in_path(retry))
+  current = db.snapshot(tx => show_appliance(viewer, edit tx, id))
+  http.json(first.status, json.encode(current)).as_repeat()
 }

@@ -3,18 +3,19 @@ import error
 import json { Json }
 import sql { Row }
 import server/db { Page, Tx }
-import server/http { Created }
+import server/http { Call, Created, SignedIn }
 import server/row_ids { Id }
 import server/verbs { Verbs }
 import ./access { Admin, Chimneys, Flues, Worker }
-import ./changes
 import ./clearance { Standing }
 import ./fields { Name, Paging }
+import ./history
+import ./writes
 
 pub fn add_routes(edit router: http.Router<Text>) {
   router.read("GET /chimneys", list_chimneys)
-  changes.add(edit router, "POST /chimneys", add_chimney)
-  changes.add(edit router, "POST /chimneys/:id/flues", add_flue)
+  writes.add(edit router, "POST /chimneys", add_chimney)
+  writes.add(edit router, "POST /chimneys/:id/flues", add_flue)
   router.read("GET /flues", list_flues)
   router.query("GET /flues/:id", show_flue)
 }
@@ -59,4 +60,13 @@ fn list_flues(worker: Worker, filter: FlueFilter, paging: Paging) -> Page<Flue> 
 
 fn show_flue(worker: Worker, edit tx: Tx, id: Int) -> Flue {
   error.found(tx.find<Flue>(access.flues(worker), id))
+}
+
+// Answers the retry of work on a flue with its first record, and the flue's `standing` as it is
+// now. The first reply is edited as JSON, since an earlier build may have written it.
+pub fn with_current_standing(retry: Call<SignedIn<Text>>, first: http.Response) -> http.Response {
+  var reply = json.decode<json.Tree>(first.bytes() else panic("a kept reply has its body"))
+  standing = history.current_standing(writes.id_in_path(retry))
+  if not reply.put("standing", :text(standing.name)) { panic("a reply to work is an object") }
+  http.json(first.status, reply.json()).as_repeat()
 }

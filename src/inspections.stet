@@ -10,15 +10,20 @@ import server/row_ids { Id }
 import server/verbs { Verbs }
 import ./access { Inspections, Sweep, Worker }
 import ./calendar
-import ./changes
 import ./chimneys { Flue }
 import ./clearance { Standing }
 import ./fields { Notes, Paging }
 import ./history
+import ./writes
 
 pub fn add_routes(edit router: http.Router<Text>) {
   router.query("GET /flues/:id/inspections", list_inspections)
-  changes.add_work(edit router, "POST /flues/:id/inspections", record_inspection)
+  writes.add_dated(
+    edit router,
+    "POST /flues/:id/inspections",
+    record_inspection,
+    refresh: chimneys.with_current_standing,
+  )
 }
 
 // `defective` is a fault that isn't dangerous. It suspends nothing, but it isn't a pass.

@@ -39,7 +39,7 @@ claim never uses access.certificates_to_issue except [certificates.issue]
 
 fn add_routes(edit router: http.Router<Text>) {
   // The library's `change` forgets a key after a day, so a later retry would be done again. Use
-  // `changes.add`.
+  // `writes.add`.
   claim before verbs.Verbs.change(_, _, _, key) { key is :ignored }
 
   accounts.add_routes(edit router)

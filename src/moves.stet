@@ -10,14 +10,14 @@ import server/verbs { Verbs }
 import ./access { Moves, Repairer, Viewer }
 import ./appliances
 import ./calendar
-import ./changes
 import ./fields { Description, Paging }
 import ./history
 import ./validity { Situation }
+import ./writes
 
 pub fn add_routes(edit router: http.Router<Text>) {
   router.query("GET /appliances/:id/moves", list_moves)
-  changes.add_dated(edit router, "POST /appliances/:id/moves", log_move)
+  writes.add_dated(edit router, "POST /appliances/:id/moves", log_move)
 }
 
 data Move is Json, Row {

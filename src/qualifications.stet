@@ -10,15 +10,15 @@ import server/row
 import server/verbs { Verbs }
 import ./access { Admin, Worker }
 import ./accounts
-import ./changes
 import ./clearance
 import ./fields { Paging }
 import ./history
+import ./writes
 
 pub fn add_routes(edit router: http.Router<Text>) {
   router.read("GET /qualifications", list_qualifications)
-  changes.add(edit router, "POST /qualifications", add_qualification)
-  changes.add(edit router, "POST /qualifications/:id/withdrawal", withdraw)
+  writes.add(edit router, "POST /qualifications", add_qualification)
+  writes.add(edit router, "POST /qualifications/:id/withdrawal", withdraw)
 }
 
 data Qualification is Row {

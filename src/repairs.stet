@@ -10,15 +10,20 @@ import server/row_ids { Id }
 import server/verbs { Verbs }
 import ./access { Repairer, Repairs, Worker }
 import ./calendar
-import ./changes
 import ./chimneys { Flue }
 import ./clearance { Standing }
 import ./fields { Description, Paging }
 import ./history
+import ./writes
 
 pub fn add_routes(edit router: http.Router<Text>) {
   router.query("GET /flues/:id/repairs", list_repairs)
-  changes.add_work(edit router, "POST /flues/:id/repairs", log_repair)
+  writes.add_dated(
+    edit router,
+    "POST /flues/:id/repairs",
+    log_repair,
+    refresh: chimneys.with_current_standing,
+  )
 }
 
 data Repair is Json, Row {
