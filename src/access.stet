@@ -157,7 +157,7 @@ pub Chimneys is row_ids.Table {
 }
 
 pub fn chimneys(_: Worker) -> sql.Rows<Chimneys> { Chimneys.rows().read_only() }
-pub fn chimneys_to_register(_: Admin) -> sql.Writable<Chimneys, sql.Everyone> { Chimneys.rows() }
+pub fn chimneys_to_administer(_: Admin) -> sql.Writable<Chimneys, sql.Everyone> { Chimneys.rows() }
 
 pub type Flues {}
 
@@ -172,7 +172,7 @@ pub Flues is row_ids.Table {
 }
 
 pub fn flues(_: Worker) -> sql.Rows<Flues> { Flues.rows().read_only() }
-pub fn flues_to_register(_: Admin) -> sql.Writable<Flues, sql.Everyone> { Flues.rows() }
+pub fn flues_to_administer(_: Admin) -> sql.Writable<Flues, sql.Everyone> { Flues.rows() }
 
 // ## Appliances
 
@@ -185,7 +185,7 @@ pub Appliances is row_ids.Table {
   fn column() -> row_ids.Column { Appliances.whole().ids_in("id") }
 }
 
-pub fn appliances_to_register(_: Admin) -> sql.Writable<Appliances, sql.Everyone> {
+pub fn appliances_to_administer(_: Admin) -> sql.Writable<Appliances, sql.Everyone> {
   Appliances.rows()
 }
 
@@ -238,6 +238,7 @@ pub fn moves(viewer: Viewer) -> sql.Rows<Moves> {
 }
 
 pub fn moves_to_log(_: Repairer) -> sql.Writable<Moves, sql.Everyone> { Moves.rows() }
+pub fn moves_to_follow(_: Repairer) -> sql.Rows<Moves> { Moves.rows().read_only() }
 pub fn flues_to_connect(_: Repairer) -> sql.Rows<Flues> { Flues.rows().read_only() }
 
 pub fn appliances_to_move(_: Repairer) -> sql.Writable<Appliances, sql.Everyone> {
@@ -255,7 +256,7 @@ Qualifications is tables.Shared {
 
 pub fn qualifications(_: Worker) -> sql.Rows<Qualifications> { Qualifications.rows().read_only() }
 
-pub fn qualifications_to_record(_: Admin) -> sql.Writable<Qualifications, sql.Everyone> {
+pub fn qualifications_to_administer(_: Admin) -> sql.Writable<Qualifications, sql.Everyone> {
   Qualifications.rows()
 }
 
@@ -297,6 +298,7 @@ pub fn certificates_to_issue(_: Sweep) -> sql.Writable<Certificates, sql.Everyon
   Certificates.rows()
 }
 
+pub fn inspections_to_certify(_: Sweep) -> sql.Rows<Inspections> { Inspections.rows().read_only() }
 pub fn flues_to_certify(_: Sweep) -> sql.Rows<Flues> { Flues.rows().read_only() }
 pub fn appliances_to_certify(_: Sweep) -> sql.Rows<Appliances> { Appliances.rows().read_only() }
 pub fn moves_to_certify(_: Sweep) -> sql.Rows<Moves> { Moves.rows().read_only() }

@@ -36,10 +36,10 @@ data Appliance is Json, Row {
 }
 
 fn add_appliance(admin: Admin, edit tx: Tx, id: Int, new: NewAppliance) -> Created<Appliance> {
-  _ = error.found(tx.find<Flue>(access.flues_to_register(admin), id))
+  _ = error.found(tx.find<Flue>(access.flues_to_administer(admin), id))
   accounts.check_role(admin, edit tx, "manager_id", new.manager_id, :manager)
   Created(row.required(tx.execute_one<Appliance>("""
-    insert into {access.appliances_to_register(admin)} (flue_id, manager_id, label, owner)
+    insert into {access.appliances_to_administer(admin)} (flue_id, manager_id, label, owner)
     values ({id}, {new.manager_id}, {new.label}, {new.owner})
     returning *
     """)))
@@ -156,14 +156,14 @@ pub fn retired() -> error.Error { error.conflict("the appliance is retired", cod
 
 // Locks the appliance, or fails with 404 if there's none.
 fn is_retired(admin: Admin, edit tx: Tx, id: Int) -> Bool {
-  appliances = access.appliances_to_register(admin)
+  appliances = access.appliances_to_administer(admin)
   error.found(tx.one<Bool>("select is_retired from {appliances} where id = {id} for update"))
 }
 
 fn retire(admin: Admin, edit tx: Tx, id: Int, body: http.Body) -> ApplianceView {
   fields.check_empty(body)
   if is_retired(admin, edit tx, id) { fail retired() }
-  appliances = access.appliances_to_register(admin)
+  appliances = access.appliances_to_administer(admin)
   tx.must_change("update {appliances} set is_retired = true where id = {id}")
   show_appliance(access.admin_as_viewer(admin), edit tx, id)
 }
@@ -176,7 +176,7 @@ fn hand_over(admin: Admin, edit tx: Tx, id: Int, handover: Handover) -> Applianc
   accounts.check_role(admin, edit tx, "manager_id", handover.manager_id, :manager)
   if is_gone { fail retired() }
   tx.must_change("""
-    update {access.appliances_to_register(admin)}
+    update {access.appliances_to_administer(admin)}
     set manager_id = {handover.manager_id}, owner = coalesce({handover.owner}, owner)
     where id = {id}
     """)

@@ -107,7 +107,7 @@ data Inspected is Row {
 
 // A fault that was found at the very same moment counts as later.
 fn find_inspection(sweep: Sweep, edit tx: Tx, id: Int) -> Inspected? {
-  inspections = access.inspections_to_record(sweep)
+  inspections = access.inspections_to_certify(sweep)
   tx.one<Inspected>("""
     select basis.flue_id, basis.sweep_id, basis.inspected_at, basis.day,
       basis.finding = 'passed' as has_passed,

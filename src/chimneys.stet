@@ -30,7 +30,7 @@ data NewChimney is Json { address: Name, label: Name }
 
 fn add_chimney(admin: Admin, edit tx: Tx, new: NewChimney) -> Created<Chimney> {
   added = tx.execute_one<Chimney>("""
-    insert into {access.chimneys_to_register(admin)} (address, label)
+    insert into {access.chimneys_to_administer(admin)} (address, label)
     values ({new.address}, {new.label})
     on conflict (address, label) do nothing returning *
     """)
@@ -41,9 +41,9 @@ pub data Flue is Json, Row { id: Id<Flues>, chimney_id: Int, label: Text, standi
 data NewFlue is Json { label: Name }
 
 fn add_flue(admin: Admin, edit tx: Tx, id: Int, new: NewFlue) -> Created<Flue> {
-  _ = error.found(tx.find<Chimney>(access.chimneys_to_register(admin), id))
+  _ = error.found(tx.find<Chimney>(access.chimneys_to_administer(admin), id))
   added = tx.execute_one<Flue>("""
-    insert into {access.flues_to_register(admin)} (chimney_id, label) values ({id}, {new.label})
+    insert into {access.flues_to_administer(admin)} (chimney_id, label) values ({id}, {new.label})
     on conflict (chimney_id, label) do nothing returning *
     """)
   Created(added else fail error.conflict("that chimney has such a flue", code: "label_taken"))

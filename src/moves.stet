@@ -50,7 +50,7 @@ fn find_movable(repairer: Repairer, edit tx: Tx, id: Int) -> Movable {
       move.danger_at as brought_danger_at
     from {access.appliances_to_move(repairer)}
     join {access.flues_to_connect(repairer)} on flue.id = appliance.flue_id
-    left join {access.moves_to_log(repairer)} on move.id = appliance.move_id
+    left join {access.moves_to_follow(repairer)} on move.id = appliance.move_id
     where appliance.id = {id}
     """))
 }

@@ -50,7 +50,7 @@ fn add_qualification(admin: Admin, edit tx: Tx, new: NewQualification) -> Create
   if new.last_day < new.first_day { fail error.bad_request("last_day is before first_day") }
   accounts.check_role(admin, edit tx, "sweep_id", new.sweep_id, :sweep)
   added = row.required(tx.execute_one<Qualification>("""
-    insert into {access.qualifications_to_record(admin)} (sweep_id, first_day, last_day)
+    insert into {access.qualifications_to_administer(admin)} (sweep_id, first_day, last_day)
     values ({new.sweep_id}, {new.first_day}, {new.last_day})
     returning *
     """))
@@ -67,7 +67,7 @@ data Withdrawn is Json { qualification: Flat<Qualification>, others: List<Int> }
 // Of several withdrawals the earliest day stands, so that withdrawing never qualifies anyone.
 fn withdraw(admin: Admin, edit tx: Tx, id: Int, withdrawal: Withdrawal) -> Withdrawn {
   Withdrawal { from, all } = withdrawal
-  qualifications = access.qualifications_to_record(admin)
+  qualifications = access.qualifications_to_administer(admin)
   sweep_id = error.found(tx.one<Int>("select sweep_id from {qualifications} where id = {id}"))
   withdrawn_ids = tx.execute_all<Int>("""
     update {qualifications} set withdrawn_from = least(withdrawn_from, {from})
