@@ -1,5 +1,7 @@
 // Who is calling, and which rows they may reach. A statement can only take a table from one of
-// these functions, and each asks for the kind of caller that may use it.
+// these functions, and each asks for the kind of caller that may use it. viewed_rows.stet has
+// the joins that show appliances and certificates.
+part viewed_rows
 
 import error
 import json { Json }
@@ -195,34 +197,6 @@ fn appliances(viewer: Viewer) -> sql.Rows<Appliances> {
   all.where("manager_id = {manager_id}")
 }
 
-// An appliance and its flue, which is all that a manager learns about flues.
-pub data ConnectedAppliance is Row {
-  id: Id<Appliances>,
-  label: Text,
-  owner: Text,
-  manager_id: Int,
-  situation: Situation,
-  flue_label: Text,
-  chimney_id: Int,
-  chimney_label: Text,
-  address: Text,
-  valid_until: Date?,  // The last day of its latest certificate that hasn't ended.
-}
-
-pub fn connected_appliances(viewer: Viewer) -> sql.Rows<ConnectedAppliance> {
-  """
-    select appliance.id, appliance.label, appliance.owner, appliance.manager_id,
-      appliance.is_retired, appliance.carried_from,
-      appliance.flue_id, flue.label as flue_label, flue.standing,
-      flue.chimney_id, chimney.label as chimney_label, chimney.address,
-      (select max(valid_until) from {Certificates.rows()}
-        where appliance_id = appliance.id and not ({has_ended})) as valid_until
-    from {appliances(viewer)}
-    join {Flues.rows()} on flue.id = appliance.flue_id
-    join {Chimneys.rows()} on chimney.id = flue.chimney_id
-    """
-}
-
 // ## Moves
 
 pub type Moves {}
@@ -294,6 +268,23 @@ pub fn repairs_to_log(_: Repairer) -> sql.Writable<Repairs, sql.Everyone> { Repa
 pub type Certificates {}
 Certificates is tables.Shared { name = "certificate" }
 
+// A manager sees their appliances' certificates, and a flue's own while they have an appliance on
+// it that isn't retired.
+fn visible_certificates(viewer: Viewer) -> sql.Rows<Certificates> {
+  all = Certificates.rows().read_only()
+  own = viewer.only_manager_id else return all
+
+  // If the subqueries named the manager, Postgres might read all of their appliances each time.
+  all.where("""
+    case when appliance_id is null then {own} in (
+      select appliance.manager_id from {Appliances.rows()}
+      where appliance.flue_id = certificate.flue_id and not appliance.is_retired)
+    else {own} = (
+      select appliance.manager_id from {Appliances.rows()}
+      where appliance.id = certificate.appliance_id) end
+    """)
+}
+
 pub fn certificates_to_issue(_: Sweep) -> sql.Writable<Certificates, sql.Everyone> {
   Certificates.rows()
 }
@@ -302,77 +293,6 @@ pub fn inspections_to_certify(_: Sweep) -> sql.Rows<Inspections> { Inspections.r
 pub fn flues_to_certify(_: Sweep) -> sql.Rows<Flues> { Flues.rows().read_only() }
 pub fn appliances_to_certify(_: Sweep) -> sql.Rows<Appliances> { Appliances.rows().read_only() }
 pub fn moves_to_certify(_: Sweep) -> sql.Rows<Moves> { Moves.rows().read_only() }
-
-pub data Certificate is Row {
-  id: Int,
-  inspection_id: Int,
-  flue_id: Int,
-  appliance_id: Int?,
-  valid_until: Date,
-  issued_at: Moment,
-  move_id: Int?,  // Its appliance's latest move, when it was issued.
-}
-
-pub data CertificateOnFlue is Row {
-  certificate: Certificate,
-  standing: Standing,
-  manager_id: Int?,    // Its appliance's manager, if it has an appliance.
-  carried_from: Int?,  // Its appliance's too.
-  has_ended: Bool,
-}
-
-// A condition on a `certificate` and its `appliance`.
-const has_ended: Sql =
-  "(appliance.is_retired or certificate.move_id is distinct from appliance.move_id)"
-
-// A manager sees their appliances' certificates, and a flue's own while they have an appliance on
-// it that isn't retired.
-pub fn certificates(viewer: Viewer) -> sql.Rows<CertificateOnFlue> {
-  var visible = Certificates.rows().read_only()
-  if viewer.only_manager_id is some(own) {
-    // If the subqueries named the manager, Postgres might read all of their appliances each time.
-    visible = visible.where("""
-      case when appliance_id is null then {own} in (
-        select appliance.manager_id from {Appliances.rows()}
-        where appliance.flue_id = certificate.flue_id and not appliance.is_retired)
-      else {own} = (
-        select appliance.manager_id from {Appliances.rows()}
-        where appliance.id = certificate.appliance_id) end
-      """)
-  }
-
-  """
-    select certificate.*, flue.standing, appliance.manager_id, appliance.carried_from,
-      appliance.id is not null and {has_ended} as has_ended
-    from {visible} join {Flues.rows()} on flue.id = certificate.flue_id
-    left join {Appliances.rows()} on appliance.id = certificate.appliance_id
-    """
-}
-
-// The same rows, to be paged with no filter. A page reads on through everyone's certificates until
-// it's full, so a whole list reads each just once. But a small manager's are far apart, and it's
-// quicker to gather all of theirs for each page. The two ways cost about the same when a manager's
-// appliances number half the square root of all the certificates. Either gives the same rows, so
-// the statement that chooses needn't share a snapshot with the page.
-pub fn certificates_to_list(viewer: Viewer) -> sql.Rows<CertificateOnFlue> {
-  rows = certificates(viewer)
-  if viewer.only_manager_id is none { return rows }
-  beyond_small = db.one<Int>("""
-    select 1 from {appliances(viewer)}
-    offset (select (sqrt(max(id)) / 2)::bigint from {Certificates.rows()}) limit 1
-    """)
-  if beyond_small is not none { return rows }
-
-  // The arrays keep Postgres to its indexes, whatever it guesses of this manager's size.
-  rows.where("""
-    id = any(array(
-      select own.id from {Certificates.rows()} own
-      where own.appliance_id = any(array(select appliance.id from {appliances(viewer)}))
-      union all
-      select own.id from {Certificates.rows()} own where own.appliance_id is null
-        and own.flue_id = any(array(select appliance.flue_id from {appliances(viewer)}))))
-    """)
-}
 
 // ## For working out a flue's standing, and what its appliances carry
 // These take no caller, so package.stet lets only history.stet use them.

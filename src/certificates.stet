@@ -64,6 +64,23 @@ fn view(viewer: Viewer, found: CertificateOnFlue, today: Date) -> CertificateVie
 
 data Filter is http.Query { flue_id: Int? = none, appliance_id: Int? = none }
 
+// A page reads on through everyone's certificates until it's full, so a whole list reads each just
+// once. But a small manager's are far apart, and it's quicker to gather all of theirs for each
+// page. `is_small_manager` draws the line where the two ways cost about the same. Either gives the
+// same rows, so its statement needn't share a snapshot with the page.
+fn rows_to_page(viewer: Viewer, filter: Filter) -> sql.Rows<CertificateOnFlue> {
+  is_whole = filter.flue_id is none and filter.appliance_id is none
+  var rows = if is_whole and access.is_small_manager(viewer) {
+    access.gathered_certificates(viewer)
+  } else {
+    access.certificates(viewer)
+  }
+
+  if filter.flue_id is some(id) { rows = rows.where("flue_id = {id}") }
+  if filter.appliance_id is some(id) { rows = rows.where("appliance_id = {id}") }
+  rows
+}
+
 fn list_certificates(viewer: Viewer, filter: Filter, paging: Paging) -> Page<CertificateView> {
   claim if succeeds {
     any db.page<CertificateOnFlue>(_, _, _) returned found {
@@ -72,16 +89,7 @@ fn list_certificates(viewer: Viewer, filter: Filter, paging: Paging) -> Page<Cer
     }
   }
 
-  is_whole = filter.flue_id is none and filter.appliance_id is none
-  var rows = if is_whole {
-    access.certificates_to_list(viewer)
-  } else {
-    access.certificates(viewer)
-  }
-
-  if filter.flue_id is some(id) { rows = rows.where("flue_id = {id}") }
-  if filter.appliance_id is some(id) { rows = rows.where("appliance_id = {id}") }
-  page = db.page<CertificateOnFlue>(rows, "id", paging.page())
+  page = db.page<CertificateOnFlue>(rows_to_page(viewer, filter), "id", paging.page())
   today = calendar.today()
   Page { items: page.items.map(found => view(viewer, found, today)), next: page.next }
 }
