@@ -14,7 +14,6 @@ import server/http { SignedIn, Staff }
 import server/row_ids { Id }
 import server/tables
 import server/verbs { NoDatabase }
-import ./clearance { Standing }
 import ./validity { Situation }
 
 // ## Callers

@@ -6,7 +6,7 @@ import time { Date }
 import server/db { NoNote, Page, Tx }
 import server/http { Created, Noted }
 import server/verbs { Verbs }
-import ./access { Certificate, CertificateOnFlue, Sweep, Viewer }
+import ./access { CertificateOnFlue, Sweep, Viewer }
 import ./appliances
 import ./calendar
 import ./clearance { Standing }
@@ -36,11 +36,12 @@ CertificateView is Json { writes_null = true }
 // flue is, or its appliance carries a suspension. For a manager, any appliance that it names is
 // their own.
 spec fn shows(viewer: Viewer, shown: CertificateView, found: CertificateOnFlue) -> Bool {
-  shown.id == found.certificate.id
-    and shown.appliance_id == found.certificate.appliance_id
+  shown.id == found.id
+    and shown.appliance_id == found.appliance_id
     and (shown.status == :ended) == found.has_ended
     and (shown.status == :suspended)
-      == (not found.has_ended and (found.standing != :clear or found.carried_from is not none))
+      == (not found.has_ended
+        and (found.situation.standing != :clear or found.situation.carried_from is not none))
     and if shown.appliance_id is not none and viewer.only_manager_id is some(own) {
       found.manager_id == some(own)
     }
@@ -49,16 +50,11 @@ spec fn shows(viewer: Viewer, shown: CertificateView, found: CertificateOnFlue) 
 fn view(viewer: Viewer, found: CertificateOnFlue, today: Date) -> CertificateView {
   claim if succeeds { shows(viewer, result, found) }
 
-  Certificate { id, inspection_id, flue_id, appliance_id, valid_until, issued_at, .. } =
-    found.certificate
+  CertificateOnFlue { id, inspection_id, appliance_id, valid_until, issued_at, situation, .. } =
+    found
   if appliance_id is not none { viewer.confirm_sees(found.manager_id) }
-  is_suspended = found.standing != :clear or found.carried_from is not none
-  status: Status = if found.has_ended {
-    :ended
-  } else {
-    validity.status(is_suspended, valid_until, today)
-  }
-
+  status: Status = if found.has_ended { :ended } else { situation.status(valid_until, today) }
+  flue_id = situation.flue_id
   CertificateView { id, inspection_id, flue_id, appliance_id, status, valid_until, issued_at }
 }
 

@@ -19,7 +19,8 @@ pub type Status = valid | suspended | expired | uncertified | retired | ended
 pub Status is Json
 
 // A certificate has no status of its own to store, so none can be missed when its flue is
-// suspended. `valid_until` is none for an appliance that has never had one.
+// suspended. `valid_until` is none for an appliance that has never had one, or whose certificates
+// have all ended.
 pub fn status(is_suspended: Bool, valid_until: Date?, today: Date) -> Status {
   claim (result == :suspended) == is_suspended
   claim (result == :valid) == (not is_suspended and valid_until is some(last) and today <= last)
@@ -33,8 +34,9 @@ pub type Next = repair | reinspection
 pub data Suspension { flue_id: Int, next: Next }
 pub Suspension is Json
 
-// What decides whether an appliance is suspended. `standing` is its present flue's. While it
-// carries a suspension from a flue that it has left, `carried_from` is that flue.
+// What decides whether an appliance is suspended, and so any certificate that hasn't ended.
+// `standing` is its present flue's. While it carries a suspension from a flue that it has left,
+// `carried_from` is that flue.
 pub data Situation { flue_id: Int, standing: Standing, carried_from: Int?, is_retired: Bool }
 pub Situation is Row
 
@@ -110,7 +112,7 @@ pub proof fn moving_ends_no_suspension(
   }
 }
 
-// `valid_until` is the last day of its latest certificate that hasn't ended.
+// For an appliance, `valid_until` is the last day of its latest certificate that hasn't ended.
 pub fn Situation.status(self, valid_until: Date?, today: Date) -> Status {
   if @is_retired { :retired } else { status(@suspension() is not none, valid_until, today) }
 }

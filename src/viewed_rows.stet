@@ -35,23 +35,18 @@ pub fn connected_appliances(viewer: Viewer) -> sql.Rows<ConnectedAppliance> {
 
 // ## Certificates
 
-pub data Certificate is Row {
+// `situation` has the certificate's flue. If it has no appliance, that carries nothing and isn't
+// retired.
+pub data CertificateOnFlue is Row {
   id: Int,
   inspection_id: Int,
-  flue_id: Int,
   appliance_id: Int?,
   valid_until: Date,
   issued_at: Moment,
-  move_id: Int?,  // Its appliance's latest move, when it was issued.
-}
-
-pub data CertificateOnFlue is Row {
-  certificate: Certificate,
-  standing: Standing,
-  manager_id: Int?,    // Its appliance's manager, if it has an appliance.
-  carried_from: Int?,  // Its appliance's too.
+  situation: Situation,
+  manager_id: Int?,  // Its appliance's manager, if it has an appliance.
   has_ended: Bool,
-}
+} where @has_ended or not @situation.is_retired
 
 // A condition on a `certificate` and its `appliance`.
 const has_ended: Sql =
@@ -60,6 +55,7 @@ const has_ended: Sql =
 pub fn certificates(viewer: Viewer) -> sql.Rows<CertificateOnFlue> {
   """
     select certificate.*, flue.standing, appliance.manager_id, appliance.carried_from,
+      coalesce(appliance.is_retired, false) as is_retired,
       appliance.id is not null and {has_ended} as has_ended
     from {visible_certificates(viewer)}
     join {Flues.rows()} on flue.id = certificate.flue_id
