@@ -294,7 +294,7 @@ pub fn appliances_to_certify(_: Sweep) -> sql.Rows<Appliances> { Appliances.rows
 pub fn moves_to_certify(_: Sweep) -> sql.Rows<Moves> { Moves.rows().read_only() }
 
 // ## For working out a flue's standing, and what its appliances carry
-// These take no caller, so package.stet lets only history.stet use them.
+// These take no caller, so package.stet lets only history.stet and its part use them.
 
 pub fn all_flues() -> sql.Writable<Flues, sql.Everyone> { Flues.rows() }
 pub fn all_inspections() -> sql.Rows<Inspections> { Inspections.rows().read_only() }

@@ -1,6 +1,5 @@
 // When a flue is suspended, and what clears it. A flue's standing follows from its own history and
-// the sweeps' qualifications, and from nothing else. So does the lifting of a suspension that an
-// appliance brought to it.
+// the sweeps' qualifications, and from nothing else.
 import json { Json }
 import sql { Row }
 import time { Date }
@@ -60,60 +59,16 @@ pub fn standing(history: [Work], qualifications: [Qualification]) -> Standing {
   if is_after(last_repair, last_fault) { :awaiting_reinspection } else { :awaiting_repair }
 }
 
-// A move that brought a suspension to this flue. `danger_at` is when the latest danger behind that
-// was found, and `entries_before` is how much of the flue's history was entered before the move, or
-// before the danger if that was entered later.
-pub data Arrival { moved_at: Moment, danger_at: Moment?, entries_before: Int }
-
-// Says if each one's suspension has been lifted. The move counts as the repair, so it takes a later
-// pass by a qualified sweep. As for a flue, backdating can't make a pass count that was already on
-// record, or that was made before the danger.
-pub fn are_lifted(
-  arrivals: [Arrival],
-  history: [Work],
-  qualifications: [Qualification],
-) -> List<Bool> {
-  claim result.size == arrivals.size
-  claim every at in 0..arrivals.size {
-    result[at] == any pass in 0..history.size { lifts(arrivals[at], history, qualifications, pass) }
-  }
-
-  last_passes = last_passes_from(history, qualifications)
-  arrivals.map(arrival => {
-    is_after(last_passes[arrival.entries_before], later_of(arrival.danger_at, arrival.moved_at))
-  })
-}
-
-// For each place in the history, and its end, the time of the latest qualified pass from there on.
-fn last_passes_from(history: [Work], qualifications: [Qualification]) -> List<Moment?> {
-  claim result.size == history.size + 1
-  claim every from in 0..result.size { is_latest_pass(result[from], history, qualifications, from) }
-
-  var latest: List<Moment?> = List.filled(history.size + 1, none)
-  for at in reverse 0..history.size {
-    // The list is right from here to its end.
-    invariant every from in at..latest.size {
-      is_latest_pass(latest[from], history, qualifications, from)
-    }
-
-    work = history[at]
-    counts = work.kind == :passed and is_qualified(work, qualifications)
-    latest[at] = if counts { later_of(latest[at + 1], work.done_at) } else { latest[at + 1] }
-  }
-
-  latest
-}
-
-fn later_of(latest: Moment?, moment: Moment) -> Moment {
+pub fn later_of(latest: Moment?, moment: Moment) -> Moment {
   if latest is some(so_far) and so_far > moment { so_far } else { moment }
 }
 
 // Both have to have happened. Work at the very same moment isn't after.
-fn is_after(later: Moment?, earlier: Moment?) -> Bool {
+pub fn is_after(later: Moment?, earlier: Moment?) -> Bool {
   later is some(a) and earlier is some(b) and a > b
 }
 
-fn is_qualified(work: Work, qualifications: [Qualification]) -> Bool {
+pub fn is_qualified(work: Work, qualifications: [Qualification]) -> Bool {
   claim result == was_qualified(work, qualifications)
 
   qualifications.any(held => {
@@ -142,7 +97,7 @@ spec fn counts_on(held: Qualification, day: Date) -> Bool {
     and if held.withdrawn_from is some(from) { day < from }
 }
 
-spec fn was_qualified(work: Work, qualifications: [Qualification]) -> Bool {
+pub spec fn was_qualified(work: Work, qualifications: [Qualification]) -> Bool {
   any held in qualifications {
     held.sweep_id == work.worker_id and counts_on(held, work.day)
   }
@@ -181,18 +136,6 @@ spec fn is_all_cleared(history: [Work], qualifications: [Qualification], count: 
   }
 }
 
-// The entry at `pass` is a qualified sweep's pass, entered after the move, and made after both the
-// move and the danger.
-spec fn lifts(arrival: Arrival, history: [Work], held: [Qualification], pass: Int) -> Bool {
-  require 0 <= pass < history.size
-
-  history[pass].kind == :passed
-    and was_qualified(history[pass], held)
-    and arrival.entries_before <= pass
-    and arrival.moved_at < history[pass].done_at
-    and if arrival.danger_at is some(found) { found < history[pass].done_at }
-}
-
 // ## For the loops' invariants
 
 spec fn is_latest_fault(latest: Moment?, history: [Work], count: Int) -> Bool {
@@ -212,23 +155,6 @@ spec fn is_latest_repair(latest: Moment?, history: [Work], count: Int) -> Bool {
   (any i in 0..count { history[i].kind == :repair and history[i].done_at == moment })
     and every i in 0..count {
       if history[i].kind == :repair { history[i].done_at <= moment }
-    }
-}
-
-spec fn is_qualified_pass(work: Work, held: [Qualification]) -> Bool {
-  work.kind == :passed and was_qualified(work, held)
-}
-
-spec fn is_latest_pass(latest: Moment?, history: [Work], held: [Qualification], from: Int) -> Bool {
-  require 0 <= from <= history.size
-
-  moment = latest
-    else return every i in from..history.size { not is_qualified_pass(history[i], held) }
-  (any i in from..history.size {
-    is_qualified_pass(history[i], held) and history[i].done_at == moment
-  })
-    and every i in from..history.size {
-      if is_qualified_pass(history[i], held) { history[i].done_at <= moment }
     }
 }
 
@@ -267,28 +193,6 @@ pub proof fn new_danger_suspends(history: [Work], held: [Qualification]) {
   claim if history.last() is some(work) and work.kind == :dangerous {
     standing(history, held) != :clear
   }
-}
-
-// Entering a move never lifts the suspension that it takes along, whatever its date.
-pub proof fn entering_a_move_lifts_nothing(
-  arrival: Arrival,
-  history: [Work],
-  held: [Qualification],
-) {
-  require arrival.entries_before == history.size
-
-  claim if are_lifted([arrival], history, held) returns lifted { not lifted[0] }
-}
-
-// Nor does any work from before the danger, however the move is dated and whenever it's entered.
-pub proof fn work_before_the_danger_lifts_nothing(
-  arrival: Arrival,
-  history: [Work],
-  held: [Qualification],
-) {
-  require arrival.danger_at is some(found) and every work in history { work.done_at <= found }
-
-  claim if are_lifted([arrival], history, held) returns lifted { not lifted[0] }
 }
 
 // Taking days away from any sweeps, as a withdrawal does, never clears a flue.

@@ -1,20 +1,4 @@
-const qualified = 1
-const unqualified = 2
-
-fn march(day: Int) -> Date { Date.of(2027, 3, day) else panic("March has that day") }
-
-fn on(day: Int, kind: Kind, worker_id: Int = qualified) -> Work {
-  Work { kind, worker_id, done_at: march(day).start_of_day(), day: march(day) }
-}
-
-fn term(first: Int, last: Int, withdrawn_from: Date? = none) -> Qualification {
-  Qualification {
-    sweep_id: qualified,
-    first_day: march(first),
-    last_day: march(last),
-    withdrawn_from,
-  }
-}
+import ./march { march, on, term, unqualified }
 
 fn after(history: [Work]) -> Standing { standing(history, [term(1, 31)]) }
 
@@ -60,18 +44,4 @@ test "a pass clears nothing that's entered after it" {
 test "work at the same moment doesn't count as later" {
   expect after([on(1, :dangerous), on(1, :repair)]) == :awaiting_repair
   expect after([on(1, :dangerous), on(2, :repair), on(2, :passed)]) == :awaiting_reinspection
-}
-
-fn arrival(moved: Int, danger: Int?, entries_before: Int) -> Arrival {
-  danger_at = danger.map(day => march(day).start_of_day())
-  Arrival { moved_at: march(moved).start_of_day(), danger_at, entries_before }
-}
-
-test "a pass lifts a suspension if it's entered after the move, and made after it and the danger" {
-  history = [on(9, :passed), on(5, :passed), on(3, :passed), on(9, :passed, unqualified)]
-  lifted = [arrival(4, 1, 1), arrival(1, 4, 1), arrival(2, 1, 2), arrival(8, none, 0)]
-  carrying = [arrival(5, 1, 1), arrival(1, 5, 1), arrival(2, 1, 3), arrival(2, 1, 4)]
-  expect are_lifted(lifted, history, [term(1, 31)]) == [true, true, true, true]
-  expect are_lifted(carrying, history, [term(1, 31)]) == [false, false, false, false]
-  expect are_lifted([arrival(2, 1, 0)], [], [term(1, 31)]) == [false]
 }

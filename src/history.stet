@@ -1,12 +1,18 @@
-// Keeps each flue's stored standing in step with its history, and so too the suspensions that its
-// appliances carry. Whatever adds to a history, or changes a qualification, has to call one of the
-// updates here in the same transaction, or the database refuses to commit it.
+// Keeps each flue's stored standing in step with its history. Its part carried.stet does the same
+// for the suspensions that appliances carry. Whatever adds to a history, or changes a
+// qualification, has to call one of the updates here in the same transaction, or the database
+// refuses to commit it.
+part carried
+
 import error
 import sql { Row }
+import time { Date }
 import server/db { Tx }
 import server/row
 import ./access
-import ./clearance { Arrival, Qualification, Standing, Work }
+import ./clearance {
+  Qualification, Standing, Work, is_after, is_qualified, later_of, was_qualified,
+}
 import ./validity { Situation }
 
 // Call this before adding to a flue's history, so that its entries get their ids in the order in
@@ -87,88 +93,6 @@ pub fn update_standings_under(edit tx: Tx, qualification_ids: [Int]) {
   update_carried(edit tx, flue_ids, records)
 }
 
-// Call this once a danger is recorded. It suspends each appliance that has left the flue since it
-// was found, wherever that is now.
-pub fn suspend_those_that_left(edit tx: Tx, danger_id: Int, flue_id: Int, found_at: Moment) {
-  tx.execute("""
-    update {access.all_appliances()} set late_danger_id = {danger_id}, carried_from = {flue_id}
-    where not is_retired and id in (
-      select move.appliance_id from {access.all_moves()}
-      where move.from_flue_id = {flue_id} and move.moved_at >= {found_at})
-    """)
-}
-
-// A suspension that an appliance has brought to its present flue, whether or not it's been lifted.
-// Its latest move took it along, or else it `is_late`, and comes from a danger that was entered
-// since. Only a pass that's entered after `last_inspection_id` can lift it.
-data BroughtSuspension is Row {
-  appliance_id: Int,
-  to_flue_id: Int,
-  carried_from: Int,
-  is_late: Bool,
-  moved_at: Moment,
-  danger_at: Moment?,
-  last_inspection_id: Int?,
-}
-
-fn all_brought() -> sql.Rows<BroughtSuspension> {
-  """
-    select move.appliance_id, move.to_flue_id, move.carried_from, false as is_late, move.moved_at,
-      move.danger_at, move.last_inspection_id
-    from {access.all_moves()} join {access.all_appliances()} on appliance.move_id = move.id
-    where move.carried_from is not null and not appliance.is_retired
-    union all
-    select move.appliance_id, move.to_flue_id, danger.flue_id, true, move.moved_at,
-      danger.inspected_at, danger.id
-    from {access.all_moves()} join {access.all_appliances()} on appliance.move_id = move.id
-    join {access.all_inspections()} danger on danger.id = appliance.late_danger_id
-    where not appliance.is_retired
-    """
-}
-
-fn update_carried(edit tx: Tx, flue_ids: [Int], records: Records) {
-  brought = tx.all<BroughtSuspension>(
-    "select * from {all_brought()} brought where to_flue_id = any({flue_ids})"
-  )
-  if brought.is_empty() { return }
-
-  carried = records.carried(brought)
-  lifted = brought.map(one => one.appliance_id).filter(id => not carried.has(id))
-  var by_move = List<Int>(), by_late_danger = List<Int>()
-  for id, one in carried {
-    edit ids = if one.is_late { by_late_danger } else { by_move }
-    ids.push(id)
-  }
-
-  tx.execute("""
-    update {access.all_appliances()} set carried_from = null
-    where id = any({lifted}) and carried_from is not null
-    """)
-  tx.execute("""
-    update {access.all_appliances()} set carried_from = (
-      select move.carried_from from {access.all_moves()} where move.id = appliance.move_id)
-    where id = any({by_move}) and carried_from is distinct from (
-      select move.carried_from from {access.all_moves()} where move.id = appliance.move_id)
-    """)
-  tx.execute("""
-    update {access.all_appliances()} set carried_from = (
-      select flue_id from {access.all_inspections()} where id = appliance.late_danger_id)
-    where id = any({by_late_danger}) and carried_from is distinct from (
-      select flue_id from {access.all_inspections()} where id = appliance.late_danger_id)
-    """)
-}
-
-// Returns how the appliance would stand if its flue's work that's dated after `moment` were left
-// out.
-pub fn situation_at(edit tx: Tx, appliance_id: Int, now: Situation, moment: Moment) -> Situation {
-  records = read_records(edit tx, [now.flue_id], until: moment)
-  brought = tx.all<BroughtSuspension>(
-    "select * from {all_brought()} brought where appliance_id = {appliance_id}"
-  )
-  carried_from = records.carried(brought).get(appliance_id)?.carried_from
-  Situation { ..now, standing: records.standing(now.flue_id), carried_from }
-}
-
 data WorkOnFlue is Row { id: Int, flue_id: Int, work: Work }
 
 // Some flues' histories, their entries' ids, and the qualifications of the sweeps who inspected
@@ -183,27 +107,6 @@ fn Records.history(self, flue_id: Int) -> [Work] { @histories.get(flue_id) else 
 
 fn Records.standing(self, flue_id: Int) -> Standing {
   clearance.standing(@history(flue_id), @qualifications)
-}
-
-fn Records.arrival(self, one: BroughtSuspension) -> Arrival {
-  ids: [Int] = @entry_ids.get(one.to_flue_id) else []
-  entries_before = ids.partition_point(id => one.last_inspection_id is some(last) and id <= last)
-  Arrival { moved_at: one.moved_at, danger_at: one.danger_at, entries_before }
-}
-
-// Returns what each appliance still carries, if anything. Of two, that's the late danger's.
-fn Records.carried(self, brought: [BroughtSuspension]) -> Map<Int, BroughtSuspension> {
-  var carried = Map<Int, BroughtSuspension>()
-  for flue_id, here in brought.group_by(one => one.to_flue_id) {
-    arrivals = here.map(one => @arrival(one))
-    for at, is_lifted in clearance.are_lifted(arrivals, @history(flue_id), @qualifications) {
-      one = here[at]
-      if is_lifted { continue }
-      if one.is_late or not carried.has(one.appliance_id) { carried[one.appliance_id] = one }
-    }
-  }
-
-  carried
 }
 
 // The flues are all read at once, since a transaction that made a trip to the database for each

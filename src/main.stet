@@ -1,6 +1,7 @@
 // The flue inspection certificate desk: an HTTP API on Postgres. Any number of copies can share the
 // database. database.stet has the tables, and access.stet says who may do what. clearance.stet
-// and validity.stet have the rules, and history.stet stores what the first of those decides.
+// has the rule for a flue's standing, which history.stet stores. validity.stet has the rules for
+// certificates, and carried.stet those for a suspension that follows an appliance to another flue.
 
 import cores
 import keys

@@ -123,9 +123,9 @@ fn log_move(
     situation
   }
 
-  carried_from = situation.taken_along(when_left)
+  carried_from = history.taken_along(situation, when_left)
   on_flue = history.last_danger_at(edit tx, from_flue_id)
-  danger_at = situation.danger_at(when_left, on_flue, brought_danger_at)
+  danger_at = history.danger_at(situation, when_left, on_flue, brought_danger_at)
   last_inspection_id = history.last_inspection_id(edit tx, to_flue_id)
   move = row.required(tx.execute_one<Move>("""
     insert into {access.moves_to_log(repairer)}

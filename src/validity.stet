@@ -1,4 +1,4 @@
-// When a certificate may be issued, how long it lasts, and what it and its appliance are worth
+// When a certificate may be issued, how long it lasts, and what status it and its appliance have
 // today.
 import json { Json }
 import sql { Row }
@@ -57,58 +57,6 @@ pub fn Situation.suspension(self) -> Suspension? {
     :awaiting_repair => Suspension { flue_id: @flue_id, next: :repair }
     :awaiting_reinspection => Suspension { flue_id: @flue_id, next: :reinspection }
     :clear => Suspension { flue_id: try @carried_from, next: :reinspection }
-  }
-}
-
-// Returns the `carried_from` that a move would give it. `when_left` is how it would stand if its
-// flue's work that's dated after the move were left out.
-pub fn Situation.taken_along(self, when_left: Situation) -> Int? {
-  claim (result is none) == (@suspension() is none and when_left.suspension() is none)
-
-  @suspension()?.flue_id else when_left.suspension()?.flue_id
-}
-
-// Returns when the latest danger behind that suspension was found. `on_flue` is its present flue's
-// latest, and `brought` is what its last move took along. Any other danger was found by the time of
-// the move, which a pass has to follow anyway.
-pub fn Situation.danger_at(
-  self,
-  when_left: Situation,
-  on_flue: Moment?,
-  brought: Moment?,
-) -> Moment? {
-  // It forgets no danger that still suspends the appliance, or did when it left, and keeps no
-  // other.
-  claim if @standing != :clear and on_flue is some(found) { result is some(at) and found <= at }
-  claim if (@carried_from is not none or when_left.carried_from is not none)
-      and brought is some(found) {
-    result is some(at) and found <= at
-  }
-
-  claim result is none
-    or (@standing != :clear and result == on_flue)
-    or ((@carried_from is not none or when_left.carried_from is not none) and result == brought)
-
-  carried = if @carried_from is none and when_left.carried_from is none { none } else { brought }
-  if @standing == :clear { return carried }
-  found = on_flue else return carried
-  max(found, carried else found)
-}
-
-// No move by itself makes an appliance fit to use, however sound the new flue is, if it's suspended
-// when the move is entered, or was when it left.
-pub proof fn moving_ends_no_suspension(
-  before: Situation,
-  when_left: Situation,
-  after: Situation,
-  valid_until: Date?,
-  today: Date,
-) {
-  require after.carried_from == before.taken_along(when_left) and not after.is_retired
-
-  claim if before.status(valid_until, today) == :suspended
-      or when_left.status(valid_until, today) == :suspended {
-    after.status(none, today) == :suspended
   }
 }
 
