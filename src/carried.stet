@@ -51,7 +51,7 @@ pub fn situation_at(edit tx: Tx, appliance_id: Int, now: Situation, moment: Mome
   brought = tx.all<BroughtSuspension>(
     "select * from {all_brought()} brought where appliance_id = {appliance_id}"
   )
-  carried_from = records.carried(brought).get(appliance_id)?.carried_from
+  carried_from = records.still_carried(brought).get(appliance_id)
   Situation { ..now, standing: records.standing(now.flue_id), carried_from }
 }
 
@@ -142,26 +142,25 @@ spec fn is_latest_pass(latest: Moment?, history: [Work], held: [Qualification], 
 // ## Storing what each appliance still carries
 
 // A suspension that an appliance has brought to its present flue, whether or not it's been lifted.
-// Its latest move took it along, or else it `is_late`, and comes from a danger that was entered
-// since. Only a pass that's entered after `last_inspection_id` can lift it.
+// `last_inspection_id` marks when it was entered, and only a pass that's entered later can lift it.
 data BroughtSuspension is Row {
   appliance_id: Int,
-  to_flue_id: Int,
-  carried_from: Int,
-  is_late: Bool,
+  present_flue_id: Int,
+  through_flue_id: Int,
   moved_at: Moment,
   danger_at: Moment?,
   last_inspection_id: Int?,
 }
 
+// What each appliance's latest move took along, and the last danger that has reached it since.
 fn all_brought() -> sql.Rows<BroughtSuspension> {
   """
-    select move.appliance_id, move.to_flue_id, move.carried_from, false as is_late, move.moved_at,
-      move.danger_at, move.last_inspection_id
+    select move.appliance_id, move.to_flue_id as present_flue_id,
+      move.carried_from as through_flue_id, move.moved_at, move.danger_at, move.last_inspection_id
     from {access.all_moves()} join {access.all_appliances()} on appliance.move_id = move.id
     where move.carried_from is not null and not appliance.is_retired
     union all
-    select move.appliance_id, move.to_flue_id, danger.flue_id, true, move.moved_at,
+    select move.appliance_id, move.to_flue_id, danger.flue_id, move.moved_at,
       danger.inspected_at, danger.id
     from {access.all_moves()} join {access.all_appliances()} on appliance.move_id = move.id
     join {access.all_inspections()} danger on danger.id = appliance.late_danger_id
@@ -169,57 +168,46 @@ fn all_brought() -> sql.Rows<BroughtSuspension> {
     """
 }
 
+// Stores the `carried_from` of each appliance that has brought a suspension to these flues.
 fn update_carried(edit tx: Tx, flue_ids: [Int], records: Records) {
   brought = tx.all<BroughtSuspension>(
-    "select * from {all_brought()} brought where to_flue_id = any({flue_ids})"
+    "select * from {all_brought()} brought where present_flue_id = any({flue_ids})"
   )
   if brought.is_empty() { return }
 
-  carried = records.carried(brought)
-  lifted = brought.map(one => one.appliance_id).filter(id => not carried.has(id))
-  var by_move = List<Int>(), by_late_danger = List<Int>()
-  for id, one in carried {
-    edit ids = if one.is_late { by_late_danger } else { by_move }
-    ids.push(id)
-  }
-
+  // An update can't join a list, so each row looks itself up in a JSON object, and gets null if
+  // it's not there. The subquery has Postgres build that object once.
+  carried = records.still_carried(brought)
+  carried_from: sql.Fragment<BroughtSuspension> = """
+    ((select jsonb_object({carried.keys()}::bigint[]::text[], {carried.values()}::bigint[]::text[]))
+      ->> appliance.id::text)::bigint
+    """
+  ids = brought.map(one => one.appliance_id)
   tx.execute("""
-    update {access.all_appliances()} set carried_from = null
-    where id = any({lifted}) and carried_from is not null
-    """)
-  tx.execute("""
-    update {access.all_appliances()} set carried_from = (
-      select move.carried_from from {access.all_moves()} where move.id = appliance.move_id)
-    where id = any({by_move}) and carried_from is distinct from (
-      select move.carried_from from {access.all_moves()} where move.id = appliance.move_id)
-    """)
-  tx.execute("""
-    update {access.all_appliances()} set carried_from = (
-      select flue_id from {access.all_inspections()} where id = appliance.late_danger_id)
-    where id = any({by_late_danger}) and carried_from is distinct from (
-      select flue_id from {access.all_inspections()} where id = appliance.late_danger_id)
+    update {access.all_appliances()} set carried_from = {carried_from}
+    where id = any({ids}) and carried_from is distinct from {carried_from}
     """)
 }
 
-fn Records.arrival(self, one: BroughtSuspension) -> Arrival {
-  ids: [Int] = @entry_ids.get(one.to_flue_id) else []
-  entries_before = ids.partition_point(id => one.last_inspection_id is some(last) and id <= last)
-  Arrival { moved_at: one.moved_at, danger_at: one.danger_at, entries_before }
-}
-
-// Returns what each appliance still carries, if anything. Of two, that's the late danger's.
-fn Records.carried(self, brought: [BroughtSuspension]) -> Map<Int, BroughtSuspension> {
-  var carried = Map<Int, BroughtSuspension>()
-  for flue_id, here in brought.group_by(one => one.to_flue_id) {
+// For each appliance that still carries a suspension, returns the flue that it's through. Of two,
+// it names the one that was entered last.
+fn Records.still_carried(self, brought: [BroughtSuspension]) -> Map<Int, Int> {
+  var carried = Map<Int, Int>()
+  as_entered = brought.sorted_by(one => one.last_inspection_id else 0)
+  for flue_id, here in as_entered.group_by(one => one.present_flue_id) {
     arrivals = here.map(one => @arrival(one))
     for at, is_lifted in are_lifted(arrivals, @history(flue_id), @qualifications) {
-      one = here[at]
-      if is_lifted { continue }
-      if one.is_late or not carried.has(one.appliance_id) { carried[one.appliance_id] = one }
+      if not is_lifted { carried[here[at].appliance_id] = here[at].through_flue_id }
     }
   }
 
   carried
+}
+
+fn Records.arrival(self, one: BroughtSuspension) -> Arrival {
+  ids: [Int] = @entry_ids.get(one.present_flue_id) else []
+  entries_before = ids.partition_point(id => one.last_inspection_id is some(last) and id <= last)
+  Arrival { moved_at: one.moved_at, danger_at: one.danger_at, entries_before }
 }
 
 // ## The harm that these rules are there to prevent
