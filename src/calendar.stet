@@ -16,10 +16,3 @@ pub fn time_of_work(field: Str, given: Moment?, received: Moment) -> Moment {
   moment = given else received
   error.check_field(field, if moment <= received { moment } else { none }, "can't be in the future")
 }
-
-// Postgres refuses an inspection or a repair whose local day is before the year 1. This does the
-// same for work that's saved with no day.
-pub fn check_year(field: Str, moment: Moment) {
-  day = day_of(moment)
-  _ = error.check_field(field, if day.year >= 1 { day } else { none }, "can't be before the year 1")
-}

@@ -4,14 +4,59 @@
 // reaches it. So it may have two at once. Each is lifted by a qualified pass of its present flue,
 // and its next move takes along whatever is left, as one.
 //
+// A move's row records what it took along, and that never changes. An appliance's `carried_from` is
+// what it still carries, which is worked out again whenever a pass or a qualification could lift
+// it.
+//
 // This is a part of history.stet, since it reads and updates every caller's rows as that does.
 part of history
 
 // ## A move takes one along
 
-// Returns the `carried_from` that a move would give it. `when_left` is how it would stand if its
-// flue's work that's dated after the move were left out.
-pub fn taken_along(now: Situation, when_left: Situation) -> Int? {
+// An appliance whose move is being entered, while both flues are locked.
+pub data Leaving {
+  appliance_id: Int,
+  situation: Situation,
+  brought_danger_at: Moment?,  // The `danger_at` of its last move.
+  to_flue_id: Int,
+  moved_at: Moment,
+  last_inspected_at: Moment?,  // Of either flue.
+}
+
+// What a move records for good. `through_flue_id` is none if it takes no suspension along. A pass
+// can only lift one if it's made after `danger_at`, and entered after `last_inspection_id`.
+pub data TakenAlong { through_flue_id: Int?, danger_at: Moment?, last_inspection_id: Int? }
+
+pub fn taken_along(edit tx: Tx, leaving: Leaving) -> TakenAlong {
+  now = leaving.situation
+  when_left = situation_when_left(edit tx, leaving)
+  on_flue = last_danger_at(edit tx, now.flue_id)
+  TakenAlong {
+    through_flue_id: flue_behind(now, when_left),
+    danger_at: danger_behind(now, when_left, on_flue, leaving.brought_danger_at),
+    last_inspection_id: last_inspection_id(edit tx, leaving.to_flue_id),
+  }
+}
+
+// Returns how the appliance would stand if its flue's work that's dated after the move were left
+// out.
+fn situation_when_left(edit tx: Tx, leaving: Leaving) -> Situation {
+  Leaving { appliance_id, situation, moved_at, last_inspected_at, .. } = leaving
+
+  // Only a later pass can have ended a suspension since, so most moves needn't read the history.
+  if not is_after(last_inspected_at, moved_at) { return situation }
+
+  records = read_records(edit tx, [situation.flue_id], until: moved_at)
+  brought = tx.all<BroughtSuspension>(
+    "select * from {all_brought()} brought where appliance_id = {appliance_id}"
+  )
+  carried_from = records.still_carried(brought).get(appliance_id)
+  Situation { ..situation, standing: records.standing(situation.flue_id), carried_from }
+}
+
+// A move takes along the suspension that the appliance has now, or else one that it had when it
+// left. This returns the flue that it's through.
+fn flue_behind(now: Situation, when_left: Situation) -> Int? {
   claim (result is none) == (now.suspension() is none and when_left.suspension() is none)
 
   now.suspension()?.flue_id else when_left.suspension()?.flue_id
@@ -20,7 +65,7 @@ pub fn taken_along(now: Situation, when_left: Situation) -> Int? {
 // Returns when the latest danger behind that suspension was found. `on_flue` is its present flue's
 // latest, and `brought` is what its last move took along. Any other danger was found by the time of
 // the move, which a pass has to follow anyway.
-pub fn danger_at(
+fn danger_behind(
   now: Situation,
   when_left: Situation,
   on_flue: Moment?,
@@ -42,17 +87,6 @@ pub fn danger_at(
   if now.standing == :clear { return carried }
   found = on_flue else return carried
   max(found, carried else found)
-}
-
-// Returns how the appliance would stand if its flue's work that's dated after `moment` were left
-// out.
-pub fn situation_at(edit tx: Tx, appliance_id: Int, now: Situation, moment: Moment) -> Situation {
-  records = read_records(edit tx, [now.flue_id], until: moment)
-  brought = tx.all<BroughtSuspension>(
-    "select * from {all_brought()} brought where appliance_id = {appliance_id}"
-  )
-  carried_from = records.still_carried(brought).get(appliance_id)
-  Situation { ..now, standing: records.standing(now.flue_id), carried_from }
 }
 
 // ## A late danger reaches those that left
@@ -221,7 +255,7 @@ pub proof fn moving_ends_no_suspension(
   valid_until: Date?,
   today: Date,
 ) {
-  require after.carried_from == taken_along(before, when_left) and not after.is_retired
+  require after.carried_from == flue_behind(before, when_left) and not after.is_retired
 
   claim if before.status(valid_until, today) == :suspended
       or when_left.status(valid_until, today) == :suspended {

@@ -37,14 +37,14 @@ pub fn last_inspected_at(edit tx: Tx, flue_ids: [Int]) -> Moment? {
     """)
 }
 
-pub fn last_danger_at(edit tx: Tx, flue_id: Int) -> Moment? {
+fn last_danger_at(edit tx: Tx, flue_id: Int) -> Moment? {
   tx.one<Moment>("""
     select inspected_at from {access.all_inspections()}
     where flue_id = {flue_id} and finding = 'dangerous' order by inspected_at desc limit 1
     """)
 }
 
-pub fn last_inspection_id(edit tx: Tx, flue_id: Int) -> Int? {
+fn last_inspection_id(edit tx: Tx, flue_id: Int) -> Int? {
   tx.one<Int>("""
     select id from {access.all_inspections()} where flue_id = {flue_id} order by id desc limit 1
     """)

@@ -11,7 +11,7 @@ import ./access { Moves, Repairer, Viewer }
 import ./appliances
 import ./calendar
 import ./fields { Description, Paging }
-import ./history
+import ./history { Leaving, TakenAlong }
 import ./validity { Situation }
 import ./writes
 
@@ -53,6 +53,33 @@ fn find_movable(repairer: Repairer, edit tx: Tx, id: Int) -> Movable {
     left join {access.moves_to_follow(repairer)} on move.id = appliance.move_id
     where appliance.id = {id}
     """))
+}
+
+// Makes every refusal but `out_of_order`, which comes last. `flue_ids` has those of the move's two
+// flues that exist.
+fn check_move(new: NewMove, situation: Situation, flue_ids: [Int], received: Moment) {
+  claim if succeeds and new.moved_at is some(moment) { moment <= received }
+
+  destination = flue_ids.find_where(flue_id => flue_id != new.from_flue_id)
+  _ = error.check_field("to_flue_id", destination, "must be the id of another flue")
+  if new.moved_at is some(moment) { check_given_time(moment, received) }
+  if situation.is_retired { fail appliances.retired() }
+  if situation.flue_id != new.from_flue_id {
+    fail error.conflict("the appliance isn't on that flue", code: "wrong_flue")
+  }
+}
+
+// A move takes just the times that a repair does. Postgres refuses a repair whose local day is
+// before the year 1, but a move is saved with no day, so that's checked here.
+fn check_given_time(moved_at: Moment, received: Moment) {
+  claim if succeeds { moved_at <= received }
+
+  day = calendar.day_of(calendar.time_of_work("moved_at", moved_at, received))
+  _ = error.check_field(
+    "moved_at",
+    if day.year >= 1 { day } else { none },
+    "can't be before the year 1",
+  )
 }
 
 fn time_of_move(
@@ -99,48 +126,49 @@ fn log_move(
     asked == new.moved_at and if asked is some(moment) { moment <= received }
   }
 
-  NewMove { from_flue_id, to_flue_id, description, moved_at } = new
-
   // Otherwise a danger could be answered while this runs, and the appliance still leave without it.
-  flue_ids = history.lock_flues(edit tx, [from_flue_id, to_flue_id])
+  flue_ids = history.lock_flues(edit tx, [new.from_flue_id, new.to_flue_id])
   Movable { situation, last_moved_at, brought_danger_at } = find_movable(repairer, edit tx, id)
-  destination = flue_ids.find_where(flue_id => flue_id != from_flue_id)
-  _ = error.check_field("to_flue_id", destination, "must be the id of another flue")
-  given = moved_at.map(moment => calendar.time_of_work("moved_at", moment, received))
-  if given is some(moment) { calendar.check_year("moved_at", moment) }
-  if situation.is_retired { fail appliances.retired() }
-  if situation.flue_id != from_flue_id {
-    fail error.conflict("the appliance isn't on that flue", code: "wrong_flue")
-  }
+  check_move(new, situation, flue_ids, received)
 
   last_inspected_at = history.last_inspected_at(edit tx, flue_ids)
-  at = time_of_move(given, received, last_moved_at, last_inspected_at)
-
-  // Only a later pass can have ended a suspension since, so most moves needn't read the history.
-  when_left = if last_inspected_at is some(last) and last > at {
-    history.situation_at(edit tx, id, situation, at)
-  } else {
-    situation
+  moved_at = time_of_move(new.moved_at, received, last_moved_at, last_inspected_at)
+  leaving = Leaving {
+    appliance_id: id,
+    situation,
+    brought_danger_at,
+    to_flue_id: new.to_flue_id,
+    moved_at,
+    last_inspected_at,
   }
 
-  carried_from = history.taken_along(situation, when_left)
-  on_flue = history.last_danger_at(edit tx, from_flue_id)
-  danger_at = history.danger_at(situation, when_left, on_flue, brought_danger_at)
-  last_inspection_id = history.last_inspection_id(edit tx, to_flue_id)
+  taken = history.taken_along(edit tx, leaving)
+  Created(save_move(repairer, edit tx, id, new, moved_at, taken))
+}
+
+// The appliance then carries just what the move took along, which covers any late danger.
+fn save_move(
+  repairer: Repairer,
+  edit tx: Tx,
+  id: Int,
+  new: NewMove,
+  moved_at: Moment,
+  taken: TakenAlong,
+) -> Move {
   move = row.required(tx.execute_one<Move>("""
     insert into {access.moves_to_log(repairer)}
       (appliance_id, from_flue_id, to_flue_id, repairer_id, description, moved_at, carried_from,
         danger_at, last_inspection_id)
     values
-      ({id}, {from_flue_id}, {to_flue_id}, {repairer.id}, {description}, {at}, {carried_from},
-        {danger_at}, {last_inspection_id})
+      ({id}, {new.from_flue_id}, {new.to_flue_id}, {repairer.id}, {new.description}, {moved_at},
+        {taken.through_flue_id}, {taken.danger_at}, {taken.last_inspection_id})
     returning *
     """))
   tx.must_change("""
     update {access.appliances_to_move(repairer)}
-    set flue_id = {to_flue_id}, move_id = {move.id}, carried_from = {carried_from},
+    set flue_id = {new.to_flue_id}, move_id = {move.id}, carried_from = {taken.through_flue_id},
       late_danger_id = null
     where id = {id}
     """)
-  Created(move)
+  move
 }
