@@ -1,5 +1,49 @@
 // The tables and their rules. Every statement in the program is checked against them when it's
-// tested.
+// tested. The steps below are a history, so read this guide for how things stand today, and bring
+// it up to date when you add one.
+//
+// ## Tables
+// Each has an `id`, and a `?` marks a column that may be null. The library adds a table for
+// idempotency keys.
+// - account: name, role, token_hash?
+// - qualification: sweep_id, first_day, last_day, withdrawn_from?
+// - chimney: address, label. The two are unique together.
+// - flue: chimney_id, label, standing. The label is unique in its chimney.
+// - inspection: flue_id, sweep_id, finding, notes, inspected_at, day, recorded_at
+// - repair: flue_id, repairer_id, description, repaired_at, day, recorded_at
+// - appliance: flue_id, manager_id, label, owner, is_retired, move_id?, carried_from?,
+//   late_danger_id?
+// - move: appliance_id, from_flue_id, to_flue_id, repairer_id, description, moved_at,
+//   carried_from?, danger_at?, last_inspection_id?
+// - certificate: inspection_id, flue_id, appliance_id?, move_id?, valid_until, issued_at. A flue or
+//   an appliance has at most one on each inspection.
+//
+// Inspections and repairs share a sequence, so their ids give the order in which they were entered.
+// An appliance's `move_id` is its latest move. A certificate's is what that was when it was issued,
+// so the certificate has ended once they differ. No certificate or appliance stores a status.
+//
+// Two columns are named `carried_from`, and each is a flue. A move's is the suspension that it took
+// along, and never changes. An appliance's is the one that it still carries, which may come from
+// its `late_danger_id` instead. carried.stet explains these, `danger_at` and `last_inspection_id`.
+//
+// ## Rules in force
+// Any other rule below has been dropped.
+// - Work is done in the right role: inspected_by_a_sweep, repaired_by_a_repairer and
+//   moved_by_a_repairer.
+// - Records stay as they are: inspection_is_final, inspection_is_kept, repair_is_final,
+//   repair_is_kept, move_is_final, move_is_kept, certificate_is_final and retirement_is_final.
+// - A flue has the standing that its history gives it: standing_follows_history.
+// - A new certificate has a sound basis: certified_only_when_clear, certified_on_latest_inspection
+//   and certified_for_365_days.
+// - Its appliance is fit for it: certified_on_present_flue, certified_after_move,
+//   certified_unless_retired and certified_unless_carrying.
+// - An appliance is where its moves put it: appliance_has_latest_move, flue_changes_by_a_move and
+//   moved_in_order.
+// - A move leaves no suspension behind: move_takes_suspension_along and
+//   leaves_free_only_after_a_pass.
+// - A late danger reaches the appliances that left: danger_suspends_those_that_left and
+//   late_danger_lasts_until_a_move.
+// - Only a qualified pass ends a carried suspension: carried_until_each_is_lifted.
 import server/db
 import server/db_rules
 import server/idempotency_sql
@@ -426,7 +470,7 @@ pub Migrations is db.Schema {
         else coalesce(new.late_danger_id, 0) >= coalesce(old.late_danger_id, 0) end
         """,
     ),
-    // Like standing_follows_history, this says in SQL what clearance.stet proves. It reaches the
+    // Like standing_follows_history, this says in SQL what carried.stet proves. It reaches the
     // flue through the move, so that no write checks an appliance that has never been moved.
     db_rules.always(
       "carried_until_each_is_lifted",
